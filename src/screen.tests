@@ -1,0 +1,53 @@
+// Reads what a terminal shows after this output. Braces stand for reverse video on and off.
+fn shown(output: Str, look: Look = Look {}) -> View {
+  var pane = tui.Pane.new(40, 8, 0)
+  _ = pane.push(output.replace("\n", "\r\n").replace(`{`, "\u{1b}[7m").replace(`}`, "\u{1b}[m"))
+  read(pane.frame(0), look)
+}
+
+fn titles(tiles: [Tile]) -> List<Text> { tiles.map(tile => tile.title) }
+
+test "tiles are titles in brackets, and the highlighted one has the focus" {
+  view = shown(`Films` + "\n" + `[ Up ] {[ The   Fall ]} [ ]`)
+  expect view.lines == ["Films", "[ Up ] [ The   Fall ] [ ]"]
+  expect titles(view.tiles) == ["Up", "The Fall"]
+  expect view.focus
+    == [Tile { title: "The Fall", area: Area { top: 1, left: 7, bottom: 2, right: 21 } }]
+}
+
+test "the highlight tells places apart, and other styles don't" {
+  expect shown(`{[a]} [a]`) != shown(`[a] {[a]}`)
+  expect shown(`{[a]} [b]`) == shown(`{[a]} ` + "\u{1b}[1;31m[b]   ")
+}
+
+test "a badge belongs to its tile, and a stray bracket hides nothing" {
+  expect titles(shown(`] [ cut [ Up [HD] ] [ Fall`).tiles) == ["Up [HD]"]
+}
+
+test "a wide character takes two columns" {
+  expect shown(`[七人の侍] [ Amélie ]`).tiles.map(tile => (tile.title, tile.area.left))
+    == [("七人の侍", 0), ("Amélie", 11)]
+}
+
+test "highlighted text is a tile only if no drawn tile is highlighted" {
+  expect titles(shown("One\n\{ Two  }\n\{ lines}\nThree").focus) == ["Two lines"]
+  expect titles(shown("\{Status}\n\n\{[ Play ]}").focus) == ["Play"]
+  expect shown("Loading").focus.is_empty()
+}
+
+test "an ignored row is no part of a place" {
+  look = Look { ignored_rows: [1] }
+  expect shown("12:00 [x]\n\{[a]}", look) == shown("\{12:01}\n\{[a]}", look)
+}
+
+test "the highlight may be a color" {
+  look = Look { highlight: :background(:blue) }
+  expect titles(shown("\{[a]} \u{1b}[48;5;4m[b]\u{1b}[41m[c]", look).focus) == ["b"]
+}
+
+test "no output breaks the reader, or leaves a control character in a view" (output: List<u8>) {
+  var pane = tui.Pane.new(12, 4, 0)
+  _ = pane.push(output)
+  view = read(pane.frame(0), Look {})
+  expect view.lines.all(line => line.bytes.all(byte => byte >= ' ' and byte != 0x7f))
+}

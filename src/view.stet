@@ -1,0 +1,28 @@
+// What a screen shows, in the terms that the explorer tells places apart by.
+
+// A rectangle of cells, counted from 0. `bottom` and `right` are just outside it.
+pub data Area { top: Int, left: Int, bottom: Int, right: Int }
+
+pub fn Area.shares_rows(self, other: Area) -> Bool { @top < other.bottom and other.top < @bottom }
+
+pub fn Area.shares_columns(self, other: Area) -> Bool {
+  @left < other.right and other.left < @right
+}
+
+pub fn Area.overlaps(self, other: Area) -> Bool { @shares_rows(other) and @shares_columns(other) }
+
+pub fn Area.contains(self, other: Area) -> Bool {
+  @top <= other.top and other.bottom <= @bottom and @left <= other.left and other.right <= @right
+}
+
+pub data Tile { title: Text, area: Area }
+
+// Two screens are the same place if their views are equal. Colors and the cursor are left out.
+pub data View {
+  lines: List<Text>,
+  highlights: List<Area>,
+  tiles: List<Tile>,
+  focus: List<Tile>,  // The tiles that are highlighted. It's usually just one.
+}
+
+pub fn View.is_blank(self) -> Bool { @lines.is_empty() }
