@@ -2,7 +2,13 @@
 import codec
 import extra/tui
 
-pub type Highlight = reverse | bold | underline | color(tui.Color) | background(tui.Color)
+pub type Highlight =
+  | reverse
+  | bold
+  | underline
+  | color(tui.Color)
+  | background(tui.Color)
+  | marker(Text)  // A character that's drawn in front of the title.
 
 // The eight basic colors, which a program may also ask for by these numbers.
 const basic_colors: List<(Text, tui.Color)> = [
@@ -23,6 +29,7 @@ pub fn Highlight.matches(self, style: tui.Style) -> Bool {
     :underline => style.underline
     :color(color) => canonical(style.color) == color
     :background(color) => canonical(style.background) == color
+    :marker(_) => false
   }
 }
 
@@ -38,6 +45,7 @@ pub fn parse(text: Str) -> Highlight? {
     ("underline", none) => :underline
     ("color", some(color)) => :color(try parse_color(color))
     ("background", some(color)) => :background(try parse_color(color))
+    ("marker", some(marker)) if marker.char_count() == 1 and marker != " " => :marker(marker)
     else => none
   }
 }
@@ -58,6 +66,8 @@ test parse {
   "color:1"            => :color(:red)
   "background:208"     => :background(:numbered(208))
   "background:#ff8000" => :background(:rgb(255, 128, 0))
+  "marker:▶"           => :marker("▶")
+  "marker:"            => none
   "color:256"          => none
   "color:#fff"         => none
   "color"              => none

@@ -1,16 +1,16 @@
 // Reads a terminal's cells as a View.
 import unicode
 import extra/tui
+import ./cells { Cell, Row, TileShape }
 import ./highlight { Highlight }
 import ./view { Area, Tile, View }
 
 // How the prototype draws its menu. Rows are counted from 1, as the user counts them.
-pub data Look { highlight: Highlight = :reverse, ignored_rows: List<Int> = [] }
-
-// The second column of a wide character is a cell with no text.
-data Cell { text: Text, is_lit: Bool }
-
-type Row = List<Cell>
+pub data Look {
+  highlight: Highlight = :reverse,
+  tiles: TileShape = :brackets,
+  ignored_rows: List<Int> = [],
+}
 
 pub fn read(frame: tui.Frame, look: Look) -> View {
   var rows = List<Row>()
@@ -22,7 +22,8 @@ pub fn read(frame: tui.Frame, look: Look) -> View {
   while lines.last() is some("") { _ = lines.pop() }
 
   highlights = lit_areas(rows)
-  var tiles = titled(rows, bracketed_areas(rows))
+  var tiles =
+    cells.outlines(rows, look.tiles).filter_map(drawn => tile_at(rows, drawn.area, drawn.inside))
   var focus = tiles.filter(tile => highlights.any(area => area.overlaps(tile.area)))
 
   // In a plain list, nothing but the highlight shows where a tile is.
@@ -44,10 +45,27 @@ fn cells_of(runs: [tui.Run], highlight: Highlight) -> Row {
     }
   }
 
+  if highlight is :marker(marker) { light_after_marker(edit row, marker) }
   row
 }
 
-fn text_of(cells: [Cell]) -> Text { cells.map(cell => cell.text).join("") }
+// Lights what a marker points at, up to a closing bracket or a gap of two spaces. The marker is
+// erased, so that it's no part of a title.
+fn light_after_marker(edit row: Row, marker: Str) {
+  at = row.find_where(cell => cell.text == marker) else return
+  row[at].text = " ".repeat(tui.display_width(marker))
+
+  var has_begun = false
+  for column in at + 1..row.size {
+    is_space = row[column].text == " "
+    if has_begun and is_space and row.get(column + 1)?.text == " " { return }
+    has_begun = has_begun or not row[column].text.is_blank()
+    row[column].is_lit = has_begun
+    if row[column].text == "]" { return }
+  }
+}
+
+fn text_of(span: [Cell]) -> Text { span.map(cell => cell.text).join("") }
 
 // Returns the highlighted blocks. Spans that touch from one row to the next are one block.
 fn lit_areas(rows: [Row]) -> List<Area> {
@@ -76,33 +94,10 @@ fn add_span(edit areas: List<Area>, span: Area) {
   block.right = max(block.right, span.right)
 }
 
-// Returns each outermost pair of brackets, and the area between the two.
-fn bracketed_areas(rows: [Row]) -> List<(Area, Area)> {
-  var found = List<(Area, Area)>()
-  for top, row in rows {
-    var opened = List<Int>()
-    for column, cell in row {
-      if cell.text == "[" { opened.push(column) }
-      if cell.text == "]" and opened.pop() is some(left) {
-        area = Area { top, left, bottom: top + 1, right: column + 1 }
-        found.retain(((earlier, _)) => not area.contains(earlier))
-        found.push((area, Area { ..area, left: left + 1, right: column }))
-      }
-    }
-  }
-
-  found
-}
-
-fn titled(rows: [Row], outlines: [(Area, Area)]) -> List<Tile> {
-  outlines.filter_map(((area, inside)) => tile_at(rows, area, inside))
-}
-
 // Returns the tile whose title is the words `inside` it, or none if there aren't any.
 fn tile_at(rows: [Row], area: Area, inside: Area) -> Tile? {
   var words = List<Text>()
   for row in rows[inside.top..inside.bottom] {
-    // A row stops at its last visible cell.
     text = text_of(row[min(inside.left, row.size)..min(inside.right, row.size)])
     for word in text.words() { words.push(word) }
   }

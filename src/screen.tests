@@ -45,9 +45,40 @@ test "the highlight may be a color" {
   expect titles(shown("\{[a]} \u{1b}[48;5;4m[b]\u{1b}[41m[c]", look).focus) == ["b"]
 }
 
+test "the highlight may be a marker" {
+  look = Look { highlight: :marker(">") }
+  expect titles(shown("  Up\n> The Fall   1h57\n  Heat", look).focus) == ["The Fall"]
+  expect titles(shown("[ Up ] >[ Fall ] [ Heat ]", look).focus) == ["Fall"]
+}
+
+test "a box is a tile, unless it has other boxes in it" {
+  output = """
+    ┌────────────────┐
+    │╭────╮ +------+ │
+    ││ Up │ | \{The}  | │
+    ││    │ | Fall | │
+    │╰────╯ +------+ │
+    └────────────────┘
+    """
+  view = shown(output, Look { tiles: :boxes })
+  expect titles(view.tiles) == ["Up", "The Fall"]
+  expect view.focus.map(tile => tile.area) == [Area { top: 1, left: 8, bottom: 5, right: 16 }]
+}
+
+test "boxes may share their sides, and one that's cut off is no tile" {
+  output = """
+    ┌─┬─┬──
+    │a│b│e
+    ├─┼─┼──
+    │c│d│f
+    └─┴─┴──
+    """
+  expect titles(shown(output, Look { tiles: :boxes }).tiles) == ["a", "b", "c", "d"]
+}
+
 test "no output breaks the reader, or leaves a control character in a view" (output: List<u8>) {
   var pane = tui.Pane.new(12, 4, 0)
   _ = pane.push(output)
-  view = read(pane.frame(0), Look {})
+  view = read(pane.frame(0), Look { tiles: each(TileShape.all) })
   expect view.lines.all(line => line.bytes.all(byte => byte >= ' ' and byte != 0x7f))
 }
