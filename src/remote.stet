@@ -1,0 +1,12 @@
+// The remote control, and what a person who holds it can see.
+import ./view { View }
+
+pub type Button = up | down | left | right | select | back
+
+pub fn Button.is_arrow(self) -> Bool { self is not :select | :back }
+
+// How the prototype's process ended: with an exit code, or by a signal.
+pub type Ending = exited(Int) | killed(Int)
+
+// What follows a start or a press. A screen is restless if it never stops changing.
+pub type Sight = shows(View) | ended(Ending) | restless

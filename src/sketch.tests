@@ -1,0 +1,33 @@
+// Small maps for tests, with no prototype behind them.
+import ./atlas { Atlas }
+import ./remote { Button, Sight }
+import ./view { View }
+
+pub type Room = Int where 0 <= it < 5
+pub type Target = room(Room) | quits | restless
+pub data Press { from: Room, button: Button, to: Target }
+
+pub fn room_view(room: Int) -> View {
+  View { lines: ["room {room}"], highlights: [], tiles: [], focus: [] }
+}
+
+fn Target.sight(self) -> Sight {
+  match self {
+    :room(room) => :shows(room_view(room))
+    :quits => :ended(:exited(0))
+    :restless => :restless
+  }
+}
+
+// Returns the map of these presses. It begins with a press of `right` from each room to the next,
+// up to `last`, so that a room's number is its id. A press that names a later room is left out.
+pub fn sketch(last: Room, presses: [Press]) -> Atlas {
+  var map = Atlas.new(room_view(0))
+  for room in 0..last { _ = map.record(room, :right, :shows(room_view(room + 1))) }
+  for press in presses {
+    if press.from > last or (press.to is :room(room) and room > last) { continue }
+    _ = map.record(press.from, press.button, press.to.sight())
+  }
+
+  map
+}
