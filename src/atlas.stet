@@ -47,6 +47,7 @@ fn Place.new(view: View) -> Place { Place { view, moves: List.filled(Button.all.
 pub fn Place.move(self, button: Button) -> read Move { @moves[Int(button)] }
 
 pub type Atlas { pub readonly places: List<Place>, ids: Map<View, PlaceId> } where places.size > 0
+  claim every view, id in @ids { id < @places.size and @places[id].view == view }
 
 pub fn Atlas.new(first: View) -> Atlas {
   Atlas { places: [Place.new(first)], ids: Map.of_pairs([(first, start)]) }
@@ -55,6 +56,8 @@ pub fn Atlas.new(first: View) -> Atlas {
 // Notes what was seen after a press, and adds the place if it's new.
 pub fn Atlas.record(edit self, from: PlaceId, button: Button, sight: Sight) -> Outcome {
   require from < @places.size
+
+  claim if result is :place(id) { id < @places.size and sight == :shows(@places[id].view) }
 
   // The press is added to its own move's history, and to no other.
   claim @places.size >= old @places.size

@@ -10,3 +10,10 @@ pub type Ending = exited(Int) | killed(Int)
 
 // What follows a start or a press. A screen is restless if it never stops changing.
 pub type Sight = shows(View) | ended(Ending) | restless
+
+// The program that's being explored. Each call returns once its screen has settled, or says why
+// the prototype can't be driven at all.
+pub port Prototype {
+  restart() within forever -> saw(Sight) | broken(Text)
+  press(button: Button) within forever -> saw(Sight) | broken(Text)
+}

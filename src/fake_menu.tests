@@ -1,0 +1,55 @@
+// A prototype for tests, which is a table of states.
+import ./remote { Button, Prototype, Sight }
+import ./sketch { room_view }
+
+// A state shows a room, and two that show the same one can't be told apart. A button does nothing
+// unless it's in `next`, where none means that it crashes the prototype.
+pub data State { room: Int, next: Map<Button, Int?> = Map() }
+
+pub shared type FakeMenu {
+  pub states: List<State> = [],
+  pub lost_presses: Set<Int> = Set(),  // These presses do nothing. They're counted from 0.
+  pub press_count: Int = 0,
+  pub runs: List<List<Button>> = [],  // What was pressed after each start.
+  pub current: Int? = none,
+}
+
+pub FakeMenu is Prototype {
+  fn restart(edit self) -> Prototype.restart {
+    @current = 0
+    @runs.push([])
+    :saw(@sight())
+  }
+
+  fn press(edit self, button: Button) -> Prototype.press {
+    from = @current else panic("a button was pressed while the prototype wasn't running")
+    @runs[@runs.size - 1].push(button)
+    if not @lost_presses.has(@press_count) { @current = step(@states, from, button) }
+    @press_count += 1
+    :saw(@sight())
+  }
+}
+
+fn FakeMenu.sight(self) -> Sight {
+  if @current is some(state) { :shows(room_view(@states[state].room)) } else { :ended(:killed(11)) }
+}
+
+pub fn step(states: [State], from: Int, button: Button) -> Int? {
+  if states[from].next.get(button) is some(to) { to } else { from }
+}
+
+pub fn state(room: Int, next: [(Button, Int?)]) -> State {
+  State { room, next: Map.of_pairs(copy next) }
+}
+
+// Returns rooms in rows and columns, with arrows that move between them.
+pub fn grid(rows: Int, columns: Int) -> List<State> {
+  List.filled_by(rows * columns, room => {
+    var next = Map<Button, Int?>()
+    if room >= columns { next[:up] = room - columns }
+    if room < (rows - 1) * columns { next[:down] = room + columns }
+    if room % columns > 0 { next[:left] = room - 1 }
+    if room % columns < columns - 1 { next[:right] = room + 1 }
+    State { room, next }
+  })
+}

@@ -1,0 +1,111 @@
+// Drives the prototype. Every press goes through here, so every press is on the map.
+import ./atlas { Atlas, Outcome, PlaceId }
+import ./remote { Button, Ending, Prototype, Sight }
+import ./routes { Doubts, Leg }
+import ./view { View }
+
+// The reasons that there can be no report.
+pub type Failure =
+  | broken(Text)
+  | interrupted
+  | ended_at_start(Ending)
+  | restless_at_start
+  | blank_at_start
+  | start_changed(first: View, later: View)
+
+pub type Session {
+  pub readonly map: Atlas,
+  pub readonly here: PlaceId? = atlas.start,  // This is none if only a restart can go on.
+  pub readonly presses: Size = 0,
+  pub readonly starts: Size = 1,
+  doubts: Doubts = Doubts.new(),
+}
+
+pub fn Session.begin() -> Session { Session { map: Atlas.new(first_view()) } }
+
+fn first_view() -> View {
+  sight = match Prototype.restart() {
+    :saw(sight) => sight
+    :broken(why) => fail Failure.broken(why)
+    :timed_out | :canceled | :malformed => fail Failure.interrupted
+  }
+
+  match sight {
+    :shows(view) => if view.is_blank() { fail Failure.blank_at_start } else { view }
+    :ended(ending) => fail Failure.ended_at_start(ending)
+    :restless => fail Failure.restless_at_start
+  }
+}
+
+// If a fresh start doesn't always show the same place, no route means anything.
+pub fn Session.restart(edit self) {
+  @here = none
+  @starts += 1
+  later = first_view()
+  first = @map.places[atlas.start].view
+  if later != first { fail Failure.start_changed(first, later) }
+  @here = atlas.start
+}
+
+pub fn Session.press(edit self, button: Button) -> Outcome {
+  from = @here else panic("a press follows a start, or a press that led to a place")
+  @presses += 1
+  sight = match Prototype.press(button) {
+    :saw(sight) => sight
+    :broken(why) => fail Failure.broken(why)
+    :timed_out | :canceled | :malformed => fail Failure.interrupted
+  }
+
+  outcome = @map.record(from, button, sight)
+  @here = if outcome is :place(id) { id } else { none }
+  outcome
+}
+
+pub fn Session.plan(self, is_goal: fn(PlaceId) -> Bool) -> List<Leg> {
+  routes.from_start(@map, @doubts, is_goal) else panic("every place was reached from the start")
+}
+
+// Restarts the prototype and presses a route's buttons. Returns false as soon as one goes astray.
+pub fn Session.retrace(edit self, route: [Leg]) -> Bool {
+  @restart()
+  for leg in route {
+    outcome = @press(leg.button)
+    @doubts.learn(@map, leg.from, leg.button, outcome)
+    if outcome != :place(leg.to) { return false }
+  }
+
+  true
+}
+
+// A route that has been pressed from a fresh start. Only `replay` makes one.
+pub type Replayed { legs: List<Leg> }
+
+pub fn Replayed.buttons(self) -> List<Button> { @legs.map(leg => leg.button) }
+
+pub fn Replayed.destination(self) -> PlaceId { routes.end_of(@legs, atlas.start) }
+
+pub fn Replayed.is_reliable(self, map: Atlas) -> Bool {
+  not @legs.any(leg => routes.is_unreliable(map, leg))
+}
+
+pub fn Session.replay(edit self, route: [Leg]) -> Replayed? {
+  // There's one fresh start, and then the route's buttons and no others.
+  claim before Prototype.press(_) { Prototype.restart.calls.size == 1 }
+  claim if succeeds and result is some(replayed) {
+    Prototype.restart.calls.size == 1
+      and Prototype.press.calls.map(call => call.args.button) == replayed.buttons()
+  }
+
+  // The last thing that the prototype showed was the route's destination.
+  claim if succeeds and result is some(replayed) {
+    if route.is_empty() {
+      last Prototype.restart returned :saw(:shows(view))
+        and view == @map.places[replayed.destination()].view
+    } else {
+      last Prototype.press returned :saw(:shows(view))
+        and view == @map.places[replayed.destination()].view
+    }
+  }
+
+  if @retrace(route) { Replayed { legs: route } } else { none }
+}
