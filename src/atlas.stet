@@ -39,10 +39,15 @@ pub fn Move.is_unreliable(self) -> Bool {
   @outcomes.size > 1
 }
 
-pub type Place { pub readonly view: View, pub readonly moves: List<Move> }
-  where moves.size == Button.all.size
+pub type Place {
+  pub readonly view: View,
+  pub readonly depth: Size,  // How far from the start it was when it was found.
+  pub readonly moves: List<Move>,
+} where moves.size == Button.all.size
 
-fn Place.new(view: View) -> Place { Place { view, moves: List.filled(Button.all.size, Move {}) } }
+fn Place.new(view: View, depth: Size) -> Place {
+  Place { view, depth, moves: List.filled(Button.all.size, Move {}) }
+}
 
 pub fn Place.move(self, button: Button) -> read Move { @moves[Int(button)] }
 
@@ -50,7 +55,7 @@ pub type Atlas { pub readonly places: List<Place>, ids: Map<View, PlaceId> } whe
   claim every view, id in @ids { id < @places.size and @places[id].view == view }
 
 pub fn Atlas.new(first: View) -> Atlas {
-  Atlas { places: [Place.new(first)], ids: Map.of_pairs([(first, start)]) }
+  Atlas { places: [Place.new(first, 0)], ids: Map.of_pairs([(first, start)]) }
 }
 
 // Notes what was seen after a press, and adds the place if it's new.
@@ -70,7 +75,7 @@ pub fn Atlas.record(edit self, from: PlaceId, button: Button, sight: Sight) -> O
   }
 
   outcome: Outcome = match sight {
-    :shows(view) => :place(@identify(view))
+    :shows(view) => :place(@identify(view, @places[from].depth + 1))
     :ended(ending) => :ended(ending)
     :restless => :restless
   }
@@ -79,10 +84,10 @@ pub fn Atlas.record(edit self, from: PlaceId, button: Button, sight: Sight) -> O
   outcome
 }
 
-fn Atlas.identify(edit self, view: View) -> PlaceId {
+fn Atlas.identify(edit self, view: View, depth: Size) -> PlaceId {
   if @ids.get(view) is some(known) { return known }
   id = @places.size
-  @places.push(Place.new(view))
+  @places.push(Place.new(view, depth))
   @ids[view] = id
   id
 }

@@ -1,6 +1,6 @@
 // A prototype for tests, which is a table of states.
 import ./remote { Button, Prototype, Sight }
-import ./sketch { room_view }
+import ./sketch { Room, room_view }
 
 // A state shows a room, and two that show the same one can't be told apart. A button does nothing
 // unless it's in `next`, where none means that it crashes the prototype.
@@ -52,4 +52,33 @@ pub fn grid(rows: Int, columns: Int) -> List<State> {
     if room % columns < columns - 1 { next[:right] = room + 1 }
     State { room, next }
   })
+}
+
+// A generated menu is five states, and these are the buttons that do something in them.
+pub data Wire { from: Room, button: Button, to: Room? }
+
+// Each state shows the room that `room_of` gives.
+pub fn wired(wires: [Wire], room_of: fn(Int) -> Int) -> List<State> {
+  var states = List.filled_by(5, index => State { room: room_of(index) })
+  for wire in wires {
+    states[wire.from].next[wire.button] = wire.to.map(to => Int(to))
+  }
+
+  states
+}
+
+// Returns the fewest presses that lead from one state to each of those that it can reach.
+pub fn distances(states: [State], from: Int) -> Map<Int, Int> {
+  var found = Map.of_pairs([(from, 0)])
+  for distance in 0..states.size {
+    for known in found.keys().filter(known => found.get(known) == distance) {
+      for button in Button.all {
+        if step(states, known, button) is some(to) and not found.has(to) {
+          found[to] = distance + 1
+        }
+      }
+    }
+  }
+
+  found
 }

@@ -5,6 +5,16 @@ pub type Button = up | down | left | right | select | back
 
 pub fn Button.is_arrow(self) -> Bool { self is not :select | :back }
 
+// Returns the button that usually undoes this one.
+pub table opposite(button: Button) -> Button {
+  :up     => :down
+  :down   => :up
+  :left   => :right
+  :right  => :left
+  :select => :back
+  :back   => :select
+}
+
 // How the prototype's process ended: with an exit code, or by a signal.
 pub type Ending = exited(Int) | killed(Int)
 

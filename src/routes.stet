@@ -61,6 +61,8 @@ fn cheapest(
 
   network = graph.Network.from_edges(map.places.size, legs.map(leg => (Int(leg.from), Int(leg.to))))
     else panic("every leg joins two places on the map")
+
+  // allow(slow-guard): there's only one start to check.
   paths = network.shortest_paths([origin], costs)
 
   var best: (Int, PlaceId)? = none

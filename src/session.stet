@@ -65,8 +65,21 @@ pub fn Session.plan(self, is_goal: fn(PlaceId) -> Bool) -> List<Leg> {
   routes.from_start(@map, @doubts, is_goal) else panic("every place was reached from the start")
 }
 
-// Restarts the prototype and presses a route's buttons. Returns false as soon as one goes astray.
+// Presses a route's buttons from here. Returns false as soon as one goes astray.
+pub fn Session.walk(edit self, route: [Leg]) -> Bool {
+  claim if succeeds { Prototype.press.calls.size == @presses - old @presses }
+
+  for leg in route {
+    if @press(leg.button) != :place(leg.to) { return false }
+  }
+
+  true
+}
+
+// The same, from a fresh start.
 pub fn Session.retrace(edit self, route: [Leg]) -> Bool {
+  claim if succeeds { Prototype.press.calls.size == @presses - old @presses }
+
   @restart()
   for leg in route {
     outcome = @press(leg.button)

@@ -2,6 +2,16 @@
 import ./atlas { Outcome, Place, PlaceId }
 import ./remote { Button }
 
+// Returns whether each place is home: the start, and any screen that shows `home_text`.
+pub fn homes(places: [Place], home_text: Str?) -> List<Bool> {
+  claim result.size == places.size
+  claim places.is_empty() or result[atlas.start]
+
+  List.filled_by(places.size, id => {
+    id == atlas.start or (home_text is some(text) and places[id].view.shows(text))
+  })
+}
+
 // Whether every button was tried here, and each press ended the prototype or led to a place that's
 // `inside`. Nobody knows where a press that left the screen restless leads.
 spec fn is_enclosed(place: Place, inside: [Bool]) -> Bool {

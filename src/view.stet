@@ -26,3 +26,5 @@ pub data View {
 }
 
 pub fn View.is_blank(self) -> Bool { @lines.is_empty() }
+
+pub fn View.shows(self, text: Str) -> Bool { @lines.any(line => line.contains(text)) }
