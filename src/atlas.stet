@@ -62,10 +62,11 @@ pub fn Atlas.new(first: View) -> Atlas {
 pub fn Atlas.record(edit self, from: PlaceId, button: Button, sight: Sight) -> Outcome {
   require from < @places.size
 
+  claim @places.size >= old @places.size
+  claim every id in 0..old @places.size { @places[id].view == (old @places)[id].view }
   claim if result is :place(id) { id < @places.size and sight == :shows(@places[id].view) }
 
   // The press is added to its own move's history, and to no other.
-  claim @places.size >= old @places.size
   claim every id in 0..old @places.size {
     every other: Button {
       @places[id].move(other).history

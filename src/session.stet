@@ -39,6 +39,10 @@ fn first_view() -> View {
 
 // If a fresh start doesn't always show the same place, no route means anything.
 pub fn Session.restart(edit self) {
+  claim if succeeds {
+    last Prototype.restart returned :saw(:shows(view)) and is_view_of(@map, atlas.start, view)
+  }
+
   @here = none
   @starts += 1
   later = first_view()
@@ -79,9 +83,23 @@ pub fn Session.walk(edit self, route: [Leg]) -> Bool {
 // The same, from a fresh start.
 pub fn Session.retrace(edit self, route: [Leg]) -> Bool {
   claim if succeeds { Prototype.press.calls.size == @presses - old @presses }
+  claim if succeeds and result {
+    Prototype.press.calls.size == route.size and every step in 0..route.size {
+      Prototype.press.calls[step].args.button == route[step].button
+        and Prototype.press.calls[step].result is :saw(:shows(view))
+        and is_view_of(@map, route[step].to, view)
+    }
+  }
 
   @restart()
-  for leg in route {
+  for done, leg in route {
+    invariant Prototype.press.calls.size == done
+    invariant every step in 0..done {
+      Prototype.press.calls[step].args.button == route[step].button
+        and Prototype.press.calls[step].result is :saw(:shows(view))
+        and is_view_of(@map, route[step].to, view)
+    }
+
     outcome = @press(leg.button)
     @doubts.learn(@map, leg.from, leg.button, outcome)
     if outcome != :place(leg.to) { return false }
@@ -90,10 +108,19 @@ pub fn Session.retrace(edit self, route: [Leg]) -> Bool {
   true
 }
 
-// A route that has been pressed from a fresh start. Only `replay` makes one.
+spec fn is_view_of(map: Atlas, id: PlaceId, view: View) -> Bool {
+  id < map.places.size and map.places[id].view == view
+}
+
+// A route that has been pressed from a fresh start. Each one is a result of `replay`, or the
+// beginning of one.
 pub type Replayed { legs: List<Leg> }
 
 pub fn Replayed.buttons(self) -> List<Button> { @legs.map(leg => leg.button) }
+
+pub fn Replayed.size(self) -> Size { @legs.size }
+
+pub fn Replayed.beginning(self, size: Size) -> Replayed { Replayed { legs: @legs[..size] } }
 
 pub fn Replayed.destination(self) -> PlaceId { routes.end_of(@legs, atlas.start) }
 
@@ -109,14 +136,11 @@ pub fn Session.replay(edit self, route: [Leg]) -> Replayed? {
       and Prototype.press.calls.map(call => call.args.button) == replayed.buttons()
   }
 
-  // The last thing that the prototype showed was the route's destination.
+  // After each press, the prototype showed the place that the route says it does.
   claim if succeeds and result is some(replayed) {
-    if route.is_empty() {
-      last Prototype.restart returned :saw(:shows(view))
-        and view == @map.places[replayed.destination()].view
-    } else {
-      last Prototype.press returned :saw(:shows(view))
-        and view == @map.places[replayed.destination()].view
+    every step in 0..replayed.legs.size {
+      Prototype.press.calls[step].result is :saw(:shows(view))
+        and is_view_of(@map, replayed.legs[step].to, view)
     }
   }
 

@@ -1,14 +1,15 @@
 // Small maps for tests, with no prototype behind them.
 import ./atlas { Atlas }
 import ./remote { Button, Sight }
-import ./view { View }
+import ./view { Area, Tile, View }
 
 pub type Room = Int where 0 <= it < 5
 pub type Target = room(Room) | quits | restless
 pub data Press { from: Room, button: Button, to: Target }
 
 pub fn room_view(room: Int) -> View {
-  View { lines: ["room {room}"], highlights: [], tiles: [], focus: [] }
+  tile = Tile { title: "Room {room}", area: Area { top: 0, left: 0, bottom: 1, right: 10 } }
+  View { lines: ["[ {tile.title} ]"], highlights: [tile.area], tiles: [tile], focus: [tile] }
 }
 
 fn Target.sight(self) -> Sight {

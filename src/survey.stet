@@ -1,0 +1,79 @@
+// A whole run: explore the menu, see what's wrong with it, and replay the routes that show it.
+import ./atlas { Atlas, PlaceId }
+import ./explorer { Explorer, Tries }
+import ./findings { Findings }
+import ./session { Replayed, Session }
+
+pub data Plan { budget: Size = 5000, tries: Tries = 2, home_text: Text? = none }
+
+// A replay can turn up something new, which is explored in another round. A menu that's random may
+// do that forever.
+const max_rounds = 4
+
+pub type Survey {
+  pub readonly plan: Plan,
+  pub readonly map: Atlas,
+  pub readonly findings: Findings,
+  pub readonly exploring_presses: Int,
+  pub readonly replaying_presses: Int,
+  pub readonly starts: Int,
+  replays: Replays,
+}
+
+pub fn run(plan: Plan) -> Survey {
+  var session = Session.begin(), replays = Replays { shortest: Map() }
+  var searcher = Explorer.new(plan.budget, plan.tries, plan.home_text)
+  for _ in 0..max_rounds {
+    searcher.explore(edit session)
+    known = outcome_count(session.map)
+
+    // The farthest go first, since the way to them often passes the others.
+    var goals = findings.of(session.map, plan.home_text, plan.tries).goals()
+    goals.sort_by(goal => -session.map.places[goal[0]].depth)
+    for goal in goals { replays.confirm(edit session, goal) }
+    if outcome_count(session.map) == known { break }
+  }
+
+  exploring_presses = plan.budget - searcher.budget_left
+  Survey {
+    plan,
+    map: session.map,
+    findings: findings.of(session.map, plan.home_text, plan.tries),
+    exploring_presses,
+    replaying_presses: session.presses - exploring_presses,
+    starts: session.starts,
+    replays,
+  }
+}
+
+fn outcome_count(map: Atlas) -> Int {
+  map.places.sum(place => place.moves.sum(move => move.outcomes.size))
+}
+
+// Returns the shortest route to any of these places that a replay has confirmed.
+pub fn Survey.route_to(self, goal: [PlaceId]) -> Replayed? { @replays.best(goal) }
+
+type Replays { shortest: Map<PlaceId, Replayed> }
+
+fn Replays.best(self, goal: [PlaceId]) -> Replayed? {
+  found: List<Replayed> = goal.filter_map(id => copy @shortest.get(id))
+  copy found.min_by(route => route.size())
+}
+
+// Replays the best route to a goal, unless one that's as short has been replayed already.
+fn Replays.confirm(edit self, edit session: Session, goal: [PlaceId]) {
+  places = Set.of(goal)
+  for _ in 0..explorer.max_attempts {
+    route = session.plan(id => places.has(id))
+    if @best(goal) is some(known) and known.size() <= route.size { return }
+    if session.replay(route) is some(replayed) { return @keep(replayed) }
+  }
+}
+
+fn Replays.keep(edit self, replayed: Replayed) {
+  for size in 0..=replayed.size() {
+    route = replayed.beginning(size)
+    if @shortest.get(route.destination()) is some(known) and known.size() <= size { continue }
+    @shortest[route.destination()] = route
+  }
+}

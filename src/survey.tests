@@ -1,0 +1,115 @@
+import ./fake_menu { FakeMenu, State, Wire, distances, grid, state, step, wired }
+import ./findings { ButtonAt, Crash }
+import ./remote { Button, Prototype }
+import ./sketch { room_view }
+
+with Prototype = FakeMenu {}
+
+fn surveyed(states: [State], plan: Plan = Plan {}) -> Survey {
+  Prototype.states = states
+  run(plan)
+}
+
+fn Survey.id_of(self, room: Int) -> PlaceId {
+  @map.places.find_where(place => place.view == room_view(room)) else panic("no room {room}")
+}
+
+fn Survey.buttons_to(self, room: Int) -> List<Button>? { @route_to([@id_of(room)])?.buttons() }
+
+fn Survey.is_trap(self, room: Int) -> Bool {
+  @findings.traps.any(trap => trap.places.any(id => @map.places[id].view == room_view(room)))
+}
+
+test "a consistent menu gets its true traps and its shortest routes" (wires: List<Wire>) {
+  states = wired(wires, index => index)
+  survey = surveyed(states)
+  expect survey.findings.is_complete() and survey.findings.unreliable.is_empty()
+  expect survey.findings.titles.size == distances(states, 0).size
+  for room, distance in distances(states, 0) {
+    expect survey.is_trap(room) == not distances(states, room).has(0)
+    expect survey.buttons_to(room)?.size == distance
+  }
+}
+
+test "a small budget never makes a trap, or passes for a full survey" (
+  wires: List<Wire>,
+  budget: u8,
+) {
+  states = wired(wires, index => index)
+  survey = surveyed(states, Plan { budget: budget / 4 })
+  for room in 0..states.size {
+    expect not (survey.is_trap(room) and distances(states, room).has(0))
+  }
+
+  expect survey.exploring_presses <= budget / 4
+  expect not survey.findings.is_complete() or survey.map.places.size == distances(states, 0).size
+}
+
+test "where states look alike, each route was still replayed, and leads where it says" (
+  wires: List<Wire>,
+) {
+  states = wired(wires, index => index % 3)
+  survey = surveyed(states)
+  for goal in survey.findings.goals() {
+    route = survey.route_to(goal) else continue
+    expect Prototype.runs[1..].any(run => run.first_items(route.size()) == route.buttons())
+
+    var at = 0
+    for button in route.buttons() { at = step(states, at, button) else panic("it crashed") }
+    expect goal.any(id => survey.map.places[id].view == room_view(states[at].room))
+  }
+}
+
+test "a shortcut that depends on where the viewer has been isn't published" {
+  // Room 0 remembers which of rooms 1, 2 and 3 it was entered from, and down goes back there.
+  survey = surveyed([
+    state(0, [(:down, 1)]),
+    state(1, [(:up, 0), (:right, 2)]),
+    state(2, [(:up, 4), (:left, 1), (:right, 3)]),
+    state(3, [(:up, 5), (:left, 2)]),
+    state(0, [(:down, 2)]),
+    state(0, [(:down, 3)]),
+  ])
+
+  expect survey.buttons_to(3) == [:down, :right, :right]
+  expect survey.findings.unreliable == [ButtonAt { place: atlas.start, button: :down }]
+  expect survey.findings.is_complete() and survey.findings.traps.is_empty()
+}
+
+test "one lost press, whenever it comes, loses no title and makes no trap" {
+  Prototype.lost_presses.add(each(0..60))
+  survey = surveyed(grid(2, 2))
+  expect survey.findings.traps.is_empty() and survey.findings.unreliable.size <= 1
+  for room in 0..4 { expect survey.buttons_to(room) is not none }
+}
+
+test "a place that can't be replayed gets no route" {
+  // Room 1 is only shown at the second press of up.
+  survey = surveyed([state(0, [(:up, 1)]), state(0, [(:up, 2)]), state(1, [(:up, none)])])
+  expect survey.buttons_to(1) is none and not survey.findings.is_complete()
+}
+
+test "places that lead to each other are one trap, and a crash is found" {
+  survey = surveyed([
+    state(0, [(:select, 1), (:down, 3)]),
+    state(1, [(:right, 2)]),
+    state(2, [(:left, 1)]),
+    state(3, [(:select, none)]),
+  ])
+
+  expect survey.findings.traps.map(
+    trap => (trap.places.size, trap.entrances.map(leg => leg.button))
+  ) == [(1, [:down]), (2, [:select])]
+  expect survey.findings.crashes
+    == [Crash { at: ButtonAt { place: survey.id_of(3), button: :select }, ending: :killed(11) }]
+}
+
+test "a splash screen makes the whole menu a trap, unless the user says what home is" {
+  states = [state(0, [(:select, 1)]), state(1, [(:down, 2)]), state(2, [(:up, 1)])]
+  expect surveyed(states).is_trap(2)
+  expect surveyed(states, Plan { home_text: "Room 1" }).findings.traps.is_empty()
+}
+
+test "one replay confirms all the titles along a list" {
+  expect surveyed(grid(30, 1)).replaying_presses == 29
+}
