@@ -15,8 +15,8 @@ pub table opposite(button: Button) -> Button {
   :back   => :select
 }
 
-// How the prototype's process ended: with an exit code, or by a signal.
-pub type Ending = exited(Int) | killed(Int)
+// How the prototype ended: with an exit code or by a signal, or it just closed its terminal.
+pub type Ending = exited(Int) | killed(Int) | hung_up
 
 // What follows a start or a press. A screen is restless if it never stops changing.
 pub type Sight = shows(View) | ended(Ending) | restless

@@ -1,0 +1,150 @@
+// Runs the real prototype on a pseudo-terminal, and watches its screen until it settles.
+import exec
+import net
+import tasks
+import extra/tui
+import ./remote { Button, Ending, Prototype, Sight }
+import ./screen { Look }
+import ./view { View }
+
+pub data Setup {
+  program: Text,
+  arguments: List<Text>,
+  columns: tui.Dimension,
+  rows: tui.Dimension,
+  select: tui.Keystroke,
+  back: tui.Keystroke,
+  look: Look,
+  settle: Duration,       // A screen has settled once it's unchanged for this long.
+  escape_wait: Duration,  // The same, after Esc, which a program can't tell from an arrow at once.
+  patience: Duration,     // The longest wait for one screen.
+}
+
+// Drawing this much can take the pane some milliseconds, and the time is checked in between.
+const read_size = 4096
+
+const poll_interval = 5ms
+
+pub type Terminal { setup: Setup, running: Running? = none }
+
+// Dropping this kills the prototype and all that it started.
+type Running { child: exec.Child, master: net.ConnId, pane: tui.Pane }
+
+pub fn Terminal.new(take setup: Setup) -> Terminal { Terminal { setup } }
+
+pub Terminal is Prototype {
+  fn restart(edit self) -> Prototype.restart {
+    @stop()
+    @running = launch(@setup) catch CantStart(e) { return :broken(e.why) }
+    edit running = @running else panic("it was just started")
+    :saw(running.settle(@setup, @setup.settle, is_starting: true) else return :canceled)
+  }
+
+  fn press(edit self, button: Button) -> Prototype.press {
+    edit running = @running else panic("a press follows a start")
+    stroke = @setup.keystroke(button)
+    running.send(running.pane.encode_event(:key(stroke.key, stroke.mods), 0, 0))
+    quiet = if stroke.key is :escape {
+      max(@setup.settle, @setup.escape_wait)
+    } else {
+      @setup.settle
+    }
+
+    :saw(running.settle(@setup, quiet, is_starting: false) else return :canceled)
+  }
+}
+
+// The prototype gets no chance to save anything that would change its next start.
+pub fn Terminal.stop(edit self) {
+  if @running.take() is some(running) { _ = exec.stop(running.child, :kill, 0s) }
+}
+
+fn Setup.keystroke(self, button: Button) -> tui.Keystroke {
+  match button {
+    :up => tui.Keystroke { key: :up }
+    :down => tui.Keystroke { key: :down }
+    :left => tui.Keystroke { key: :left }
+    :right => tui.Keystroke { key: :right }
+    :select => @select
+    :back => @back
+  }
+}
+
+data CantStart { why: Text }
+
+fn launch(setup: Setup) -> Running {
+  options = exec.Start {
+    input: :terminal,
+    output: :terminal,
+    error: :terminal,
+    rows: setup.rows,
+    columns: setup.columns,
+    group: :tree(0s),
+    input_permit: exec.any_input(),
+    settings: [
+      exec.EnvVar { name: "TERM", value: "xterm-256color" },
+      exec.EnvVar { name: "ESCDELAY", value: "10" },  // Otherwise curses holds Esc for a second.
+      exec.unset("LINES"),
+      exec.unset("COLUMNS"),
+    ],
+  }
+
+  child = match exec.start(exec.any_program(setup.program, setup.arguments), options) {
+    :started(started) => started
+    :not_runnable => fail CantStart { why: "can't start {setup.program}: it isn't a program" }
+    :failed(cause) => fail CantStart { why: "can't start {setup.program}: {cause}" }
+  }
+
+  master = Exec.stream(child, :input) else panic("the input is a terminal")
+  Running { child, master, pane: tui.Pane.new(setup.columns, setup.rows, 0) }
+}
+
+// This never waits. If the terminal is full, the prototype has stopped reading, and if it's closed,
+// the next read says so. Either way the bytes would have had no effect.
+fn Running.send(self, bytes: [u8]) {
+  if not bytes.is_empty() { _ = Net.write_some(@master, bytes) }
+}
+
+fn Running.view(self, look: Look) -> View { screen.read(@pane.frame(0), look) }
+
+// Waits until the view has been unchanged for `quiet`. It goes by the view and not by the output,
+// because many programs redraw all the time. Returns none if this task is canceled.
+fn Running.settle(edit self, setup: Setup, quiet: Duration, is_starting: Bool) -> Sight? {
+  began = Clock.monotonic()
+  var latest = @view(setup.look), changed_at = began
+  loop {
+    // This comes before the read, so that nothing that was written by then is missed.
+    now = Clock.monotonic()
+    var output = List<u8>()
+    match tasks.limit_waits(poll_interval, () => Net.read(@master, edit output, read_size)) {
+      :ok(_) => {
+        @send(@pane.push(output).bytes)
+        seen = @view(setup.look)
+        if seen != latest {
+          latest = seen
+          changed_at = Clock.monotonic()
+        }
+      }
+      :timed_out => {}
+      :closed | :malformed => return :ended(@ending(setup.patience))
+      :canceled => return none
+    }
+
+    is_quiet = now - changed_at >= quiet
+    if now - began >= setup.patience {
+      return if is_quiet { :shows(latest) } else { :restless }
+    }
+
+    is_unfinished = @pane.is_updating() or (is_starting and latest.is_blank())
+    if is_quiet and not is_unfinished { return :shows(latest) }
+  }
+}
+
+fn Running.ending(self, patience: Duration) -> Ending {
+  match tasks.limit_waits(patience, () => exec.wait_for_end(@child)) {
+    :exited(code) => :exited(code)
+    :killed(signal) => :killed(signal)
+    :timed_out => :hung_up
+    :gone => panic("a prototype is only waited for once")
+  }
+}

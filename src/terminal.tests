@@ -1,0 +1,81 @@
+import exec { FakeExec, FakeStreams, Script, ScriptStep, Scripts }
+
+with Exec, Scripts = FakeExec.new(), Net = FakeStreams.new()
+
+const usual = Setup {
+  program: "menu",
+  arguments: [],
+  columns: 20,
+  rows: 4,
+  select: tui.Keystroke { key: :enter },
+  back: tui.Keystroke { key: :escape },
+  look: Look {},
+  settle: 50ms,
+  escape_wait: 150ms,
+  patience: 2s,
+}
+
+// Returns what's seen at the start and after each press, of a prototype that takes these steps.
+fn sights(steps: [ScriptStep], buttons: [Button], code: Int = 0) -> List<Text> {
+  Exec.register("menu", Script { steps, code })
+  var seen = List<Text>()
+  with Prototype = Terminal.new(usual) {
+    :saw(first) = Prototype.restart() else panic("it didn't start")
+    seen.push(summary(first))
+    for button in buttons {
+      :saw(sight) = Prototype.press(button) else panic("it broke")
+      seen.push(summary(sight))
+    }
+  }
+
+  seen
+}
+
+fn summary(sight: Sight) -> Text {
+  if sight is :shows(view) { view.lines.join("/") } else { "{sight}" }
+}
+
+const idle = ScriptStep.sleep(1h)
+
+test "a slow start is waited for, and so is the rest of a drawing" {
+  expect sights([:sleep(1s), :stdout("a"), :sleep(40ms), :stdout("b"), idle], []) == ["ab"]
+  expect sights([:stdout("\u{1b}[?2026ha"), :sleep(1s), :stdout("b\u{1b}[?2026l"), idle], [])
+    == ["ab"]
+}
+
+test "buttons are sent as the keys that the prototype's modes ask for" {
+  _ = sights(
+    [:stdout("a"), :read_until("\r"), :stdout("\u{1b}[?1h"), :read_to_end],
+    [:up, :select, :left, :back],
+  )
+  expect Exec.stdin_of(0) == "\u{1b}[A\r\u{1b}OD\u{1b}"
+}
+
+test "the answer to Esc may take longer" {
+  expect sights([:stdout("a"), :read_until("\u{1b}"), :sleep(120ms), :stdout("b"), idle], [:back])
+    == ["a", "ab"]
+}
+
+test "a question about the cursor is answered" {
+  expect sights([:stdout("\u{1b}[6n"), :read_until("R"), :stdout("a"), idle], []) == ["a"]
+}
+
+// Returns steps that draw these frames in turn, for longer than anyone waits.
+fn animation(frames: [Text]) -> List<ScriptStep> {
+  var steps = List<ScriptStep>()
+  for tick in 0..150 {
+    steps.extend([:stdout("\r{frames[tick % frames.size]}"), :sleep(20ms)])
+  }
+
+  steps
+}
+
+test "a screen that's redrawn the same has settled, and one that keeps changing is restless" {
+  began = Clock.monotonic()
+  expect sights(animation(["a"]), []) == ["a"] and Clock.monotonic() - began < 100ms
+  expect sights(animation(["a", "b"]), []) == ["restless"]
+}
+
+test "an exit is seen, with its code" {
+  expect sights([:stdout("a"), :read_until("\r")], [:select], code: 3) == ["a", "ended(exited(3))"]
+}
