@@ -1,0 +1,166 @@
+// Writes a survey as text for people.
+import unicode
+import ./atlas { Outcome, PlaceId }
+import ./findings { ButtonAt }
+import ./remote { Button, Ending }
+import ./survey { Survey }
+
+pub fn text(survey: Survey) -> Text {
+  sections = [
+    summary(survey),
+    section("No way home", trap_entries(survey)),
+    section("Unreliable buttons", unreliable_entries(survey)),
+    section("Crashes", crash_entries(survey)),
+    section("Screens that never settled", restless_entries(survey)),
+    title_table(survey),
+  ]
+
+  sections.filter(part => not part.is_empty()).join("\n")
+}
+
+fn summary(survey: Survey) -> Text {
+  var lines = "Found {survey.map.places.size.with_noun("place", "places")} with "
+    + "{presses(survey.exploring_presses)} of a budget of {survey.plan.budget.with_commas()}. "
+    + "Replaying the routes took {presses(survey.replaying_presses)}.\n"
+
+  found = survey.findings
+  if found.is_complete() {
+    lines.add("Every button was tried at least {survey.plan.tries} times in every place.\n")
+  } else {
+    lines.add("INCOMPLETE: there may be more places, more problems and shorter routes. Buttons ")
+    lines.add("never tried: {found.untried}. Tried too few times: {found.unrepeated}. ")
+    lines.add("Never settled: {found.restless.size}.\n")
+  }
+
+  if found.titles.is_empty() {
+    lines.add("Nothing was ever highlighted. See --highlight.\n")
+  }
+
+  if survey.plan.home_text is some(home) {
+    if not survey.map.places.any(place => place.view.shows(home)) {
+      lines.add("No screen showed the text of --home, so only the start is home.\n")
+    }
+  }
+
+  if not found.has_problems() { lines.add("No problems were found.\n") }
+  lines
+}
+
+// An entry is a headline and its details, one to a line.
+type Entry = List<Text>
+
+fn section(heading: Str, entries: [Entry]) -> Text {
+  if entries.is_empty() { return "" }
+  var lines = "{heading} ({entries.size})\n"
+  for entry in entries { lines.add("  {entry.join("\n    ")}\n") }
+  lines
+}
+
+fn trap_entries(survey: Survey) -> List<Entry> {
+  survey.findings.traps.map(trap => {
+    first = survey.route_to(trap.places)?.destination() else trap.places[0]
+    var entry: Entry = [place_name(survey, first), route_line(survey, trap.places)]
+    for leg in trap.entrances {
+      entry.push("entered by {leg.button} at {place_name(survey, leg.from)}")
+    }
+
+    for id in trap.places {
+      if id != first { entry.push("also trapped: {place_name(survey, id)}") }
+    }
+
+    if survey.findings.unreliable.any(at => trap.places.has(at.place)) {
+      entry.push("It has an unreliable button, which might lead out some other time.")
+    }
+
+    for line in survey.map.places[first].view.lines { entry.push(copy "| {line}".trim_end()) }
+    entry
+  })
+}
+
+fn unreliable_entries(survey: Survey) -> List<Entry> {
+  survey.findings.unreliable.map(at => {
+    var entry = button_entry(survey, at, "")
+    for outcome in survey.map.places[at.place].move(at.button).outcomes {
+      entry.push("sometimes {outcome_text(survey, at.place, outcome)}")
+    }
+
+    entry
+  })
+}
+
+fn crash_entries(survey: Survey) -> List<Entry> {
+  survey.findings.crashes.map(crash => {
+    button_entry(survey, crash.at, ": the prototype {ending_text(crash.ending)}")
+  })
+}
+
+fn restless_entries(survey: Survey) -> List<Entry> {
+  survey.findings.restless.map(at => button_entry(survey, at, ""))
+}
+
+fn button_entry(survey: Survey, at: ButtonAt, what_happens: Str) -> Entry {
+  ["{at.button} at {place_name(survey, at.place)}{what_happens}", route_line(survey, [at.place])]
+}
+
+// The nearest titles come first, and those with no route last.
+fn title_table(survey: Survey) -> Text {
+  if survey.findings.titles.is_empty() { return "" }
+  var rows = survey.findings.titles.map(title => (survey.route_to(title.places)?.size(), title))
+  rows.sort_by(((size, title)) => (size is none, size else 0, title.text[..]))
+
+  cells: List<List<Text>> = rows.map(((size, title)) => {
+    [if size is some(n) { "{n}" } else { "?" }, title.text, route_text(survey, title.places)]
+  })
+
+  var lines = "Fewest presses found for each title ({rows.size})\n"
+  for line in unicode.format_table(cells, [:right]).lines() { lines.add("  {line}\n") }
+  lines
+}
+
+// Names a place by its number, its highlight and the first line that has words.
+fn place_name(survey: Survey, id: PlaceId) -> Text {
+  view = survey.map.places[id].view
+  var name = "#{id}"
+  for tile in view.focus { name.add(" [{tile.title}]") }
+  if view.lines.first_where(line => line.chars.any(unicode.is_letter)) is some(heading) {
+    name.add(" on \"{heading.words().list().join(" ")}\"")
+  }
+
+  name
+}
+
+fn outcome_text(survey: Survey, from: PlaceId, outcome: Outcome) -> Text {
+  match outcome {
+    :place(id) => if id == from { "does nothing" } else { "leads to {place_name(survey, id)}" }
+    :ended(ending) => "the prototype {ending_text(ending)}"
+    :restless => "the screen never settles"
+  }
+}
+
+pub fn ending_text(ending: Ending) -> Text {
+  match ending {
+    :exited(code) => "exited with code {code}"
+    :killed(signal) => "was killed by signal {signal}"
+    :hung_up => "closed its terminal"
+  }
+}
+
+fn route_line(survey: Survey, goal: [PlaceId]) -> Text { "route: {route_text(survey, goal)}" }
+
+fn route_text(survey: Survey, goal: [PlaceId]) -> Text {
+  route = survey.route_to(goal) else return "(none could be replayed)"
+  if route.size() == 0 { return "(the start)" }
+  warning = if route.is_reliable(survey.map) { "" } else { " (uses an unreliable button)" }
+  "{buttons_text(route.buttons())}{warning}"
+}
+
+fn buttons_text(buttons: [Button]) -> Text {
+  var words = List<Text>()
+  for run in buttons.chunks_by(button => button) {
+    words.push(if run.size == 1 { "{run[0]}" } else { "{run[0]} x{run.size}" })
+  }
+
+  words.join(", ")
+}
+
+fn presses(count: Int) -> Text { count.with_noun("press", "presses") }
