@@ -4,6 +4,7 @@ import ./atlas { Outcome, PlaceId }
 import ./findings { ButtonAt }
 import ./remote { Button, Ending }
 import ./survey { Survey }
+import ./view { Tile, View }
 
 pub fn text(survey: Survey) -> Text {
   sections = [
@@ -121,12 +122,18 @@ fn title_table(survey: Survey) -> Text {
 fn place_name(survey: Survey, id: PlaceId) -> Text {
   view = survey.map.places[id].view
   var name = "#{id}"
-  for tile in view.focus { name.add(" [{tile.title}]") }
+  for tile in view.focus { name.add(" {tile_name(view, tile)}") }
   if view.lines.first_where(line => line.chars.any(unicode.is_letter)) is some(heading) {
     name.add(" on \"{heading.words().list().join(" ")}\"")
   }
 
   name
+}
+
+// Says where a tile is if its title isn't enough.
+fn tile_name(view: View, tile: Tile) -> Text {
+  if view.tiles.count(other => other.title == tile.title) == 1 { return "[{tile.title}]" }
+  "[{tile.title}] (row {tile.area.top + 1}, column {tile.area.left + 1})"
 }
 
 fn outcome_text(survey: Survey, from: PlaceId, outcome: Outcome) -> Text {

@@ -23,6 +23,10 @@ pub type Survey {
 pub fn run(plan: Plan) -> Survey {
   var session = Session.begin(), replays = Replays { shortest: Map() }
   var searcher = Explorer.new(plan.budget, plan.tries, plan.home_text)
+
+  // If the first screen varies, it's better to find that out before a long exploration.
+  session.restart()
+
   for _ in 0..max_rounds {
     searcher.explore(edit session)
     known = outcome_count(session.map)

@@ -52,7 +52,7 @@ test "where states look alike, each route was still replayed, and leads where it
   survey = surveyed(states)
   for goal in survey.findings.goals() {
     route = survey.route_to(goal) else continue
-    expect Prototype.runs[1..].any(run => run.first_items(route.size()) == route.buttons())
+    expect Prototype.runs[2..].any(run => run.first_items(route.size()) == route.buttons())
 
     var at = 0
     for button in route.buttons() { at = step(states, at, button) else panic("it crashed") }

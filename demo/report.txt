@@ -1,0 +1,34 @@
+Found 16 places with 295 presses of a budget of 5,000. Replaying the routes took 11 presses.
+Every button was tried at least 2 times in every place.
+
+No way home (1)
+  #14 [Try again] on "Enter your PIN"
+    route: down x2, select, down, select
+    entered by select at #12 [Parental lock] on "Settings"
+    also trapped: #15 [Forgot it] on "Enter your PIN"
+    |   Enter your PIN
+    |
+    |   [   Try again   ]  [   Forgot it   ]
+
+Unreliable buttons (1)
+  back at #4 [Play] on "Heat"
+    route: select
+    sometimes leads to #0 [Heat] (row 3, column 3) on "Home"
+    sometimes leads to #6 [Heat] (row 7, column 22) on "Home"
+
+Crashes (1)
+  select at #11 [Network] on "Settings": the prototype exited with code 1
+    route: down x2, select
+
+Fewest presses found for each title (11)
+  0  Heat           (the start)
+  1  Fargo          down
+  1  Play           select
+  1  Up             right
+  2  Alien          right x2
+  2  Lost           down, right
+  2  Settings       down x2
+  3  Network        down x2, select
+  4  Parental lock  down x2, select, down
+  5  Try again      down x2, select, down, select
+  6  Forgot it      down x2, select, down, select, right
