@@ -3,6 +3,7 @@ import exec
 import net
 import tasks
 import extra/tui
+import ./activity { Vigil }
 import ./remote { Button, Ending, Prototype, Sight }
 import ./screen { Look }
 import ./view { View }
@@ -20,8 +21,8 @@ pub data Setup {
   patience: Duration,     // The longest wait for one screen.
 }
 
-// Drawing this much can take the pane some milliseconds, and the time is checked in between.
-const read_size = 4096
+// A Linux terminal holds no more than this many unread bytes.
+const terminal_capacity = 68 << 10
 
 const poll_interval = 5ms
 
@@ -107,26 +108,28 @@ fn Running.send(self, bytes: [u8]) {
 
 fn Running.view(self, look: Look) -> View { screen.read(@pane.frame(0), look) }
 
-// Waits until the view has been unchanged for `quiet`. It goes by the view and not by the output,
-// because many programs redraw all the time. Returns none if this task is canceled.
+// Waits until the view has been unchanged for `quiet`, and the prototype is at rest. It goes by the
+// view and not by the output, because many programs redraw all the time. Returns none if this task
+// is canceled.
 fn Running.settle(edit self, setup: Setup, quiet: Duration, is_starting: Bool) -> Sight? {
   began = Clock.monotonic()
-  var latest = @view(setup.look), changed_at = began
+  var latest = @view(setup.look), changed_at = began, vigil = Vigil {}
   loop {
-    // This comes before the read, so that nothing that was written by then is missed.
+    // These come before the read, so that nothing that was written by then is missed.
     now = Clock.monotonic()
-    var output = List<u8>()
-    match tasks.limit_waits(poll_interval, () => Net.read(@master, edit output, read_size)) {
-      :ok(_) => {
-        @send(@pane.push(output).bytes)
+    is_at_rest = now - changed_at >= quiet and vigil.observe(activity.of(Exec.pid(@child)))
+
+    match @take_output() {
+      :some_output => {
         seen = @view(setup.look)
         if seen != latest {
           latest = seen
           changed_at = Clock.monotonic()
+          vigil = Vigil {}
         }
       }
-      :timed_out => {}
-      :closed | :malformed => return :ended(@ending(setup.patience))
+      :no_output => {}
+      :closed => return :ended(@ending(setup.patience))
       :canceled => return none
     }
 
@@ -136,8 +139,30 @@ fn Running.settle(edit self, setup: Setup, quiet: Duration, is_starting: Bool) -
     }
 
     is_unfinished = @pane.is_updating() or (is_starting and latest.is_blank())
-    if is_quiet and not is_unfinished { return :shows(latest) }
+    if is_quiet and is_at_rest and not is_unfinished { return :shows(latest) }
   }
+}
+
+type ReadResult = some_output | no_output | closed | canceled
+
+// Waits briefly for output, draws what the terminal holds, and answers any queries in it.
+fn Running.take_output(edit self) -> ReadResult {
+  var output = List<u8>()
+  match tasks.limit_waits(poll_interval, () => Net.read(@master, edit output, terminal_capacity)) {
+    :ok(_) => {}
+    :timed_out => return :no_output
+    :closed | :malformed => return :closed
+    :canceled => return :canceled
+  }
+
+  // One read gives only a few KB. If the terminal has closed, the next call finds that out.
+  while output.size < terminal_capacity {
+    :ok(count) = Net.read_some(@master, edit output, terminal_capacity) else break
+    if count == 0 { break }
+  }
+
+  @send(@pane.push(output).bytes)
+  :some_output
 }
 
 fn Running.ending(self, patience: Duration) -> Ending {

@@ -1,6 +1,8 @@
 import exec { FakeExec, FakeStreams, Script, ScriptStep, Scripts }
+import system { FakeDisk }
 
 with Exec, Scripts = FakeExec.new(), Net = FakeStreams.new()
+with Fs, Disk, FileInfo, FileControl = FakeDisk.new()
 
 const usual = Setup {
   program: "menu",

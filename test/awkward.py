@@ -1,0 +1,123 @@
+#!/usr/bin/env python3
+"""Explores real prototypes that are slow or badly behaved. Each has two tiles, side by side."""
+import os
+import signal
+import subprocess
+import sys
+import time
+from concurrent.futures import ThreadPoolExecutor
+
+PROTOTYPE = r"""
+import os, select, signal, subprocess, sys, time, tty
+at = 0
+def draw():
+    tiles = (f"\033[{7 if i == at else 0}m[ {name} ]\033[m" for i, name in enumerate("AB"))
+    os.write(1, ("\033[H" + " ".join(tiles) + "\033[J").encode())
+def spin(seconds):
+    end = time.monotonic() + seconds
+    while time.monotonic() < end: pass
+def forever(data):
+    while True: os.write(1, data())
+tty.setraw(0)
+%(setup)s
+while True:
+    draw()
+    %(wait)s
+    key = os.read(0, 16)
+    if key == b"\033[C":
+        %(right)s
+        at = 1
+    elif key == b"\033[D":
+        at = 0
+    elif key == b"\r" and at == 1:
+        %(select)s
+"""
+
+
+def command(options=(), **parts):
+    source = PROTOTYPE % {"setup": "", "wait": "pass", "right": "pass", "select": "pass", **parts}
+    return [os.environ["PROGRAM"], *options, sys.executable, "-c", source]
+
+
+def check(code, texts, options=(), **parts):
+    run = subprocess.run(command(options, **parts), capture_output=True, text=True, timeout=100)
+    output = run.stdout + run.stderr
+    assert run.returncode == code and all(text in output for text in texts), (parts, run)
+    assert "\033" not in output and "\a" not in output, (parts, output)
+
+
+def check_sound(options=(), **parts):
+    check(0, ["Found 2 places", "  1  B  right\n"], options, **parts)
+
+
+def is_running(name):
+    for pid in filter(str.isdigit, os.listdir("/proc")):
+        try:
+            with open(f"/proc/{pid}/cmdline") as file:
+                if file.read().startswith(name + "\0"):
+                    return True
+        except OSError:
+            pass
+    return False
+
+
+def becomes_true(test):
+    deadline = time.monotonic() + 20
+    while not test() and time.monotonic() < deadline:
+        time.sleep(0.05)
+    return test()
+
+
+def daemon(name):
+    return ("signal.signal(signal.SIGHUP, signal.SIG_IGN); signal.signal(signal.SIGTERM, signal.SIG_IGN); "
+            f"subprocess.Popen(['{name}', '200'], executable='sleep', start_new_session=True)")
+
+
+def a_slow_answer_is_waited_for():
+    check_sound(right="spin(0.3)")
+    check_sound(right="subprocess.run(['sleep', '0.3'])")
+
+
+def a_program_that_polls_and_redraws_settles():
+    check_sound(wait="while not select.select([0], [], [], 0.016)[0]: draw()")
+
+
+def a_clock_can_be_ignored():
+    clock = r"while not select.select([0], [], [], 0.005)[0]: os.write(1, b'\033[3H%f' % time.time())"
+    check_sound(["--ignore-row", "3"], wait=clock)
+
+
+def escapes_stay_off_the_real_terminal():
+    check_sound(setup=r"os.write(1, b'\033]0;title\a\033]52;c;eA==\a\xff\x9b')")
+
+
+def a_flood_is_not_waited_for_forever():
+    check(3, ["Screens that never settled (1)\n  select at #1 [B]"],
+          ["--settle", "400ms", "--patience", "3s"], select="forever(lambda: os.urandom(1 << 16))")
+
+
+def endings_are_told_apart():
+    check(1, ["select at #1 [B]", "was killed by signal 9"], select="os.kill(os.getpid(), 9)")
+    check(1, ["closed its terminal"], ["--patience", "3s"], select="os.closerange(0, 3); time.sleep(200)")
+    check_sound(select="sys.exit(0)")
+
+
+def nothing_is_left_running():
+    name = f"leftover-{os.getpid()}"
+    check_sound(setup=daemon(name), select="sys.exit(0)")
+    assert not is_running(name)
+
+    for number in signal.SIGTERM, signal.SIGKILL:
+        explorer = subprocess.Popen(command(["--tries", "1000"], setup=daemon(name)))
+        has_started = becomes_true(lambda: is_running(name))
+        explorer.send_signal(number)
+        explorer.wait()
+        assert has_started and becomes_true(lambda: not is_running(name))
+
+
+CASES = [nothing_is_left_running, endings_are_told_apart, a_slow_answer_is_waited_for,
+         a_program_that_polls_and_redraws_settles, a_clock_can_be_ignored,
+         escapes_stay_off_the_real_terminal, a_flood_is_not_waited_for_forever]
+
+with ThreadPoolExecutor(3) as pool:
+    list(pool.map(lambda case: case(), CASES))
