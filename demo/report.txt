@@ -1,6 +1,10 @@
 Found 16 places with 295 presses of a budget of 5,000. Replaying the routes took 11 presses.
 Every button was tried at least 2 times in every place.
 
+Tiles never reached (1)
+  [Dark], shown at #0 [Heat] (row 3, column 3) on "Home"
+    route: (the start)
+
 No way home (1)
   #14 [Try again] on "Enter your PIN"
     route: down x2, select, down, select

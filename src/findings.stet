@@ -4,6 +4,7 @@ import ./atlas { Atlas, Outcome, PlaceId }
 import ./remote { Button, Ending }
 import ./routes { Leg }
 import ./traps
+import ./unreached { Unreached }
 
 // A title, and the places where it's highlighted.
 pub data Title { text: Text, places: List<PlaceId> }
@@ -17,6 +18,7 @@ pub data Crash { at: ButtonAt, ending: Ending }
 
 pub data Findings {
   titles: List<Title>,
+  unreached: List<Unreached>,
   traps: List<Trap>,
   unreliable: List<ButtonAt>,
   crashes: List<Crash>,
@@ -43,6 +45,7 @@ pub fn of(map: Atlas, home_text: Str?, tries: Int) -> Findings {
 
   Findings {
     titles: titles(map),
+    unreached: unreached.find(map),
     traps: grouped_traps(map, home_text),
     unreliable,
     crashes,
@@ -93,12 +96,15 @@ pub fn Findings.is_complete(self) -> Bool {
 }
 
 pub fn Findings.has_problems(self) -> Bool {
+  // Until the map is complete, a tile that wasn't reached may just be beyond the budget.
+  if @is_complete() and not @unreached.is_empty() { return true }
   not (@traps.is_empty() and @unreliable.is_empty() and @crashes.is_empty())
 }
 
 // Returns what the report needs routes to. A route to any one place of a goal will do.
 pub fn Findings.goals(self) -> List<List<PlaceId>> {
   var goals = @titles.map(title => title.places) + @traps.map(trap => trap.places)
+  goals.extend(@unreached.map(found => found.places))
   for at in @unreliable + @restless + @crashes.map(crash => crash.at) { goals.push([at.place]) }
   goals
 }

@@ -27,6 +27,16 @@ test "a spent budget exits with 3" with scenarios {
   })
 }
 
+test "an unreached tile is only a problem once every button has been tried" with scenarios {
+  with_tool(() => {
+    Exec.register("menu", Script { steps: [:stdout("[ Heat ] \u{1b}[7m[ Up ]"), :read_to_end] })
+    early = run_command("--budget 3 menu")
+    expect early.exit_code == 3 and early.stdout.contains("Tiles not reached so far (1)\n  [Heat]")
+    full = run_command("menu")
+    expect full.exit_code == 1 and full.stdout.contains("Tiles never reached (1)\n  [Heat]")
+  })
+}
+
 test "a prototype that can't be explored exits with 2" with scenarios {
   with_tool(() => {
     Exec.only_scripts = true

@@ -7,8 +7,15 @@ import ./survey { Survey }
 import ./view { Tile, View }
 
 pub fn text(survey: Survey) -> Text {
+  unreached_heading = if survey.findings.is_complete() {
+    "Tiles never reached"
+  } else {
+    "Tiles not reached so far"
+  }
+
   sections = [
     summary(survey),
+    section(unreached_heading, unreached_entries(survey)),
     section("No way home", trap_entries(survey)),
     section("Unreliable buttons", unreliable_entries(survey)),
     section("Crashes", crash_entries(survey)),
@@ -37,6 +44,10 @@ fn summary(survey: Survey) -> Text {
     lines.add("Nothing was ever highlighted. See --highlight.\n")
   }
 
+  if survey.map.places.all(place => place.view.tiles == place.view.focus) {
+    lines.add("Only highlighted tiles were seen, so unreached ones can't be listed. See --tiles.\n")
+  }
+
   if survey.plan.home_text is some(home) {
     if not survey.map.places.any(place => place.view.shows(home)) {
       lines.add("No screen showed the text of --home, so only the start is home.\n")
@@ -57,9 +68,27 @@ fn section(heading: Str, entries: [Entry]) -> Text {
   lines
 }
 
+fn unreached_entries(survey: Survey) -> List<Entry> {
+  survey.findings.unreached.map(found => {
+    name = tile_name(survey.map.places[found.places[0]].view, found.tile)
+    shown_at = place_name(survey, nearest(survey, found.places))
+    var entry: Entry = ["{name}, shown at {shown_at}", route_line(survey, found.places)]
+    if survey.findings.titles.any(title => title.text == found.tile.title) {
+      entry.push("Another tile with this title was reached.")
+    }
+
+    entry
+  })
+}
+
+// Returns the place that a goal's route leads to, or its first if it has no route.
+fn nearest(survey: Survey, goal: [PlaceId]) -> PlaceId {
+  survey.route_to(goal)?.destination() else goal[0]
+}
+
 fn trap_entries(survey: Survey) -> List<Entry> {
   survey.findings.traps.map(trap => {
-    first = survey.route_to(trap.places)?.destination() else trap.places[0]
+    first = nearest(survey, trap.places)
     var entry: Entry = [place_name(survey, first), route_line(survey, trap.places)]
     for leg in trap.entrances {
       entry.push("entered by {leg.button} at {place_name(survey, leg.from)}")

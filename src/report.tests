@@ -12,6 +12,7 @@ fn report_on(states: [State], plan: Plan = Plan {}) -> Text {
 test "a sound menu gets its titles, nearest first" {
   expect report_on(grid(1, 3)).lines()[1..] == [
     "Every button was tried at least 2 times in every place.",
+    "Only highlighted tiles were seen, so unreached ones can't be listed. See --tiles.",
     "No problems were found.",
     "",
     "Fewest presses found for each title (3)",

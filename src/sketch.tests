@@ -1,6 +1,8 @@
 // Small maps for tests, with no prototype behind them.
+import extra/tui
 import ./atlas { Atlas }
 import ./remote { Button, Sight }
+import ./screen
 import ./view { Area, Tile, View }
 
 pub type Room = Int where 0 <= it < 5
@@ -31,4 +33,11 @@ pub fn sketch(last: Room, presses: [Press]) -> Atlas {
   }
 
   map
+}
+
+// Returns the view of a drawing, in which a > points at the highlighted tile.
+pub fn drawn(drawing: Str) -> View {
+  var pane = tui.Pane.new(60, 10, 0)
+  _ = pane.push(drawing.replace("\n", "\r\n"))
+  screen.read(pane.frame(0), screen.Look { highlight: :marker(">") })
 }
