@@ -14,6 +14,10 @@ No way home (1)
     |
     |   [   Try again   ]  [   Forgot it   ]
 
+Surprising jumps (1)
+  down at #8 [Alien] on "Home": goes to [Fargo], and not to [Dark]
+    route: right x2
+
 Unreliable buttons (1)
   back at #4 [Play] on "Heat"
     route: select

@@ -1,6 +1,7 @@
 // What the map says about the menu. Nothing here has a route yet.
 import graph
 import ./atlas { Atlas, Outcome, PlaceId }
+import ./jumps { Jump }
 import ./remote { Button, Ending }
 import ./routes { Leg }
 import ./traps
@@ -20,6 +21,7 @@ pub data Findings {
   titles: List<Title>,
   unreached: List<Unreached>,
   traps: List<Trap>,
+  jumps: List<Jump>,
   unreliable: List<ButtonAt>,
   crashes: List<Crash>,
   restless: List<ButtonAt>,
@@ -47,6 +49,7 @@ pub fn of(map: Atlas, home_text: Str?, tries: Int) -> Findings {
     titles: titles(map),
     unreached: unreached.find(map),
     traps: grouped_traps(map, home_text),
+    jumps: jumps.find(map),
     unreliable,
     crashes,
     restless,
@@ -98,13 +101,14 @@ pub fn Findings.is_complete(self) -> Bool {
 pub fn Findings.has_problems(self) -> Bool {
   // Until the map is complete, a tile that wasn't reached may just be beyond the budget.
   if @is_complete() and not @unreached.is_empty() { return true }
-  not (@traps.is_empty() and @unreliable.is_empty() and @crashes.is_empty())
+  not (@traps.is_empty() and @jumps.is_empty() and @unreliable.is_empty() and @crashes.is_empty())
 }
 
 // Returns what the report needs routes to. A route to any one place of a goal will do.
 pub fn Findings.goals(self) -> List<List<PlaceId>> {
   var goals = @titles.map(title => title.places) + @traps.map(trap => trap.places)
   goals.extend(@unreached.map(found => found.places))
+  for jump in @jumps { goals.push([jump.leg.from]) }
   for at in @unreliable + @restless + @crashes.map(crash => crash.at) { goals.push([at.place]) }
   goals
 }

@@ -17,6 +17,7 @@ pub fn text(survey: Survey) -> Text {
     summary(survey),
     section(unreached_heading, unreached_entries(survey)),
     section("No way home", trap_entries(survey)),
+    section("Surprising jumps", jump_entries(survey)),
     section("Unreliable buttons", unreliable_entries(survey)),
     section("Crashes", crash_entries(survey)),
     section("Screens that never settled", restless_entries(survey)),
@@ -104,6 +105,24 @@ fn trap_entries(survey: Survey) -> List<Entry> {
 
     for line in survey.map.places[first].view.lines { entry.push(copy "| {line}".trim_end()) }
     entry
+  })
+}
+
+fn jump_entries(survey: Survey) -> List<Entry> {
+  survey.findings.jumps.map(jump => {
+    after = survey.map.places[jump.leg.to].view
+    target = after.focus.map(tile => tile_name(after, tile)).join(" ")
+    what_happens = match jump.surprise {
+      :vanishes => "the highlight disappears"
+      :wrong_way => "goes to {target}, which isn't that way"
+      :passes_over(tile) => "goes to {target}, and not to {tile_name(after, tile)}"
+    }
+
+    button_entry(
+      survey,
+      ButtonAt { place: jump.leg.from, button: jump.leg.button },
+      ": {what_happens}",
+    )
   })
 }
 
