@@ -40,3 +40,22 @@ Fewest presses found for each title (11)
   4  Parental lock  down x2, select, down
   5  Try again      down x2, select, down, select
   6  Forgot it      down x2, select, down, select, right
+
+Where each button leads (. stays put, ? was never tried)
+  up   down  left  right  select  back   from
+  .    #1    .     #2     #4      quit   #0 [Heat] (row 3, column 3) on "Home"
+  #0   #5    .     #3     #7      quit   #1 [Fargo] on "Home"
+  .    #3    #0    #8     #10     quit   #2 [Up] on "Home"
+  #2   #6    #1    .      #9      quit   #3 [Lost] on "Home"
+  .    .     .     .      .       #0/#6  #4 [Play] on "Heat"
+  #1   .     .     #6     #11     quit   #5 [Settings] on "Home"
+  #3   .     #5    .      #4      quit   #6 [Heat] (row 7, column 22) on "Home"
+  .    .     .     .      .       #1     #7 [Play] on "Fargo"
+  .    #1    #2    .      #13     quit   #8 [Alien] on "Home"
+  .    .     .     .      .       #3     #9 [Play] on "Lost"
+  .    .     .     .      .       #2     #10 [Play] on "Up"
+  .    #12   .     .      crash   #5     #11 [Network] on "Settings"
+  #11  .     .     .      #14     #5     #12 [Parental lock] on "Settings"
+  .    .     .     .      .       #8     #13 [Play] on "Alien"
+  .    .     .     #15    .       .      #14 [Try again] on "Enter your PIN"
+  .    .     #14   .      .       .      #15 [Forgot it] on "Enter your PIN"

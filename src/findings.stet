@@ -58,9 +58,8 @@ pub fn of(map: Atlas, home_text: Str?, tries: Int) -> Findings {
   }
 }
 
-// To exit with 0 is to quit, as many menus do when back is pressed at home.
 fn crash_in(outcome: Outcome) -> Ending? {
-  if outcome is :ended(ending) and ending != :exited(0) { ending } else { none }
+  if outcome is :ended(ending) and ending.is_crash() { ending } else { none }
 }
 
 fn titles(map: Atlas) -> List<Title> {

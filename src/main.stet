@@ -22,6 +22,7 @@ type HighlightName = Text
 data Options {
   budget: Size = 5000,  // the most presses to spend on exploring
   tries: Tries = 2,     // how often to try each button in each place
+  map: Bool,            // also print where each button leads from each place
   home: Text?,          // count any screen that shows this text as home
   // reverse, bold, underline, color:C, background:C or marker:M
   highlight: HighlightName = "reverse",
@@ -121,6 +122,8 @@ fn give_up(message: Str) -> u8 {
 fn main() -> u8 {
   options = cli.read<Options>("get-there") catch e { return cli.report(e) }
   result = run_survey(options) catch failure { return give_up(explain(failure)) }
-  io.write_stdout(report.text(result)) catch e { return give_up("the report was cut short: {e}") }
+  var output = report.text(result)
+  if options.map { output.add("\n{report.map_table(result)}") }
+  io.write_stdout(output) catch e { return give_up("the report was cut short: {e}") }
   verdict_on(result).exit_code
 }

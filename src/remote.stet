@@ -18,6 +18,9 @@ pub table opposite(button: Button) -> Button {
 // How the prototype ended: with an exit code or by a signal, or it just closed its terminal.
 pub type Ending = exited(Int) | killed(Int) | hung_up
 
+// To exit with 0 is to quit, as many menus do when back is pressed at home.
+pub fn Ending.is_crash(self) -> Bool { self != :exited(0) }
+
 // What follows a start or a press. A screen is restless if it never stops changing.
 pub type Sight = shows(View) | ended(Ending) | restless
 

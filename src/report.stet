@@ -1,6 +1,6 @@
 // Writes a survey as text for people.
 import unicode
-import ./atlas { Outcome, PlaceId }
+import ./atlas { Move, Outcome, PlaceId }
 import ./findings { ButtonAt }
 import ./remote { Button, Ending }
 import ./survey { Survey }
@@ -161,8 +161,38 @@ fn title_table(survey: Survey) -> Text {
     [if size is some(n) { "{n}" } else { "?" }, title.text, route_text(survey, title.places)]
   })
 
-  var lines = "Fewest presses found for each title ({rows.size})\n"
-  for line in unicode.format_table(cells, [:right]).lines() { lines.add("  {line}\n") }
+  titled_table("Fewest presses found for each title ({rows.size})", cells, [:right])
+}
+
+// Returns a table of where each button leads from each place.
+pub fn map_table(survey: Survey) -> Text {
+  var heading: List<Text> = Button.all.map(button => "{button}")
+  heading.push("from")
+
+  var rows: List<List<Text>> = [heading]
+  for id, place in survey.map.places {
+    var row = Button.all.map(button => move_cell(id, place.move(button)))
+    row.push(place_name(survey, id))
+    rows.push(row)
+  }
+
+  titled_table("Where each button leads (. stays put, ? was never tried)", rows, [])
+}
+
+fn move_cell(from: PlaceId, move: Move) -> Text {
+  if move.tries == 0 { return "?" }
+  names: List<Text> = move.outcomes.map(outcome => match outcome {
+    :place(id) => if id == from { "." } else { "#{id}" }
+    :ended(ending) => if ending.is_crash() { "crash" } else { "quit" }
+    :restless => "restless"
+  })
+
+  names.join("/")
+}
+
+fn titled_table(heading: Str, rows: [List<Text>], alignments: [unicode.Align]) -> Text {
+  var lines = "{heading}\n"
+  for line in unicode.format_table(rows, alignments).lines() { lines.add("  {line}\n") }
   lines
 }
 

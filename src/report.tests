@@ -62,3 +62,12 @@ test "a spent budget, and a home that was never seen, are pointed out" {
     and report.contains("never tried: 2. Tried too few times: 4.")
   expect report.contains("No screen showed the text of --home")
 }
+
+test "the map shows moves, dead buttons, crashes and what wasn't tried" {
+  Prototype.states = [state(0, [(:down, 1), (:up, none)]), state(1, [])]
+  expect map_table(survey.run(Plan { budget: 3 })).lines()[1..] == [
+    `  up     down  left  right  select  back  from`,
+    `  crash  #1    ?     ?      ?       ?     #0 [Room 0] on "[ Room 0 ]"`,
+    `  .      ?     ?     ?      ?       ?     #1 [Room 1] on "[ Room 1 ]"`,
+  ]
+}

@@ -4,6 +4,6 @@ set -eu
 here=$(dirname "$0")
 
 code=0
-"$PROGRAM" python3 "$here/../demo/menu.py" > report || code=$?
+"$PROGRAM" --map python3 "$here/../demo/menu.py" > report || code=$?
 diff "$here/../demo/report.txt" report
 [ "$code" = 1 ] || { echo "expected exit code 1, but got $code"; exit 1; }
