@@ -14,6 +14,9 @@ import ./survey { Plan, Survey }
 import ./terminal { Setup, Terminal }
 import ./view { View }
 
+// Every screen shows the empty text, so it would hide every trap.
+type HomeText = Text where not it.is_blank(), "can't be blank"
+
 type HighlightName = Text
   where highlight.parse(it) is not none,
     "has to be reverse, bold, underline, color:COLOR, background:COLOR or marker:CHARACTER"
@@ -23,7 +26,7 @@ data Options {
   budget: Size = 5000,  // the most presses to spend on exploring
   tries: Tries = 2,     // how often to try each button in each place
   map: Bool,            // also print where each button leads from each place
-  home: Text?,          // count any screen that shows this text as home
+  home: HomeText?,      // count any screen that shows this text as home
   // reverse, bold, underline, color:C, background:C or marker:M
   highlight: HighlightName = "reverse",
   tiles: TileShape = :brackets,  // how tiles are drawn

@@ -56,8 +56,15 @@ test "a first screen that changes is pointed out" with scenarios {
 }
 
 test "a bad option is refused before anything starts" with scenarios {
-  option =
-    each("--tries 1", "--budget=-1", "--highlight red", "--settle 0s", "--settle 5s", "--back x+y")
+  option = each(
+    "--tries 1",
+    "--home=",
+    "--budget=-1",
+    "--highlight red",
+    "--settle 0s",
+    "--settle 5s",
+    "--back x+y",
+  )
   with_tool(() => {
     Exec.register("menu", one_tile)
     expect run_command("{option} menu").exit_code == 2 and Exec.calls.is_empty()
