@@ -17,3 +17,21 @@
    explored says so.
 5. If the menu behaves consistently, no shorter route to a title was seen than the one I'm given.
 6. The prototype can't hang the explorer, take over my terminal, or leave processes behind.
+
+## Other rules
+- Each button is tried twice in each place (`--tries`), and three times as often in a trap. Shallow
+  places are explored first.
+- To exit with 0 is to quit, and any other ending is a crash. Neither is a way home.
+- A way home counts even if it worked only once. A trap that has an unreliable button says so.
+- A press whose screen never settles leads nobody knows where, so it makes the report incomplete.
+- A tile stays the same tile for as long as its title stays on the screen from press to press. So
+  "Play" can be reached on one page and unreached on another.
+- An unreached tile only counts as a problem if the exploration is complete.
+- A jump is surprising if an arrow loses the highlight, moves it in another direction, or passes over
+  or veers away from the next tile straight ahead. Wrapping to the far end of the same row or column
+  isn't. A move that scrolls its first tile off the screen isn't judged.
+- A route avoids presses that failed in recent replays, even if it's then longer. After eight failed
+  replays a finding is listed with no route, and after eight failed retraces a place is left untried.
+- The beginning of a replayed route counts as a replay of the places that it passed.
+- If a restart shows another first screen, at any point, there's no report.
+- The prototype gets `TERM=xterm-256color` and `ESCDELAY=10`, and no `LINES` or `COLUMNS`.
