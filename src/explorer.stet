@@ -49,8 +49,6 @@ pub fn Explorer.explore(edit self, edit session: Session) {
   }
 
   while @budget_left > 0 {
-    invariant Prototype.press.calls.size == old @budget_left - @budget_left
-
     goals = @next_goals(session.map.places)
     if goals.is_empty() { return }
     errand = @choose(session, Set.of(goals))

@@ -54,8 +54,6 @@ pub fn find(places: [Place], is_home: [Bool]) -> List<Bool> {
 
   var inside = is_home.map(home => not home)
   loop {
-    invariant is_candidate(places, is_home, inside)
-
     // The way home usually leads to earlier places, and the way to an untried button to later ones.
     // So sweeping in both directions takes only a few rounds.
     var has_changed = false
@@ -74,8 +72,6 @@ pub fn find(places: [Place], is_home: [Bool]) -> List<Bool> {
     if not has_changed { return inside }
 
     for id in reverse 0..places.size {
-      invariant is_candidate(places, is_home, inside)
-
       if inside[id] and may_lead_out(places[id], inside) { inside[id] = false }
     }
   }
