@@ -57,13 +57,14 @@ list, with no brackets or boxes, the highlighted text is the title, and unreache
   which showed the screen that the route expects.
 - **Unreliable buttons.** A button counts as unreliable in a place exactly when two of the results
   that were recorded for it there differ.
-- **The budget.** The exploring loop pays for each of its presses from the budget, and can't
-  overspend. Replays come on top.
+- **The budget.** When the exploring loop finishes, it has made no more presses than it had budget
+  left. Replays come on top.
 
 ## What's only tested
 
 - Reading tiles and highlights, deciding that a screen has settled, and which places are home.
-- That every press is recorded, and that the report prints just what was found and replayed.
+- That every press is recorded, that the report prints just what was found and replayed, and that it
+  says when it's incomplete.
 - That routes are shortest, and that exploring finds every place. Both are compared with a simple
   model on generated menus.
 - Unreached tiles and surprising jumps.
