@@ -4,7 +4,7 @@ import io
 
 pub type Activity =
   | working
-  | napping(wakeups: Int)  // It's waiting for nothing but time to pass.
+  | napping(wakeups: List<Int>)  // It only waits for time to pass. Each thread has a count.
   | idle
 
 type ThreadState =
@@ -72,11 +72,11 @@ fn summarize(threads: [Thread]) -> Activity {
   if threads.any(thread => thread.state is :running) { return :working }
   if threads.any(thread => thread.state is :listening) { return :idle }
   if not threads.any(thread => thread.state is :sleeping) { return :idle }
-  :napping(threads.sum(thread => thread.wakeups))
+  :napping(threads.map(thread => thread.wakeups))
 }
 
 // Follows the prototype for as long as its screen stays the same.
-pub data Vigil { wakeups_at_nap: Int? = none }
+pub data Vigil { wakeups_at_nap: List<Int>? = none }
 
 // Returns whether the prototype has finished. One long nap is a pretended delay, with more to be
 // drawn after it. A prototype that wakes and naps again is polling for keys.

@@ -19,7 +19,7 @@ test "a script is working while its child is" {
 test "a script naps while its child does" {
   add_thread(10, 10, "S (sleeping)", "do_wait", "11 ")
   add_thread(11, 11, "S (sleeping)", "hrtimer_nanosleep")
-  expect of(10) == :napping(14)
+  expect of(10) == :napping([7, 7])
 }
 
 test "a timer in the background doesn't hold up a program that's waiting for a key" {
@@ -36,6 +36,11 @@ test "a child that has just gone is work, and a system that shows nothing is idl
 
 test "one nap is waited out, and a series of them isn't" {
   var vigil = Vigil {}
-  expect not vigil.observe(:napping(4)) and not vigil.observe(:napping(4))
-  expect not vigil.observe(:working) and vigil.observe(:napping(5))
+  expect not vigil.observe(:napping([4])) and not vigil.observe(:napping([4]))
+  expect not vigil.observe(:working) and vigil.observe(:napping([5]))
+}
+
+test "the largest counts don't overflow" {
+  most = Thread { state: :sleeping, wakeups: Int.max_value() }
+  expect summarize([most, most]) == :napping([most.wakeups, most.wakeups])
 }
