@@ -48,6 +48,12 @@ test "a scrolling row is judged as it ends up" {
   expect verdict(" [a]>[b] [c]", :right, " [b] [c]>[d]") == "passes c"
 }
 
+test "a move straight down is fine, though the row that it leaves scrolls back" {
+  before = " [B]>[C] [D]\n [E] [F] [G]"
+  expect verdict(before, :down, " [A] [B] [C]\n [E]>[F] [G]") == "fine"
+  expect verdict(before, :down, " [A] [B] [C]\n>[E] [F] [G]") == "passes F"
+}
+
 test "a plain list has directions too" {
   expect verdict("> One\n  Two", :down, "  One\n> Two") == "fine"
   expect verdict("> One\n  Two", :right, "  One\n> Two") == "wrong_way"
