@@ -63,3 +63,53 @@ test "an arrow shouldn't lose the highlight, but select may" {
   expect verdict(at("a"), :left, at("none")) == "vanishes"
   expect verdict(at("a"), :select, at("none")) == "fine"
 }
+
+// Nine tiles, numbered row by row. Wherever the rows are, each tile has the same number.
+type Shift = Int where 0 <= it <= 2
+data Layout { top: Shift, shifts: [Shift; 3] }
+
+fn Layout.cell_of(self, tile: Int) -> (Int, Int) { (tile / 3, tile % 3 + @shifts[tile / 3]) }
+
+fn Layout.view(self, highlighted: Int) -> View {
+  var drawing = "\n".repeat(@top)
+  for tile in 0..9 {
+    if tile % 3 == 0 { drawing.add("\n" + "    ".repeat(@shifts[tile / 3])) }
+    drawing.add(if tile == highlighted { ">[{tile}]" } else { " [{tile}]" })
+  }
+
+  drawn(drawing)
+}
+
+// Returns the tiles that a viewer sees in a straight line from this one, nearest first.
+fn Layout.seen_from(self, tile: Int, down: Int, right: Int) -> List<Int> {
+  (row, column) = @cell_of(tile)
+  [1, 2].filter_map(steps => {
+    List
+      .filled_by(9, other => other)
+      .find_where(other => @cell_of(other) == (row + steps * down, column + steps * right))
+  })
+}
+
+test "however the rows move, the expected tile is the one that was next before the press" (
+  before: Layout,
+  after: Layout,
+) {
+  arrows = [(Button.up, -1, 0), (Button.down, 1, 0), (Button.left, 0, -1), (Button.right, 0, 1)]
+  landings = List.filled_by(9, target => after.view(target))
+  for source in 0..9 {
+    start = before.view(source)
+    for (arrow, down, right) in arrows {
+      next = before.seen_from(source, down, right).first() else continue
+      for target, landing in landings {
+        surprise = judge(start, arrow, landing)
+        if target == next {
+          expect surprise is none
+        } else if after.seen_from(source, down, right).get(1) == target {
+          expect surprise is some(:passes_over(_))
+        }
+
+        if surprise is some(:passes_over(tile)) { expect tile.title == "{next}" }
+      }
+    }
+  }
+}
