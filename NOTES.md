@@ -17,6 +17,8 @@
    explored says so.
 5. If the menu behaves consistently, no shorter route to a title was seen than the one I'm given.
 6. The prototype can't hang the explorer, take over my terminal, or leave processes behind.
+7. An arrow that goes to the tile that I saw next in that direction is never listed as a surprising
+   jump.
 
 ## Other rules
 - Each button is tried twice in each place (`--tries`), and three times as often in a trap. Shallow
@@ -27,9 +29,13 @@
 - A tile stays the same tile for as long as its title stays on the screen from press to press. So
   "Play" can be reached on one page and unreached on another.
 - An unreached tile only counts as a problem if the exploration is complete.
-- A jump is surprising if an arrow loses the highlight, moves it in another direction, or passes over
-  or veers away from the next tile straight ahead. Wrapping to the far end of the same row or column
-  isn't. A move that scrolls its first tile off the screen isn't judged.
+- If several tiles are equally next, as under a wide one, an arrow may go to any of them.
+- A move to any other tile is judged on the screen as it ends up. It's surprising if it goes in another
+  direction, or passes over or veers away from the next tile straight ahead. So is an arrow that loses
+  the highlight. Wrapping to the far end of the same row or column isn't. A move that scrolls its
+  first tile off the screen isn't judged.
+- "And not to" names the tile that was next straight ahead before the press, as it was shown then. If
+  there was none, it names the one that's next afterward.
 - A route avoids presses that failed in recent replays, even if it's then longer. After eight failed
   replays a finding is listed with no route, and after eight failed retraces a place is left untried.
 - The beginning of a replayed route counts as a replay of the places that it passed.

@@ -1,5 +1,6 @@
 // Finds the arrows that send the highlight somewhere that a viewer wouldn't expect.
 import ./atlas { Atlas }
+import ./follow
 import ./remote { Button }
 import ./routes { Leg }
 import ./view { Area, Tile, View }
@@ -7,7 +8,8 @@ import ./view { Area, Tile, View }
 pub type Surprise =
   | vanishes
   | wrong_way
-  | passes_over(Tile)  // This tile was straight ahead, and at least as near.
+  | passes_over(Tile)      // This tile was next straight ahead before the press.
+  | passes_newcomer(Tile)  // No tile was ahead before the press, but this one is next afterward.
 
 pub data Jump { leg: Leg, surprise: Surprise }
 
@@ -31,15 +33,17 @@ fn judge(before: View, button: Button, after: View) -> Surprise? {
   // A tab that stays highlighted throughout has no part in the move.
   [source] = before.focus.filter(tile => not after.focus.has(tile)) else return none
   [target] = after.focus.filter(tile => not before.focus.has(tile)) else return none
+  seen_next = next_ahead(before, button, source.area)
+  if seen_next.any(tile => follow.afterward(tile, before, after) == target) { return none }
+
+  // Any other move is judged on the screen as it ends up.
   origin = try area_afterward(source, before, after)
   if origin == target.area { return none }
 
   from = facing(button, origin)
   to = facing(button, target.area)
   in_line = after.tiles.filter(tile => is_in_line(from, facing(button, tile.area)))
-  next = in_line
-    .filter(tile => is_ahead(facing(button, tile.area), from))
-    .min_by(tile => facing(button, tile.area).left)
+  next = copy next_ahead(after, button, origin).first()
 
   if not is_ahead(to, from) {
     wraps_around = next is none
@@ -51,7 +55,23 @@ fn judge(before: View, button: Button, after: View) -> Surprise? {
   expected = try next
   obvious = facing(button, expected.area)
   is_passed = is_ahead(to, obvious) or (not in_line.has(target) and obvious.left <= to.left)
-  if is_passed { :passes_over(expected) } else { none }
+  if not is_passed { return none }
+  if seen_next.first() is some(seen) { :passes_over(seen) } else { :passes_newcomer(expected) }
+}
+
+// Returns the tiles that are next straight ahead, nearest first. Under a wide tile there are
+// several.
+fn next_ahead(view: View, arrow: Button, origin: Area) -> List<Tile> {
+  from = facing(arrow, origin)
+  ahead = view.tiles
+    .filter(tile => {
+      area = facing(arrow, tile.area)
+      is_in_line(from, area) and is_ahead(area, from)
+    })
+    .sorted_by(tile => facing(arrow, tile.area).left)
+
+  nearest = ahead.first() else return []
+  ahead.filter(tile => not is_ahead(facing(arrow, tile.area), facing(arrow, nearest.area)))
 }
 
 // Returns where a tile is once the screen has scrolled, or none if there's no telling.

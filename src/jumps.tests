@@ -4,6 +4,7 @@ fn verdict(before: Str, button: Button, after: Str) -> Text {
   match judge(drawn(before), button, drawn(after)) {
     none => "fine"
     some(:passes_over(tile)) => "passes {tile.title}"
+    some(:passes_newcomer(tile)) => "passes newcomer {tile.title}"
     some(surprise) => "{surprise}"
   }
 }
@@ -40,6 +41,20 @@ test "a move may pass over the obvious tile, or veer off beside it" {
 test "any tile under a wide one is fine" {
   expect verdict(">[ the big one ]\n [a] [b] [c]", :down, " [ the big one ]\n [a] [b]>[c]")
     == "fine"
+}
+
+test "any tile that was under a wide one is fine, wherever it ends up" {
+  before = ">[ the big one ]\n [a] [b] [c] [d] [e] [f]"
+  expect verdict(before, :down, " [x] [y] [z] [ the big one ]\n [a] [b]>[c] [d] [e] [f]") == "fine"
+}
+
+test "the tile that was passed over may have scrolled away, or only just appeared" {
+  expect verdict(">[a]\n [b] [c] [d]", :down, " [a]\n [c]>[d]") == "passes b"
+  expect verdict(" [a]>[b]", :right, " [b] [c]>[d]") == "passes newcomer c"
+}
+
+test "a namesake of the next tile isn't that tile" {
+  expect verdict(">[a] [all] [b] [all]", :right, " [a] [all] [b]>[all]") == "passes all"
 }
 
 test "a scrolling row is judged as it ends up" {

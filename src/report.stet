@@ -110,12 +110,14 @@ fn trap_entries(survey: Survey) -> List<Entry> {
 
 fn jump_entries(survey: Survey) -> List<Entry> {
   survey.findings.jumps.map(jump => {
+    before = survey.map.places[jump.leg.from].view
     after = survey.map.places[jump.leg.to].view
     target = after.focus.map(tile => tile_name(after, tile)).join(" ")
     what_happens = match jump.surprise {
       :vanishes => "the highlight disappears"
       :wrong_way => "goes to {target}, which isn't that way"
-      :passes_over(tile) => "goes to {target}, and not to {tile_name(after, tile)}"
+      :passes_over(tile) => "goes to {target}, and not to {tile_name(before, tile)}"
+      :passes_newcomer(tile) => "goes to {target}, and not to {tile_name(after, tile)}"
     }
 
     button_entry(

@@ -1,10 +1,7 @@
 // Finds the tiles that were shown but never highlighted.
-//
-// Neither a title nor a position identifies a tile: each film's page has its own "Play", and rows
-// scroll. So a tile is followed as a viewer would follow it. It's the same tile for as long as its
-// title stays on the screen from one press to the next.
 import graph
 import ./atlas { Atlas, PlaceId }
+import ./follow
 import ./routes
 import ./view { Tile }
 
@@ -23,11 +20,8 @@ pub fn find(map: Atlas) -> List<Unreached> {
   for leg in routes.all_legs(map) {
     before = map.places[leg.from].view
     after = map.places[leg.to].view
-    for index, tile in before.tiles {
-      other = after.find_like(tile) else continue
-      if before.find_like(after.tiles[other]) == index {
-        _ = same_tile.union(offsets[leg.from] + index, offsets[leg.to] + other)
-      }
+    for index, other in follow.matches(before, after) {
+      _ = same_tile.union(offsets[leg.from] + index, offsets[leg.to] + other)
     }
   }
 

@@ -28,13 +28,3 @@ pub data View {
 pub fn View.is_blank(self) -> Bool { @lines.is_empty() }
 
 pub fn View.shows(self, text: Str) -> Bool { @lines.any(line => line.contains(text)) }
-
-// Returns the index of the tile that has this one's title and is nearest to where it was.
-pub fn View.find_like(self, tile: Tile) -> Int? {
-  namesakes =
-    List.filled_by(@tiles.size, index => index).filter(index => @tiles[index].title == tile.title)
-  namesakes.min_by(index => {
-    area = @tiles[index].area
-    (area.top - tile.area.top).abs() + (area.left - tile.area.left).abs()
-  })
-}
