@@ -69,6 +69,10 @@ test "a move straight down is fine, though the row that it leaves scrolls back" 
   expect verdict(before, :down, " [A] [B] [C]\n>[E] [F] [G]") == "passes F"
 }
 
+test "a skip is seen though the highlight adds to a tile's text" {
+  expect verdict(">[* a] [b] [c]", :right, " [a] [b]>[* c]") == "passes b"
+}
+
 test "a plain list has directions too" {
   expect verdict("> One\n  Two", :down, "  One\n> Two") == "fine"
   expect verdict("> One\n  Two", :right, "  One\n> Two") == "wrong_way"

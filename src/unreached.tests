@@ -19,6 +19,15 @@ test "a tile that scrolls under the highlight was reached" {
   expect after_tour([">[a] [b] [c]", ">[b] [c] [d]", ">[c] [d]"]) == [("d", [1, 2])]
 }
 
+test "a tile whose text grows under the highlight was reached" {
+  screens: List<Text> = [
+    ">[Heat] [The Lord…] [Up]",
+    " [Heat]>[The Lord of the Rings] [Up]",
+    " [Heat] [The Lord…]>[Up]",
+  ]
+  expect after_tour(screens) == []
+}
+
 test "the tiles behind a dialog aren't held against it" {
   expect after_tour([">[a] [b]", " [a]>[b]", " [a] [b]\n>[ok]"]) == []
 }

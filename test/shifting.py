@@ -32,6 +32,47 @@ while True:
         row, scroll = 0, 0
 """
 
+# The highlighted tile shows its whole title, or with "mark", a > before it.
+STRIP = r"""
+import os, sys, tty
+NAMES = ["Heat", "The Lord of the Rings", "Up"]
+at, step = 0, 2 if "skip" in sys.argv else 1
+tty.setraw(0)
+while True:
+    out = "\033[H\033[2JHome\r\n"
+    for i, name in enumerate(NAMES):
+        if "scroll" in sys.argv and i < at: continue
+        if "mark" in sys.argv: name = ("> " if i == at else "  ") + name
+        elif i != at and len(name) > 8: name = name[:8] + "\u2026"
+        out += f"\033[{7 * (i == at)}m[ {name} ]\033[m "
+    os.write(1, out.encode())
+    key = os.read(0, 16)
+    at = max(0, min(2, at + step * ((key == b"\033[C") - (key == b"\033[D"))))
+"""
+
+# Select opens a page whose tile has the title of one at home in its own.
+PAGE = r"""
+import os, tty
+screen = HOME = b"Home\r\n\033[7m[ Featured ]\033[m [ Alien ]"
+tty.setraw(0)
+while True:
+    os.write(1, b"\033[H\033[2J" + screen)
+    key = os.read(0, 16)
+    if key == b"\r": screen = b"Featured film\r\n\033[7m[ Play Alien ]\033[m"
+    if key == b"\033": screen = HOME
+"""
+
+SOUND_STRIP = """\
+Found 3 places with 38 presses of a budget of 5,000. Replaying the routes took 2 presses.
+Every button was tried at least 2 times in every place.
+No problems were found.
+
+Fewest presses found for each title (3)
+  0  Heat                   (the start)
+  1  The Lord of the Rings  right
+  2  Up                     right x2
+"""
+
 # Each case is a prototype, its arguments, the exit code and the report.
 CASES = [
     (ROWS, [], 0, """\
@@ -68,6 +109,48 @@ Fewest presses found for each title (8)
   3  D  right x3
   3  G  down, right x2
   4  H  down, right x3
+"""),
+    (STRIP, [], 0, SOUND_STRIP),
+    (STRIP, ["scroll"], 0, SOUND_STRIP),
+    (STRIP, ["mark"], 0, """\
+Found 3 places with 38 presses of a budget of 5,000. Replaying the routes took 2 presses.
+Every button was tried at least 2 times in every place.
+No problems were found.
+
+Fewest presses found for each title (3)
+  0  > Heat                   (the start)
+  1  > The Lord of the Rings  right
+  2  > Up                     right x2
+"""),
+    (STRIP, ["mark", "skip"], 1, """\
+Found 2 places with 25 presses of a budget of 5,000. Replaying the routes took 1 press.
+Every button was tried at least 2 times in every place.
+
+Tiles never reached (1)
+  [The Lord of the Rings], shown at #0 [> Heat] on "Home"
+    route: (the start)
+
+Surprising jumps (2)
+  right at #0 [> Heat] on "Home": goes to [> Up], and not to [The Lord of the Rings]
+    route: (the start)
+  left at #1 [> Up] on "Home": goes to [> Heat], and not to [The Lord of the Rings]
+    route: right
+
+Fewest presses found for each title (2)
+  0  > Heat  (the start)
+  1  > Up    right
+"""),
+    (PAGE, [], 1, """\
+Found 2 places with 24 presses of a budget of 5,000. Replaying the routes took 1 press.
+Every button was tried at least 2 times in every place.
+
+Tiles never reached (1)
+  [Alien], shown at #0 [Featured] on "Home"
+    route: (the start)
+
+Fewest presses found for each title (2)
+  0  Featured    (the start)
+  1  Play Alien  select
 """),
 ]
 
