@@ -48,6 +48,30 @@ the same screen, so if it saves anything, start it through a script that resets 
 look the same are one place, and a button that tells them apart is reported as unreliable. In a plain
 list, with no brackets or boxes, the highlighted text is the title, and unreached tiles can't be seen.
 
+## Which tile is which
+
+Unreached tiles and surprising jumps both follow tiles from one press to the next, by one rule.
+
+1. Tiles with equal titles are matched first, the nearest if there are several.
+2. After an arrow, a tile that has just gained the highlight and has no match is the same tile as an
+   unmatched, unhighlighted one from before whose title is part of its own. So `[ The Lord… ]` may
+   become `[ The Lord of the Rings ]`, and `[ Heat ]` may become `[ > Heat ]`. A closing `…` or `...`
+   is left off the shorter title, with any spaces before it, and what remains can't be empty. Case
+   matters. If several fit, the nearest is taken.
+3. The same goes in reverse for the tile that has just lost the highlight.
+
+Select and back match only equal titles, since they usually open another page.
+
+The screen can't always settle which tile is which, so the rule has a limit in each direction.
+
+- **It can miss a tile,** which may then be listed as never reached, or give a false jump. That happens
+  if the short title isn't part of the long one, as with `[ LOTR ]` or `[ The…Rings ]`, or if select or
+  back changes it, as when a dialog takes the highlight and `[ > Heat ]` becomes `[ Heat ]`.
+- **It can take one tile for another,** which may hide a problem or give a false one. If a skipped
+  `[ Alien ]` scrolls away just as `[ Aliens ]` appears with the highlight, it counts as reached. Tiles
+  with equal titles can be mixed up when they move or when the highlight changes one of them, and so
+  can two that are both cut to `[ The Lord… ]`.
+
 ## What's proved
 
 - **Traps.** On the map that was recorded, a place is found to be a trap exactly when every button
@@ -67,7 +91,8 @@ list, with no brackets or boxes, the highlighted text is the title, and unreache
   says when it's incomplete.
 - That routes are shortest, and that exploring finds every place. Both are compared with a simple
   model on generated menus.
-- Unreached tiles and surprising jumps.
+- Following tiles, unreached tiles and surprising jumps. They're tried on generated rows that move,
+  and on titles that change with the highlight.
 - With real prototypes, in test/: slow answers, floods of output, escape sequences, crashes, and that
   no process is left behind, even if the explorer is killed.
 

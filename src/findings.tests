@@ -15,7 +15,7 @@ fn Style.shown(self, title: Str, is_lit: Bool) -> Text {
 
   match self {
     :cut | :cut_and_marked if title.size > 5 => "{title.first_bytes(4)}…"
-    :cut_with_dots if title.size > 5 => "{title.first_bytes(4)} ..."
+    :cut_with_dots if title.size > 5 => "{title.first_bytes(4).trim_end()} ..."
     else => title
   }
 }

@@ -34,10 +34,10 @@ fn judge(before: View, button: Button, after: View) -> Surprise? {
   [source] = before.focus.filter(tile => not after.focus.has(tile)) else return none
   [target] = after.focus.filter(tile => not before.focus.has(tile)) else return none
   seen_next = next_ahead(before, button, source.area)
-  if seen_next.any(tile => follow.afterward(tile, before, after) == target) { return none }
+  if seen_next.any(tile => follow.afterward(tile, before, button, after) == target) { return none }
 
   // Any other move is judged on the screen as it ends up.
-  origin = try area_afterward(source, before, after)
+  origin = try area_afterward(source, before, button, after)
   if origin == target.area { return none }
 
   from = facing(button, origin)
@@ -75,11 +75,12 @@ fn next_ahead(view: View, arrow: Button, origin: Area) -> List<Tile> {
 }
 
 // Returns where a tile is once the screen has scrolled, or none if there's no telling.
-fn area_afterward(tile: Tile, before: View, after: View) -> Area? {
+fn area_afterward(tile: Tile, before: View, button: Button, after: View) -> Area? {
   if before.lines == after.lines or after.tiles.has(tile) { return tile.area }
-  if before.tiles.count(other => other.title == tile.title) != 1 { return none }
-  [moved] = after.tiles.filter(other => other.title == tile.title) else return none
-  moved.area
+  moved = try follow.afterward(tile, before, button, after)
+  has_namesake = before.tiles.count(other => other.title == tile.title) > 1
+    or after.tiles.count(other => other.title == tile.title) > 1
+  if moved.title == tile.title and has_namesake { none } else { moved.area }
 }
 
 // Turns the screen so that the arrow points to the right.

@@ -73,6 +73,15 @@ test "a skip is seen though the highlight adds to a tile's text" {
   expect verdict(">[* a] [b] [c]", :right, " [a] [b]>[* c]") == "passes b"
 }
 
+test "a move straight down is fine, though the tiles change their widths" {
+  before = " [a]>[The Fall of Rome] [b]\n [c] [d] [Ver…] [e]"
+  expect verdict(before, :down, " [a] [The…] [b]\n [c] [d]    >[Vertigo] [e]") == "fine"
+}
+
+test "a move isn't judged if its first tile has moved and has a namesake" {
+  expect verdict(" [x]>[a] [b] [c]\n [a]", :right, " [a] [b]>[c]\n\n\n\n\n\n [a]") == "fine"
+}
+
 test "a plain list has directions too" {
   expect verdict("> One\n  Two", :down, "  One\n> Two") == "fine"
   expect verdict("> One\n  Two", :right, "  One\n> Two") == "wrong_way"

@@ -20,7 +20,7 @@ pub fn find(map: Atlas) -> List<Unreached> {
   for leg in routes.all_legs(map) {
     before = map.places[leg.from].view
     after = map.places[leg.to].view
-    for index, other in follow.matches(before, after) {
+    for index, other in follow.matches(before, leg.button, after) {
       _ = same_tile.union(offsets[leg.from] + index, offsets[leg.to] + other)
     }
   }
