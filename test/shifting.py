@@ -62,6 +62,19 @@ while True:
     if key == b"\033": screen = HOME
 """
 
+# Down passes over B, which scrolls away. Right passes over E, which only then appears.
+DETOURS = r"""
+import os, tty
+SCREENS = ["<[ A ]>\r\n[ B ] [ C ] [ D ]", "[ A ]\r\n[ C ] <[ D ]>", "[ A ]\r\n[ D ] [ E ] <[ F ]>"]
+MOVES = {(0, b"\033[B"): 1, (1, b"\033[C"): 2, (2, b"\033[A"): 0}
+at = 0
+tty.setraw(0)
+while True:
+    screen = SCREENS[at].replace("<", "\033[7m").replace(">", "\033[m")
+    os.write(1, ("\033[H\033[2JHome\r\n" + screen).encode())
+    at = MOVES.get((at, os.read(0, 16)), at)
+"""
+
 SOUND_STRIP = """\
 Found 3 places with 38 presses of a budget of 5,000. Replaying the routes took 2 presses.
 Every button was tried at least 2 times in every place.
@@ -151,6 +164,29 @@ Tiles never reached (1)
 Fewest presses found for each title (2)
   0  Featured    (the start)
   1  Play Alien  select
+"""),
+    (DETOURS, [], 1, """\
+Found 3 places with 38 presses of a budget of 5,000. Replaying the routes took 2 presses.
+Every button was tried at least 2 times in every place.
+
+Tiles never reached (3)
+  [B], shown at #0 [A] on "Home"
+    route: (the start)
+  [C], shown at #0 [A] on "Home"
+    route: (the start)
+  [E], shown at #2 [F] on "Home"
+    route: down, right
+
+Surprising jumps (2)
+  down at #0 [A] on "Home": goes to [D], and not to [B]
+    route: (the start)
+  right at #1 [D] on "Home": goes to [F], and not to [E]
+    route: down
+
+Fewest presses found for each title (3)
+  0  A  (the start)
+  1  D  down
+  2  F  down, right
 """),
 ]
 
