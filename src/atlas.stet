@@ -14,7 +14,7 @@ pub type Outcome = place(PlaceId) | ended(Ending) | restless
 pub type Move {
   pub readonly tries: Size = 0,
   pub readonly outcomes: List<Outcome> = [],
-  history: ProofOnly<List<Outcome>> = proof_only([]),
+  pub readonly history: ProofOnly<List<Outcome>> = proof_only([]),
 }
   // `outcomes` has what the presses in `history` gave, each once.
   claim @tries == @history.size
@@ -54,26 +54,62 @@ pub fn Place.move(self, button: Button) -> read Move { @moves[Int(button)] }
 pub type Atlas { pub readonly places: List<Place>, ids: Map<View, PlaceId> } where places.size > 0
   claim every view, id in @ids { id < @places.size and @places[id].view == view }
 
+  // No screen is two places.
+  claim every id, place in @places { @ids.get(place.view) == id }
+
 pub fn Atlas.new(first: View) -> Atlas {
+  claim result.places.size == 1 and result.places[start].view == first
+  claim every button: Button { result.places[start].move(button).tries == 0 }
+
   Atlas { places: [Place.new(first, 0)], ids: Map.of_pairs([(first, start)]) }
+}
+
+pub spec fn Atlas.is_view_of(self, id: PlaceId, view: View) -> Bool {
+  id < @places.size and @places[id].view == view
+}
+
+// Whether this is how the map writes down a sight. A screen is always the place that has its view.
+pub spec fn Atlas.is_outcome_of(self, sight: Sight, outcome: Outcome) -> Bool {
+  match sight {
+    :shows(view) => outcome is :place(id) and @is_view_of(id, view)
+    :ended(ending) => outcome == :ended(ending)
+    :restless => outcome is :restless
+  }
+}
+
+// Whether each place of an earlier map still has its number.
+pub spec fn Atlas.keeps_places(self, earlier: Atlas) -> Bool {
+  @places.size >= earlier.places.size
+    and every id, place in earlier.places { @places[id].view == place.view }
+}
+
+// Whether this is an earlier map with one more press, in its own move's history and in no other.
+pub spec fn Atlas.adds_press(
+  self,
+  earlier: Atlas,
+  from: PlaceId,
+  button: Button,
+  outcome: Outcome,
+) -> Bool {
+  @keeps_places(earlier)
+    and (every id, place in earlier.places {
+      every other: Button {
+        @places[id].move(other).history
+          == place.move(other).history + if id == from and other == button { [outcome] } else { [] }
+      }
+    })
+    // The only place that can be new is the one that the press led to, and nothing is tried there.
+    and every id in earlier.places.size..@places.size {
+      outcome == :place(id) and every other: Button { @places[id].move(other).tries == 0 }
+    }
 }
 
 // Notes what was seen after a press, and adds the place if it's new.
 pub fn Atlas.record(edit self, from: PlaceId, button: Button, sight: Sight) -> Outcome {
   require from < @places.size
 
-  claim @places.size >= old @places.size
-  claim every id in 0..old @places.size { @places[id].view == (old @places)[id].view }
-  claim if result is :place(id) { id < @places.size and sight == :shows(@places[id].view) }
-
-  // The press is added to its own move's history, and to no other.
-  claim every id in 0..old @places.size {
-    every other: Button {
-      @places[id].move(other).history
-        == (old @places)[id].move(other).history
-          + if id == from and other == button { [result] } else { [] }
-    }
-  }
+  claim @is_outcome_of(sight, result)
+  claim @adds_press(old self, from, button, result)
 
   outcome: Outcome = match sight {
     :shows(view) => :place(@identify(view, @places[from].depth + 1))

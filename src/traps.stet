@@ -7,6 +7,12 @@ pub fn homes(places: [Place], home_text: Str?) -> List<Bool> {
   claim result.size == places.size
   claim places.is_empty() or result[atlas.start]
 
+  // Any other place has to show the text, since a false home would hide the traps that lead to it.
+  claim every id in 1..places.size {
+    result[id]
+      == (home_text is some(text) and any line in places[id].view.lines { line.contains(text) })
+  }
+
   List.filled_by(places.size, id => {
     id == atlas.start or (home_text is some(text) and places[id].view.shows(text))
   })

@@ -38,3 +38,10 @@ test "quitting is no way home, but a restless screen may be" {
   expect traps_among_three(stuck([1, 2], 2) + [Press { ..quit, to: :restless }])
     == [false, false, false]
 }
+
+test "only the start and the screens that show the text are home" {
+  places = sketch(2, []).places
+  expect homes(places, none) == [true, false, false]
+  expect homes(places, "Room 2") == [true, false, true]
+  expect homes(places, "room 2") == [true, false, false]
+}
