@@ -21,7 +21,15 @@ pub type Session {
   doubts: Doubts = Doubts.new(),
 }
 
-pub fn Session.begin() -> Session { Session { map: Atlas.new(first_view()) } }
+pub fn Session.begin() -> Session {
+  claim if succeeds {
+    last Prototype.restart returned :saw(:shows(view)) and result.map.is_view_of(atlas.start, view)
+  }
+
+  claim if succeeds { result.here == atlas.start and result.map.places.size == 1 }
+
+  Session { map: Atlas.new(first_view()) }
+}
 
 fn first_view() -> View {
   sight = match Prototype.restart() {
@@ -40,8 +48,11 @@ fn first_view() -> View {
 // If a fresh start doesn't always show the same place, no route means anything.
 pub fn Session.restart(edit self) {
   claim if succeeds {
-    last Prototype.restart returned :saw(:shows(view)) and is_view_of(@map, atlas.start, view)
+    last Prototype.restart returned :saw(:shows(view)) and @map.is_view_of(atlas.start, view)
   }
+
+  claim @here == if succeeds { atlas.start } else { none }
+  claim identical(@map, old @map)
 
   @here = none
   @starts += 1
@@ -52,6 +63,23 @@ pub fn Session.restart(edit self) {
 }
 
 pub fn Session.press(edit self, button: Button) -> Outcome {
+  // Just this button is sent, and what follows is recorded for it in the place where it was
+  // pressed.
+  claim before Prototype.press(sent) { sent == button }
+  claim Prototype.press.calls.size == 1 and Prototype.restart never called
+  claim if succeeds {
+    last Prototype.press returned :saw(sight) and @map.is_outcome_of(sight, result)
+  }
+
+  claim if succeeds {
+    old @here is some(from) and @map.adds_press(old @map, from, button, result)
+  }
+
+  // The next press is recorded in the place that this one showed.
+  claim if succeeds {
+    @here == if result is :place(id) { id } else { none }
+  }
+
   from = @here else panic("a press follows a start, or a press that led to a place")
   @presses += 1
   sight = match Prototype.press(button) {
@@ -87,7 +115,7 @@ pub fn Session.retrace(edit self, route: [Leg]) -> Bool {
     Prototype.press.calls.size == route.size and every step in 0..route.size {
       Prototype.press.calls[step].args.button == route[step].button
         and Prototype.press.calls[step].result is :saw(:shows(view))
-        and is_view_of(@map, route[step].to, view)
+        and @map.is_view_of(route[step].to, view)
     }
   }
 
@@ -97,7 +125,7 @@ pub fn Session.retrace(edit self, route: [Leg]) -> Bool {
     invariant every step in 0..done {
       Prototype.press.calls[step].args.button == route[step].button
         and Prototype.press.calls[step].result is :saw(:shows(view))
-        and is_view_of(@map, route[step].to, view)
+        and @map.is_view_of(route[step].to, view)
     }
 
     outcome = @press(leg.button)
@@ -106,10 +134,6 @@ pub fn Session.retrace(edit self, route: [Leg]) -> Bool {
   }
 
   true
-}
-
-spec fn is_view_of(map: Atlas, id: PlaceId, view: View) -> Bool {
-  id < map.places.size and map.places[id].view == view
 }
 
 // A route that has been pressed from a fresh start. Each one is a result of `replay`, or the
@@ -140,7 +164,7 @@ pub fn Session.replay(edit self, route: [Leg]) -> Replayed? {
   claim if succeeds and result is some(replayed) {
     every step in 0..replayed.legs.size {
       Prototype.press.calls[step].result is :saw(:shows(view))
-        and is_view_of(@map, replayed.legs[step].to, view)
+        and @map.is_view_of(replayed.legs[step].to, view)
     }
   }
 

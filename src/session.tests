@@ -42,3 +42,12 @@ test "there's no session without a first screen" {
   Prototype.restart.answer_next(:saw(:shows(View { ..room_view(0), lines: [] })))
   expect Session.begin() fails Failure.blank_at_start
 }
+
+test "a press that gets no answer is a failure, and isn't put on the map" {
+  var session = Session.begin()
+  Prototype.press.answer_next(:broken("gone"))
+  expect session.press(:right) fails Failure.broken("gone")
+  Prototype.press.answer_next(each(:timed_out, :canceled, :malformed))
+  expect session.press(:right) fails Failure.interrupted
+  expect session.map.places[0].move(:right).tries == 0
+}

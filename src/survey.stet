@@ -2,6 +2,7 @@
 import ./atlas { Atlas, PlaceId }
 import ./explorer { Explorer, Tries }
 import ./findings { Findings }
+import ./remote { Prototype }
 import ./session { Replayed, Session }
 
 pub data Plan { budget: Size = 5000, tries: Tries = 2, home_text: Text? = none }
@@ -21,6 +22,9 @@ pub type Survey {
 }
 
 pub fn run(plan: Plan) -> Survey {
+  // Nothing presses or restarts behind the session's back, which would put the map out of step.
+  claim never uses Prototype except [Session.begin, Session.restart, Session.press]
+
   var session = Session.begin(), replays = Replays { shortest: Map() }
   var searcher = Explorer.new(plan.budget, plan.tries, plan.home_text)
 
