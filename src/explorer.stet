@@ -48,6 +48,15 @@ pub fn Explorer.explore(edit self, edit session: Session) {
     Prototype.press.calls.size == old @budget_left - @budget_left
   }
 
+  claim if succeeds {
+    session.presses == old session.presses + Prototype.press.calls.size
+  }
+
+  claim session.replaying_presses == old session.replaying_presses
+
+  // It stays within the budget even if the prototype breaks down partway.
+  claim Prototype.press.calls.size <= old @budget_left
+
   while @budget_left > 0 {
     goals = @next_goals(session.map.places)
     if goals.is_empty() { return }

@@ -17,6 +17,7 @@ pub type Session {
   pub readonly map: Atlas,
   pub readonly here: PlaceId? = atlas.start,  // This is none if only a restart can go on.
   pub readonly presses: Size = 0,
+  pub readonly replaying_presses: Size = 0,  // How many of those `replay` made.
   pub readonly starts: Size = 1,
   doubts: Doubts = Doubts.new(),
 }
@@ -168,5 +169,14 @@ pub fn Session.replay(edit self, route: [Leg]) -> Replayed? {
     }
   }
 
-  if @retrace(route) { Replayed { legs: route } } else { none }
+  claim if succeeds {
+    @replaying_presses == old @replaying_presses + Prototype.press.calls.size
+  }
+
+  claim if succeeds { @presses == old @presses + Prototype.press.calls.size }
+
+  presses_before = @presses
+  is_on_track = @retrace(route)
+  @replaying_presses += @presses - presses_before
+  if is_on_track { Replayed { legs: route } } else { none }
 }

@@ -25,6 +25,12 @@ pub fn run(plan: Plan) -> Survey {
   // Nothing presses or restarts behind the session's back, which would put the map out of step.
   claim never uses Prototype except [Session.begin, Session.restart, Session.press]
 
+  // All the rounds share one budget, and only replays come on top of it.
+  claim if succeeds { 0 <= result.exploring_presses <= plan.budget }
+  claim if succeeds {
+    Prototype.press.calls.size == result.exploring_presses + result.replaying_presses
+  }
+
   var session = Session.begin(), replays = Replays { shortest: Map() }
   var searcher = Explorer.new(plan.budget, plan.tries, plan.home_text)
 
@@ -32,23 +38,31 @@ pub fn run(plan: Plan) -> Survey {
   session.restart()
 
   for _ in 0..max_rounds {
+    invariant session.presses == Prototype.press.calls.size
+    invariant session.presses - session.replaying_presses == plan.budget - searcher.budget_left
+
     searcher.explore(edit session)
     known = outcome_count(session.map)
 
     // The farthest go first, since the way to them often passes the others.
     var goals = findings.of(session.map, plan.home_text, plan.tries).goals()
     goals.sort_by(goal => -session.map.places[goal[0]].depth)
-    for goal in goals { replays.confirm(edit session, goal) }
+    for goal in goals {
+      invariant session.presses == Prototype.press.calls.size
+      invariant session.presses - session.replaying_presses == plan.budget - searcher.budget_left
+
+      replays.confirm(edit session, goal)
+    }
+
     if outcome_count(session.map) == known { break }
   }
 
-  exploring_presses = plan.budget - searcher.budget_left
   Survey {
     plan,
     map: session.map,
     findings: findings.of(session.map, plan.home_text, plan.tries),
-    exploring_presses,
-    replaying_presses: session.presses - exploring_presses,
+    exploring_presses: session.presses - session.replaying_presses,
+    replaying_presses: session.replaying_presses,
     starts: session.starts,
     replays,
   }
@@ -70,6 +84,11 @@ fn Replays.best(self, goal: [PlaceId]) -> Replayed? {
 
 // Replays the best route to a goal, unless one that's as short has been replayed already.
 fn Replays.confirm(edit self, edit session: Session, goal: [PlaceId]) {
+  claim if succeeds {
+    session.presses == old session.presses + Prototype.press.calls.size
+      and session.replaying_presses == old session.replaying_presses + Prototype.press.calls.size
+  }
+
   places = Set.of(goal)
   for _ in 0..explorer.max_attempts {
     route = session.plan(id => places.has(id))

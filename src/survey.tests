@@ -113,3 +113,16 @@ test "a splash screen makes the whole menu a trap, unless the user says what hom
 test "one replay confirms all the titles along a list" {
   expect surveyed(grid(30, 1)).replaying_presses == 29
 }
+
+test "a round that follows a surprising replay gets no new budget" {
+  // The menu changes just as the replays begin, and shows a room that exploring never saw.
+  states = [state(0, [(:down, 1)]), state(1, [(:up, 0)]), state(2, [])]
+  budget = surveyed(states).exploring_presses
+  Prototype.press_count = 0
+  Prototype.rewiring = (budget, [state(0, [(:down, 2)]), states[1], states[2]])
+
+  survey = surveyed(states, Plan { budget: budget + 3 })
+  expect survey.map.places.size == 3 and not survey.findings.is_complete()
+  expect survey.exploring_presses == budget + 3
+  expect Prototype.press_count == budget + 3 + survey.replaying_presses
+}
