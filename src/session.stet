@@ -21,6 +21,9 @@ pub type Session {
   pub readonly starts: Size = 1,
   doubts: Doubts = Doubts.new(),
 }
+  // A place keeps its number, so a route that was replayed goes on naming the screens that it
+  // showed.
+  claim every method { @map.keeps_places(old @map) }
 
 pub fn Session.begin() -> Session {
   claim if succeeds {
@@ -139,15 +142,28 @@ pub fn Session.retrace(edit self, route: [Leg]) -> Bool {
 
 // A route that has been pressed from a fresh start. Each one is a result of `replay`, or the
 // beginning of one.
-pub type Replayed { legs: List<Leg> }
+pub type Replayed { pub readonly legs: List<Leg> }
 
 pub fn Replayed.buttons(self) -> List<Button> { @legs.map(leg => leg.button) }
 
 pub fn Replayed.size(self) -> Size { @legs.size }
 
-pub fn Replayed.beginning(self, size: Size) -> Replayed { Replayed { legs: @legs[..size] } }
+pub fn Replayed.beginning(self, size: Size) -> Replayed {
+  claim result.legs.size == size and result.legs.is_prefix_of(@legs)
 
-pub fn Replayed.destination(self) -> PlaceId { routes.end_of(@legs, atlas.start) }
+  Replayed { legs: @legs[..size] }
+}
+
+pub fn Replayed.destination(self) -> PlaceId {
+  claim result == @place_after(@legs.size)
+
+  routes.end_of(@legs, atlas.start)
+}
+
+// The place that the prototype showed after this many presses.
+pub spec fn Replayed.place_after(self, presses: Int) -> PlaceId {
+  if 0 < presses <= @legs.size { @legs[presses - 1].to } else { atlas.start }
+}
 
 pub fn Replayed.is_reliable(self, map: Atlas) -> Bool {
   not @legs.any(leg => routes.is_unreliable(map, leg))
@@ -159,6 +175,13 @@ pub fn Session.replay(edit self, route: [Leg]) -> Replayed? {
   claim if succeeds and result is some(replayed) {
     Prototype.restart.calls.size == 1
       and Prototype.press.calls.map(call => call.args.button) == replayed.buttons()
+  }
+
+  claim if succeeds and result is some(replayed) { replayed.legs == route }
+
+  // The start showed the first screen.
+  claim if succeeds {
+    last Prototype.restart returned :saw(:shows(view)) and @map.is_view_of(atlas.start, view)
   }
 
   // After each press, the prototype showed the place that the route says it does.

@@ -26,9 +26,14 @@ pub fn run(plan: Plan) -> Survey {
   claim never uses Prototype except [Session.begin, Session.restart, Session.press]
 
   // All the rounds share one budget, and only replays come on top of it.
-  claim if succeeds { 0 <= result.exploring_presses <= plan.budget }
   claim if succeeds {
     Prototype.press.calls.size == result.exploring_presses + result.replaying_presses
+      and 0 <= result.exploring_presses <= plan.budget
+  }
+
+  // Every route that's kept is the beginning of one that this run replayed.
+  claim if succeeds {
+    every _, route in result.replays.shortest { was_replayed(route) }
   }
 
   var session = Session.begin(), replays = Replays { shortest: Map() }
@@ -40,6 +45,8 @@ pub fn run(plan: Plan) -> Survey {
   for _ in 0..max_rounds {
     invariant session.presses == Prototype.press.calls.size
     invariant session.presses - session.replaying_presses == plan.budget - searcher.budget_left
+    invariant searcher.budget_left <= plan.budget
+    invariant every _, route in replays.shortest { was_replayed(route) }
 
     searcher.explore(edit session)
     known = outcome_count(session.map)
@@ -50,6 +57,7 @@ pub fn run(plan: Plan) -> Survey {
     for goal in goals {
       invariant session.presses == Prototype.press.calls.size
       invariant session.presses - session.replaying_presses == plan.budget - searcher.budget_left
+      invariant every _, route in replays.shortest { was_replayed(route) }
 
       replays.confirm(edit session, goal)
     }
@@ -68,14 +76,37 @@ pub fn run(plan: Plan) -> Survey {
   }
 }
 
+spec fn was_replayed(route: Replayed) -> Bool {
+  any Session.replay returned outcome {
+    outcome is some(whole) and route.legs.is_prefix_of(whole.legs)
+  }
+}
+
 fn outcome_count(map: Atlas) -> Int {
   map.places.sum(place => place.moves.sum(move => move.outcomes.size))
 }
 
 // Returns the shortest route to any of these places that a replay has confirmed.
-pub fn Survey.route_to(self, goal: [PlaceId]) -> Replayed? { @replays.best(goal) }
+pub fn Survey.route_to(self, goal: [PlaceId]) -> Replayed? {
+  claim if result is some(route) {
+    goal.has(route.destination()) and @replays.shortest.get(route.destination()) == route
+  }
+
+  claim every id in goal {
+    if @replays.shortest.get(id) is some(other) {
+      result is some(route) and route.size() <= other.size()
+    }
+  }
+
+  @replays.best(goal)
+}
 
 type Replays { shortest: Map<PlaceId, Replayed> }
+  claim every id, route in @shortest { route.place_after(route.legs.size) == id }
+
+spec fn Replays.reaches(self, id: PlaceId, presses: Int) -> Bool {
+  @shortest.get(id) is some(route) and route.legs.size <= presses
+}
 
 fn Replays.best(self, goal: [PlaceId]) -> Replayed? {
   found: List<Replayed> = goal.filter_map(id => copy @shortest.get(id))
@@ -89,6 +120,8 @@ fn Replays.confirm(edit self, edit session: Session, goal: [PlaceId]) {
       and session.replaying_presses == old session.replaying_presses + Prototype.press.calls.size
   }
 
+  claim every id, route in @shortest { (old @shortest).get(id) == route or was_replayed(route) }
+
   places = Set.of(goal)
   for _ in 0..explorer.max_attempts {
     route = session.plan(id => places.has(id))
@@ -98,6 +131,15 @@ fn Replays.confirm(edit self, edit session: Session, goal: [PlaceId]) {
 }
 
 fn Replays.keep(edit self, replayed: Replayed) {
+  claim every id, route in @shortest {
+    (old @shortest).get(id) == route or route.legs.is_prefix_of(replayed.legs)
+  }
+
+  // Each place that the replay passed has a route that's at least as short, and no route gets
+  // longer.
+  claim every size in 0..=replayed.legs.size { @reaches(replayed.place_after(size), size) }
+  claim every id, route in old @shortest { @reaches(id, route.legs.size) }
+
   for size in 0..=replayed.size() {
     route = replayed.beginning(size)
     if @shortest.get(route.destination()) is some(known) and known.size() <= size { continue }

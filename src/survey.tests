@@ -1,7 +1,7 @@
 import ./fake_menu { FakeMenu, State, Wire, distances, grid, state, step, wired }
 import ./findings { ButtonAt, Crash }
 import ./remote { Button, Prototype }
-import ./sketch { room_view }
+import ./sketch { Room, room_view }
 
 with Prototype = FakeMenu {}
 
@@ -125,4 +125,29 @@ test "a round that follows a surprising replay gets no new budget" {
   expect survey.map.places.size == 3 and not survey.findings.is_complete()
   expect survey.exploring_presses == budget + 3
   expect Prototype.press_count == budget + 3 + survey.replaying_presses
+}
+
+// Returns the fewest of the map's presses that lead from the start to each place.
+fn seen_distances(map: Atlas) -> Map<Int, Int> {
+  seen = List.filled_by(map.places.size, id => {
+    var next = Map<Button, Int?>()
+    for button in Button.all {
+      if map.places[id].move(button).outcomes is [:place(to)] { next[button] = to }
+    }
+
+    State { room: id, next }
+  })
+
+  distances(seen, atlas.start)
+}
+
+test "whatever the budget, no shorter route to any of several places was seen" (
+  wires: List<Wire>,
+  budget: u8,
+  rooms: List<Room>,
+) {
+  survey = surveyed(wired(wires, index => index), Plan { budget: budget / 4 })
+  goal: List<PlaceId> = rooms.filter(id => id < survey.map.places.size).map(id => PlaceId(id))
+  fewest = seen_distances(survey.map)
+  expect survey.route_to(goal)?.size() == goal.map(id => fewest[id]).min().map(size => Size(size))
 }
