@@ -1,6 +1,6 @@
 // What the map says about the menu. Nothing here has a route yet.
 import graph
-import ./atlas { Atlas, Outcome, PlaceId }
+import ./atlas { Atlas, Move, Outcome, PlaceId }
 import ./jumps { Jump }
 import ./remote { Button, Ending }
 import ./routes { Leg }
@@ -30,32 +30,125 @@ pub data Findings {
 }
 
 pub fn of(map: Atlas, home_text: Str?, tries: Int) -> Findings {
-  var unreliable = List<ButtonAt>(), crashes = List<Crash>(), restless = List<ButtonAt>()
-  var untried = 0, unrepeated = 0
-  for id, place in map.places {
-    for button in Button.all {
-      move = place.move(button)
-      at = ButtonAt { place: id, button }
-      if move.tries == 0 { untried += 1 } else if move.tries < tries { unrepeated += 1 }
-      if move.is_unreliable() { unreliable.push(at) }
-      if move.outcomes.has(:restless) { restless.push(at) }
-      if move.outcomes.filter_map(crash_in).first() is some(ending) {
-        crashes.push(Crash { at, ending })
-      }
-    }
-  }
+  claim lists_unreliable(result.unreliable, map)
+  claim result.is_complete() == is_explored(map, tries)
+  claim lists_traps(result.traps, traps.find(map.places, traps.homes(map.places, home_text)))
 
   Findings {
     titles: titles(map),
     unreached: unreached.find(map),
     traps: grouped_traps(map, home_text),
     jumps: jumps.find(map),
-    unreliable,
-    crashes,
-    restless,
-    untried,
-    unrepeated,
+    unreliable: unreliable(map),
+    crashes: crashes(map),
+    restless: restless(map),
+    untried: count_tried(map, 0, 1),
+    unrepeated: count_tried(map, 1, tries),
   }
+}
+
+fn unreliable(map: Atlas) -> List<ButtonAt> {
+  claim lists_unreliable(result, map)
+
+  buttons_where(map, move => move.is_unreliable())
+}
+
+fn restless(map: Atlas) -> List<ButtonAt> {
+  claim result.is_empty() == every place in map.places {
+    every button: Button { not place.move(button).outcomes.has(:restless) }
+  }
+
+  buttons_where(map, move => move.outcomes.has(:restless))
+}
+
+// Counts the buttons that were tried at least `least` times, and fewer than `limit`.
+fn count_tried(map: Atlas, least: Int, limit: Int) -> Size {
+  claim (result == 0) == every place in map.places {
+    every button: Button { not (least <= place.move(button).tries < limit) }
+  }
+
+  buttons_where(map, move => least <= move.tries < limit).size
+}
+
+fn crashes(map: Atlas) -> List<Crash> {
+  buttons_where(map, _ => true).filter_map(at => {
+    outcomes = map.places[at.place].move(at.button).outcomes
+    Crash { at, ending: try outcomes.filter_map(crash_in).first() }
+  })
+}
+
+fn buttons_where(map: Atlas, fits: fn(Move) -> Bool) -> List<ButtonAt> {
+  claim every at in result {
+    at.place < map.places.size and fits(map.places[at.place].move(at.button))
+  }
+
+  claim every id, place in map.places {
+    every button: Button {
+      if fits(place.move(button)) { has_button(result, id, button) }
+    }
+  }
+
+  var found = List<ButtonAt>()
+  for id, place in map.places {
+    invariant every at in found {
+      at.place < map.places.size and fits(map.places[at.place].move(at.button))
+    }
+
+    invariant every done in 0..id {
+      every button: Button {
+        if fits(map.places[done].move(button)) { has_button(found, done, button) }
+      }
+    }
+
+    for button in Button.all {
+      if fits(place.move(button)) { found.push(ButtonAt { place: id, button }) }
+    }
+  }
+
+  found
+}
+
+spec fn has_button(buttons: [ButtonAt], place: Int, button: Button) -> Bool {
+  any at in buttons { at.place == place and at.button == button }
+}
+
+// Whether a button is listed exactly when two of its presses in one place gave different results.
+spec fn lists_unreliable(listed: [ButtonAt], map: Atlas) -> Bool {
+  (every at in listed {
+    at.place < map.places.size and is_inconsistent(map.places[at.place].move(at.button))
+  })
+    and every id, place in map.places {
+      every button: Button {
+        if is_inconsistent(place.move(button)) { has_button(listed, id, button) }
+      }
+    }
+}
+
+spec fn is_inconsistent(move: Move) -> Bool {
+  any first in move.history {
+    any second in move.history { first != second }
+  }
+}
+
+// Whether every button was tried often enough in every place, and it's known where each try led.
+pub spec fn is_explored(map: Atlas, tries: Int) -> Bool {
+  every place in map.places {
+    every button: Button {
+      place.move(button).tries >= max(tries, 1) and not place.move(button).outcomes.has(:restless)
+    }
+  }
+}
+
+// Whether these groups have all the places that are marked in `is_trap`, and no others.
+spec fn lists_traps(groups: [Trap], is_trap: [Bool]) -> Bool {
+  (every group in groups {
+    not group.places.is_empty() and every id in group.places { id < is_trap.size and is_trap[id] }
+  })
+    and every id in 0..is_trap.size {
+      if is_trap[id] {
+        any group in groups { group.places.has(id) }
+      }
+    }
 }
 
 fn crash_in(outcome: Outcome) -> Ending? {
@@ -72,6 +165,8 @@ fn titles(map: Atlas) -> List<Title> {
 }
 
 fn grouped_traps(map: Atlas, home_text: Str?) -> List<Trap> {
+  claim lists_traps(result, traps.find(map.places, traps.homes(map.places, home_text)))
+
   is_trap = traps.find(map.places, traps.homes(map.places, home_text))
   legs = routes.all_legs(map)
   var groups = graph.UnionFind.new()

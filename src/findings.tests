@@ -1,4 +1,4 @@
-import ./sketch { drawn }
+import ./sketch { Press, drawn, sketch }
 import ./view { View }
 
 // How a menu shows a title with and without the highlight.
@@ -70,4 +70,13 @@ test "however the highlight changes a title, just the skipped tiles and skips ar
     :passes_over(tile) = jump.surprise else panic("a skip isn't {jump.surprise}")
     (Int(jump.leg.from), jump.leg.button, tile.title)
   }) == skips
+}
+
+test "each button is listed and counted for its own place" {
+  up = Press { from: 1, button: :up, to: :room(0) }
+  back = Press { from: 2, button: :back, to: :restless }
+  found = of(sketch(2, [up, Press { ..up, to: :quits }, back, back]), none, 2)
+  expect found.unreliable == [ButtonAt { place: 1, button: :up }]
+  expect found.restless == [ButtonAt { place: 2, button: :back }]
+  expect found.crashes.is_empty() and found.untried == 14 and found.unrepeated == 2
 }

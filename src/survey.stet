@@ -36,6 +36,11 @@ pub fn run(plan: Plan) -> Survey {
     every _, route in result.replays.shortest { was_replayed(route) }
   }
 
+  // The findings are those of the map as it was after the last replay.
+  claim if succeeds {
+    identical(result.findings, findings.of(result.map, plan.home_text, plan.tries))
+  }
+
   var session = Session.begin(), replays = Replays { shortest: Map() }
   var searcher = Explorer.new(plan.budget, plan.tries, plan.home_text)
 
