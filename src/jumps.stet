@@ -15,8 +15,34 @@ pub data Jump { leg: Leg, surprise: Surprise }
 
 // The same two tiles may be on many screens, and their jump is listed for the first.
 pub fn find(map: Atlas) -> List<Jump> {
+  claim every jump in result {
+    jump.leg.button.is_arrow()
+      and not goes_to_next(
+        map.places[jump.leg.from].view,
+        jump.leg.button,
+        map.places[jump.leg.to].view,
+      )
+  }
+
+  // No surprise is dropped, unless the same two tiles' jump is listed.
+  claim every leg in routes.all_legs(map) {
+    if judge(map.places[leg.from].view, leg.button, map.places[leg.to].view) returns some(_) {
+      any jump in result { is_same_move(map, jump.leg, leg) }
+    }
+  }
+
   var jumps = List<Jump>(), listed = Set<(List<Tile>, Button, List<Tile>)>()
   for leg in routes.all_legs(map) {
+    invariant every key in listed {
+      any jump in jumps {
+        jump.leg.from < map.places.size
+          and jump.leg.to < map.places.size
+          and key.0 == map.places[jump.leg.from].view.focus
+          and key.1 == jump.leg.button
+          and key.2 == map.places[jump.leg.to].view.focus
+      }
+    }
+
     before = map.places[leg.from].view
     after = map.places[leg.to].view
     surprise = judge(before, leg.button, after) else continue
@@ -26,7 +52,19 @@ pub fn find(map: Atlas) -> List<Jump> {
   jumps
 }
 
+spec fn is_same_move(map: Atlas, a: Leg, b: Leg) -> Bool {
+  a.button == b.button and has_same_focus(map, a.from, b.from) and has_same_focus(map, a.to, b.to)
+}
+
+spec fn has_same_focus(map: Atlas, a: Size, b: Size) -> Bool {
+  a < map.places.size
+    and b < map.places.size
+    and map.places[a].view.focus == map.places[b].view.focus
+}
+
 fn judge(before: View, button: Button, after: View) -> Surprise? {
+  claim if not button.is_arrow() or goes_to_next(before, button, after) { result is none }
+
   if not button.is_arrow() or before.focus.is_empty() { return none }
   if after.focus.is_empty() { return :vanishes }
 
@@ -59,9 +97,59 @@ fn judge(before: View, button: Button, after: View) -> Surprise? {
   if seen_next.first() is some(seen) { :passes_over(seen) } else { :passes_newcomer(expected) }
 }
 
+// Whether the highlight went from a tile to one that a viewer saw next to it in that direction.
+spec fn goes_to_next(before: View, arrow: Button, after: View) -> Bool {
+  any source in before.focus {
+    any tile in before.tiles {
+      not after.focus.has(source)
+        and is_next(before, arrow, source.area, tile.area)
+        and follow.afterward(tile, before, arrow, after) is some(target)
+        and after.focus.has(target)
+        and not before.focus.has(target)
+    }
+  }
+}
+
+// Whether an area is straight ahead, with no tile in between. These go by the screen as it's shown,
+// so that they don't share a mistake in `facing`.
+spec fn is_next(view: View, arrow: Button, origin: Area, area: Area) -> Bool {
+  is_straight_ahead(arrow, area, origin) and every other in view.tiles {
+    not (is_straight_ahead(arrow, other.area, origin) and is_beyond(arrow, area, other.area))
+  }
+}
+
+spec fn is_straight_ahead(arrow: Button, area: Area, origin: Area) -> Bool {
+  is_beyond(arrow, area, origin)
+    and if arrow is :left | :right {
+      spans_line_up(area.top, area.bottom, origin.top, origin.bottom)
+    } else {
+      spans_line_up(area.left, area.right, origin.left, origin.right)
+    }
+}
+
+// Whether the middle of an area is past that side of another.
+spec fn is_beyond(arrow: Button, area: Area, other: Area) -> Bool {
+  match arrow {
+    :up => area.top + area.bottom < 2 * other.top
+    :down => area.top + area.bottom > 2 * other.bottom
+    :left => area.left + area.right < 2 * other.left
+    :right => area.left + area.right > 2 * other.right
+    :select | :back => false
+  }
+}
+
+// Whether the middle of either span is inside the other.
+spec fn spans_line_up(start: Int, end: Int, other_start: Int, other_end: Int) -> Bool {
+  2 * start < other_start + other_end < 2 * end or 2 * other_start < start + end < 2 * other_end
+}
+
 // Returns the tiles that are next straight ahead, nearest first. Under a wide tile there are
 // several.
 fn next_ahead(view: View, arrow: Button, origin: Area) -> List<Tile> {
+  claim every tile in view.tiles {
+    if is_next(view, arrow, origin, tile.area) { result.has(tile) }
+  }
+
   from = facing(arrow, origin)
   ahead = view.tiles
     .filter(tile => {

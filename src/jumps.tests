@@ -141,3 +141,17 @@ test "however the rows move, the expected tile is the one that was next before t
     }
   }
 }
+
+test "a jump that two screens share is listed once, and a step beside it isn't" {
+  var map = Atlas.new(drawn("One\n>[a] [b] [c]"))
+  for (from, button, drawing) in [
+    (0, Button.right, "One\n [a] [b]>[c]"),
+    (0, Button.select, "Two\n>[a] [b] [c]"),
+    (2, Button.right, "Two\n [a] [b]>[c]"),
+    (3, Button.left, "Two\n [a]>[b] [c]"),
+  ] {
+    _ = map.record(from, button, :shows(drawn(drawing)))
+  }
+
+  expect find(map).map(jump => jump.leg) == [Leg { from: 0, button: :right, to: 1 }]
+}
