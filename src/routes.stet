@@ -78,14 +78,37 @@ fn cheapest(
 
 // Returns every press that was seen to lead from one place to another.
 pub fn all_legs(map: Atlas) -> List<Leg> {
+  claim every leg: Leg { result.has(leg) == was_seen(map, leg) }
+
   var legs = List<Leg>()
   for from, place in map.places {
+    invariant every leg: Leg { legs.has(leg) == (was_seen(map, leg) and leg.from < from) }
+
     for button in Button.all {
-      for outcome in place.move(button).outcomes {
-        if outcome is :place(to) and to != from { legs.push(Leg { from, button, to }) }
-      }
+      add_legs(edit legs, from, button, place.move(button).outcomes)
     }
   }
 
   legs
+}
+
+fn add_legs(edit legs: List<Leg>, from: PlaceId, button: Button, outcomes: [Outcome]) {
+  claim every leg: Leg {
+    legs.has(leg)
+      == ((old legs).has(leg)
+        or (leg.from == from
+          and leg.button == button
+          and leg.to != from
+          and outcomes.has(:place(leg.to))))
+  }
+
+  for outcome in outcomes {
+    if outcome is :place(to) and to != from { legs.push(Leg { from, button, to }) }
+  }
+}
+
+spec fn was_seen(map: Atlas, leg: Leg) -> Bool {
+  leg.from < map.places.size
+    and leg.to != leg.from
+    and map.places[leg.from].move(leg.button).outcomes.has(:place(leg.to))
 }

@@ -46,3 +46,13 @@ test "two tiles with one title are told apart" {
   expect after_tour([">[a] [all]\n [b] [all]", " [a]>[all]\n [b] [all]", " [a] [all]\n>[b] [all]"])
     == [("all", [0, 1, 2])]
 }
+
+test "a tile counts as reached however many presses later the highlight comes to it" {
+  screens: List<Text> = [
+    ">[a] [b] [c] [The…] [skipped]",
+    " [a]>[b] [c] [The…] [skipped]",
+    " [b]>[c] [The…] [skipped]",
+    " [c]>[The End] [skipped]",
+  ]
+  expect after_tour(screens) == [("skipped", [0, 1, 2, 3])]
+}
