@@ -6,6 +6,7 @@ import ./remote { Button, Ending }
 import ./routes { Leg }
 import ./traps
 import ./unreached { Unreached }
+import ./view { Tile }
 
 // A title, and the places where it's highlighted.
 pub data Title { text: Text, places: List<PlaceId> }
@@ -31,6 +32,10 @@ pub data Findings {
 
 pub fn of(map: Atlas, home_text: Str?, tries: Int) -> Findings {
   claim lists_unreliable(result.unreliable, map)
+  claim lists_crashes(result.crashes, map)
+  claim lists_titles(result.titles, map)
+  claim identical(result.jumps, jumps.find(map))
+    and identical(result.unreached, unreached.find(map))
   claim result.is_complete() == is_explored(map, tries)
   claim lists_traps(result.traps, traps.find(map.places, traps.homes(map.places, home_text)))
 
@@ -71,6 +76,8 @@ fn count_tried(map: Atlas, least: Int, limit: Int) -> Size {
 }
 
 fn crashes(map: Atlas) -> List<Crash> {
+  claim lists_crashes(result, map)
+
   buttons_where(map, _ => true).filter_map(at => {
     outcomes = map.places[at.place].move(at.button).outcomes
     Crash { at, ending: try outcomes.filter_map(crash_in).first() }
@@ -130,6 +137,24 @@ spec fn is_inconsistent(move: Move) -> Bool {
   }
 }
 
+// Whether a button is listed exactly when it has ended the prototype, other than by exiting with 0.
+spec fn lists_crashes(listed: [Crash], map: Atlas) -> Bool {
+  (every crash in listed {
+    crash.at.place < map.places.size
+      and crash.ending is not :exited(0)
+      and map.places[crash.at.place].move(crash.at.button).outcomes.has(:ended(crash.ending))
+  })
+    and every id, place in map.places {
+      every button: Button {
+        if any outcome in place.move(button).outcomes {
+          outcome is :ended(ending) and ending is not :exited(0)
+        } {
+          any crash in listed { crash.at.place == id and crash.at.button == button }
+        }
+      }
+    }
+}
+
 // Whether every button was tried often enough in every place, and it's known where each try led.
 pub spec fn is_explored(map: Atlas, tries: Int) -> Bool {
   every place in map.places {
@@ -156,12 +181,43 @@ fn crash_in(outcome: Outcome) -> Ending? {
 }
 
 fn titles(map: Atlas) -> List<Title> {
+  claim lists_titles(result, map)
+
   var places = Map<Text, List<PlaceId>>()
   for id, place in map.places {
-    for tile in place.view.focus { places.get_or_insert(tile.title, []).push(id) }
+    invariant every text, ids in places { highlights_in_all(map, ids, text) }
+    invariant every done in 0..id { has_titles(places, done, map.places[done].view.focus) }
+
+    for index, tile in place.view.focus {
+      invariant every text, ids in places { highlights_in_all(map, ids, text) }
+      invariant every done in 0..id { has_titles(places, done, map.places[done].view.focus) }
+      invariant has_titles(places, id, place.view.focus[..index])
+
+      places.get_or_insert(tile.title, []).push(id)
+    }
   }
 
   places.map((text, ids) => Title { text, places: ids })
+}
+
+// Whether each title has all the places where it's highlighted, and no others.
+spec fn lists_titles(listed: [Title], map: Atlas) -> Bool {
+  (every title in listed { highlights_in_all(map, title.places, title.text) })
+    and every id, place in map.places {
+      every tile in place.view.focus {
+        any title in listed { title.text == tile.title and title.places.has(id) }
+      }
+    }
+}
+
+spec fn highlights_in_all(map: Atlas, ids: [PlaceId], text: Text) -> Bool {
+  every id in ids {
+    id < map.places.size and any tile in map.places[id].view.focus { tile.title == text }
+  }
+}
+
+spec fn has_titles(places: Map<Text, List<PlaceId>>, id: PlaceId, focus: [Tile]) -> Bool {
+  every tile in focus { places.get(tile.title) is some(ids) and ids.has(id) }
 }
 
 fn grouped_traps(map: Atlas, home_text: Str?) -> List<Trap> {

@@ -5,6 +5,7 @@ import system
 import extra/tui
 import ./cells { TileShape }
 import ./explorer { Tries }
+import ./findings { Findings }
 import ./highlight
 import ./remote { Prototype }
 import ./report
@@ -61,9 +62,21 @@ table Verdict  | exit_code: u8 {
   incomplete   | 3
 }
 
-fn verdict_on(result: Survey) -> Verdict {
-  if result.findings.has_problems() { return :has_problems }
-  if result.findings.is_complete() { :sound } else { :incomplete }
+fn verdict_on(found: Findings) -> Verdict {
+  // A menu passes exactly when everything was tried and no list has anything in it.
+  claim (result.exit_code == 0)
+    == (found.is_complete() and found.unreached.is_empty() and fault_count(found) == 0)
+  claim (result.exit_code == 1)
+    == (fault_count(found) > 0 or (found.is_complete() and not found.unreached.is_empty()))
+  claim result.exit_code != 2
+
+  if found.has_problems() { return :has_problems }
+  if found.is_complete() { :sound } else { :incomplete }
+}
+
+// These are problems even if the exploration is incomplete.
+spec fn fault_count(found: Findings) -> Int {
+  found.traps.size + found.jumps.size + found.unreliable.size + found.crashes.size
 }
 
 fn Options.setup(self) -> Setup {
@@ -128,5 +141,5 @@ fn main() -> u8 {
   var output = report.text(result)
   if options.map { output.add("\n{report.map_table(result)}") }
   io.write_stdout(output) catch e { return give_up("the report was cut short: {e}") }
-  verdict_on(result).exit_code
+  verdict_on(result.findings).exit_code
 }

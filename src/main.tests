@@ -70,3 +70,16 @@ test "a bad option is refused before anything starts" with scenarios {
     expect run_command("{option} menu").exit_code == 2 and Exec.calls.is_empty()
   })
 }
+
+test "a trap exits with 1, unless --home names its screen" with scenarios {
+  with_tool(() => {
+    Exec.register("menu", Script {
+      steps: [:stdout("Splash"), :read_until("\r"), :stdout("\rLobby "), :read_to_end],
+    })
+
+    trapped = run_command("menu")
+    expect trapped.exit_code == 1 and trapped.stdout.contains("No way home (1)")
+    expect run_command("--home Splash menu").exit_code == 1
+    expect run_command("--home Lobby menu").exit_code == 0
+  })
+}
