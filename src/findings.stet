@@ -256,6 +256,13 @@ pub fn Findings.has_problems(self) -> Bool {
 
 // Returns what the report needs routes to. A route to any one place of a goal will do.
 pub fn Findings.goals(self) -> List<List<PlaceId>> {
+  claim every title in @titles { result.has(title.places) }
+  claim every trap in @traps { result.has(trap.places) }
+  claim every found in @unreached { result.has(found.places) }
+  claim every jump in @jumps { result.has([jump.leg.from]) }
+  claim every at in @unreliable + @restless { result.has([at.place]) }
+  claim every crash in @crashes { result.has([crash.at.place]) }
+
   var goals = @titles.map(title => title.places) + @traps.map(trap => trap.places)
   goals.extend(@unreached.map(found => found.places))
   for jump in @jumps { goals.push([jump.leg.from]) }

@@ -1,4 +1,4 @@
-import ./fake_menu { FakeMenu, State, grid, state }
+import ./fake_menu { FakeMenu, State, Wire, grid, state, step, wired }
 import ./remote { Prototype }
 import ./survey { Plan }
 
@@ -70,4 +70,51 @@ test "the map shows moves, dead buttons, crashes and what wasn't tried" {
     `  crash  #1    ?     ?      ?       ?     #0 [Room 0] on "[ Room 0 ]"`,
     `  .      ?     ?     ?      ?       ?     #1 [Room 1] on "[ Room 1 ]"`,
   ]
+}
+
+// Reads a route as it's printed.
+fn buttons_in(route: Str) -> List<Button> {
+  var buttons = List<Button>()
+  for word in route.trim_suffix(" (uses an unreliable button)").split_text(", ") {
+    if word == "(the start)" { continue }
+    (name, count) = word.cut_text(" x")
+    button = Button.from_name(name) else panic("{name} isn't a button")
+    buttons.grow_by(count?.to_int() else 1, button)
+  }
+
+  buttons
+}
+
+fn room_after(states: [State], route: Str) -> Int {
+  var at = 0
+  for button in buttons_in(route) { at = step(states, at, button) else panic("{route} crashes") }
+  states[at].room
+}
+
+// Returns the first room that a line names.
+fn room_in(line: Str) -> Int {
+  line.cut_text("Room ").1?.first_bytes(1).to_int() else panic("{line} names no room")
+}
+
+test "each printed route leads to the room that's printed with it" (
+  wires: List<Wire>,
+  has_lookalikes: Bool,
+  budget: u8,
+) {
+  states = wired(wires, index => if has_lookalikes { index % 3 } else { index })
+  report = report_on(states, Plan { budget })
+  lines = report.lines()
+  titles_at = lines.find_where(line => line.starts_with("Fewest")) else panic("no titles")
+  expect has_lookalikes or not report.contains("(none could be replayed)")
+
+  for at, line in lines {
+    if line.ends_with("(none could be replayed)") { continue }
+    if line.strip_prefix("    route: ") is some(route) {
+      expect room_after(states, route) == room_in(lines[at - 1])
+    } else if at > titles_at {
+      [count, _, route] = line.trim().split_text("  ").list() else panic("{line} isn't a row")
+      expect room_after(states, route) == room_in(line)
+      expect count == "{buttons_in(route).size}"
+    }
+  }
 }
