@@ -74,6 +74,14 @@ fn Setup.keystroke(self, button: Button) -> tui.Keystroke {
 data CantStart { why: Text }
 
 fn launch(setup: Setup) -> Running {
+  // It gets a terminal of its own, and all that it starts is killed along with it.
+  claim before exec.start(_, start) {
+    start.input is :terminal
+      and start.output is :terminal
+      and start.error is :terminal
+      and start.group is :tree(_)
+  }
+
   options = exec.Start {
     input: :terminal,
     output: :terminal,

@@ -1,9 +1,11 @@
 #!/usr/bin/env python3
 """Explores real prototypes that are slow or badly behaved. Each has two tiles, side by side."""
 import os
+import pty
 import signal
 import subprocess
 import sys
+import termios
 import time
 from concurrent.futures import ThreadPoolExecutor
 
@@ -96,6 +98,25 @@ def a_flood_is_not_waited_for_forever():
           ["--settle", "400ms", "--patience", "3s"], select="forever(lambda: os.urandom(1 << 16))")
 
 
+def a_frozen_or_demanding_prototype_does_not_hang_the_explorer():
+    check_sound(select=r"os.write(1, b'\033[2000000000@\033[2000000000L\033[2000000000S' * 200)")
+    deaf = ["Unreliable buttons", "left at #1 [B]"]
+    check(1, deaf, select="os.kill(os.getpid(), signal.SIGSTOP)")
+    check(1, deaf, ["--budget", "40", "--patience", "2s"], select=r"forever(lambda: b'\033[6n' * 10000)")
+
+
+def the_real_terminal_is_out_of_reach():
+    # The explorer runs on a terminal here, as it does for a person, and the prototype asks for /dev/tty.
+    ours, theirs = pty.openpty()
+    modes = termios.tcgetattr(theirs)
+    grab = "mine = os.open('/dev/tty', os.O_RDWR); tty.setraw(mine); os.write(mine, b'\\a')"
+    run = subprocess.run(["setsid", "--ctty", "--wait", *command(setup=grab)],
+                         stdin=theirs, stdout=theirs, stderr=theirs, timeout=100)
+    shown = os.read(ours, 4096)
+    assert run.returncode == 0 and shown.startswith(b"Found 2 places"), (run.returncode, shown)
+    assert termios.tcgetattr(theirs) == modes
+
+
 def endings_are_told_apart():
     check(1, ["select at #1 [B]", "was killed by signal 9"], select="os.kill(os.getpid(), 9)")
     check(1, ["closed its terminal"], ["--patience", "3s"], select="os.closerange(0, 3); time.sleep(200)")
@@ -117,7 +138,8 @@ def nothing_is_left_running():
 
 CASES = [nothing_is_left_running, endings_are_told_apart, a_slow_answer_is_waited_for,
          a_program_that_polls_and_redraws_settles, a_clock_can_be_ignored,
-         escapes_stay_off_the_real_terminal, a_flood_is_not_waited_for_forever]
+         escapes_stay_off_the_real_terminal, a_flood_is_not_waited_for_forever,
+         a_frozen_or_demanding_prototype_does_not_hang_the_explorer, the_real_terminal_is_out_of_reach]
 
 with ThreadPoolExecutor(3) as pool:
     list(pool.map(lambda case: case(), CASES))
