@@ -74,26 +74,58 @@ The screen can't always settle which tile is which, so the rule has a limit in e
 
 ## What's proved
 
-- **Traps.** On the map that was recorded, a place is found to be a trap exactly when every button
-  was tried there and everywhere it leads, no screen there failed to settle, and none of those
-  places is home.
-- **Replays.** A replay only succeeds after one restart and exactly the route's presses, each of
-  which showed the screen that the route expects.
-- **Unreliable buttons.** A button counts as unreliable in a place exactly when two of the results
-  that were recorded for it there differ.
-- **The budget.** When the exploring loop finishes, it has made no more presses than it had budget
-  left. Replays come on top.
+The proofs begin with the screens as they were read, and end with the findings and their routes,
+before those are written out as text. They're about runs that finish.
+
+- **The map.** Each press is recorded once, for its own button, in the place that the last press or
+  start showed, and with what followed it. Equal screens are one place, different ones are two, and a
+  place keeps its number. A survey has no other way to press a button.
+- **Traps.** The start and the screens that show `--home`'s text are home, and no other place is. A
+  place is in the list of traps exactly when every button was tried there and everywhere it leads, no
+  screen there failed to settle, and none of those places is home. How they're grouped, and their
+  entrances, are only tested.
+- **Unreliable buttons and crashes.** A button is listed as unreliable in a place exactly when two of
+  its presses there gave different results. It's listed as a crash exactly when one ended the
+  prototype other than by exiting with 0.
+- **Routes.** A replay only succeeds after one restart and exactly the route's presses, each of which
+  showed the screen that the route expects. Every route that a survey gives is such a replay or its
+  beginning, ends in a place that was asked for, and is the shortest that was kept for those places.
+  A title's places are exactly those where it's highlighted. That the route which gets replayed is
+  the shortest on the map is only tested.
+- **The budget.** Apart from replays, all the rounds of a survey together make no more presses than
+  the budget, and its two counts add up to the presses that were made.
+- **Completeness and the verdict.** The findings are complete exactly when every button was tried
+  `--tries` times in every place found, and every screen settled. The verdict is exit code 0 exactly
+  when they're complete and list no problem.
+- **Following tiles.** A tile is paired with one other at most, and only if their titles are equal,
+  or an arrow moved the highlight and the unhighlighted title is part of the highlighted one. A title
+  that's on each screen once is always paired, and two tiles that could be paired by a partial title
+  are never both left over. What counts as part of a title, and that the nearest is taken, are only
+  tested.
+- **Jumps.** An arrow isn't listed if it moves the highlight to a tile that was next straight ahead
+  before the press, as those pairs follow it. A move that's judged surprising is listed, or one
+  between the same two tiles is. Judging the other moves is only tested.
+- **Unreached tiles.** Two sightings are one tile exactly when a chain of those pairs joins them. A
+  tile is listed exactly when none of its sightings was highlighted.
+- **The prototype's start.** It's always started on a terminal of its own, with the option that kills
+  its descendants along with it. What Linux then does is only tested.
 
 ## What's only tested
 
-- Reading tiles and highlights, deciding that a screen has settled, and which places are home.
-- That every press is recorded, that the report prints just what was found and replayed, and that it
-  says when it's incomplete.
-- That routes are shortest, and that exploring finds every place. Both are compared with a simple
-  model on generated menus.
-- Following tiles, unreached tiles and surprising jumps. They're tried on generated rows that move,
-  and on titles that change with the highlight.
-- With real prototypes, in test/: slow answers, floods of output, escape sequences, crashes, and that
-  no process is left behind, even if the explorer is killed.
+- Reading tiles and highlights, and deciding that a screen has settled.
+- That the options reach the survey, that the report prints just what was found and replayed, and
+  that it says when it's incomplete. The printed routes are read back and played on generated menus.
+- That routes are shortest, whatever the budget, and that exploring finds every place. Both are
+  compared with a simple model on generated menus.
+- Which tile is which when several fit, and which moves are surprising. They're tried on generated
+  rows that move, and on titles that change with the highlight.
+- With real prototypes, in test/: slow answers, floods of output, escape sequences, a prototype that
+  freezes or opens /dev/tty, crashes, and that no process is left behind, even if the explorer is
+  killed.
 
-slow/large.py explores 1,000 titles, with 20,000 presses in under four minutes at `--settle 5ms`.
+## What's checked as it runs
+
+Each restart is compared with the first screen, and each press of a replay with its route. So the
+proofs say that a route which is given was replayed, and not that a replay ever succeeds.
+
+slow/large.py explores 1,000 titles, with 20,000 presses in about four minutes at `--settle 5ms`.

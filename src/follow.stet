@@ -115,6 +115,13 @@ spec fn is_only(view: View, index: Int) -> Bool {
 
 // Returns what a tile has become after a press, or none if it's gone.
 pub fn afterward(tile: Tile, before: View, button: Button, after: View) -> Tile? {
+  claim if before.tiles.find(tile) is some(index)
+      and matches(before, button, after).get(index) is some(other) {
+    result == after.tiles[other]
+  } else {
+    result is none
+  }
+
   index = try before.tiles.find(tile)
   after.tiles[try matches(before, button, after).get(index)]
 }

@@ -99,7 +99,7 @@ pub fn Survey.route_to(self, goal: [PlaceId]) -> Replayed? {
 
   claim every id in goal {
     if @replays.shortest.get(id) is some(other) {
-      result is some(route) and route.size() <= other.size()
+      result is some(route) and route.legs.size <= other.legs.size
     }
   }
 

@@ -55,6 +55,11 @@ spec fn joins(link: Link, leg: Leg, index: Int, other: Int) -> Bool {
 }
 
 fn followed(map: Atlas, leg: Leg) -> Map<Int, Int> {
+  claim identical(
+    result,
+    follow.matches(map.places[leg.from].view, leg.button, map.places[leg.to].view),
+  )
+
   follow.matches(map.places[leg.from].view, leg.button, map.places[leg.to].view)
 }
 
