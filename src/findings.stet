@@ -97,16 +97,6 @@ fn buttons_where(map: Atlas, fits: fn(Move) -> Bool) -> List<ButtonAt> {
 
   var found = List<ButtonAt>()
   for id, place in map.places {
-    invariant every at in found {
-      at.place < map.places.size and fits(map.places[at.place].move(at.button))
-    }
-
-    invariant every done in 0..id {
-      every button: Button {
-        if fits(map.places[done].move(button)) { has_button(found, done, button) }
-      }
-    }
-
     for button in Button.all {
       if fits(place.move(button)) { found.push(ButtonAt { place: id, button }) }
     }

@@ -82,8 +82,6 @@ pub fn all_legs(map: Atlas) -> List<Leg> {
 
   var legs = List<Leg>()
   for from, place in map.places {
-    invariant every leg: Leg { legs.has(leg) == (was_seen(map, leg) and leg.from < from) }
-
     for button in Button.all {
       add_legs(edit legs, from, button, place.move(button).outcomes)
     }

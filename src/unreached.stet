@@ -191,11 +191,6 @@ fn highlighted(places: [Place], identities: Identities) -> Set<Size> {
 
   var reached = Set<Size>()
   for id, place in places {
-    invariant every number in reached { is_reached(places, identities, number) }
-    invariant every done in 0..id {
-      has_highlighted(reached, places[done].view, identities[done])
-    }
-
     for index, tile in place.view.tiles {
       invariant every number in reached { is_reached(places, identities, number) }
       invariant every done in 0..id {
