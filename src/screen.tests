@@ -35,6 +35,17 @@ test "highlighted text is a tile only if no drawn tile is highlighted" {
   expect shown("Loading").focus.is_empty()
 }
 
+test "a title bar that touches the highlight doesn't spread it along the row" {
+  first = shown("\{ My TV     }\n\{[a]} [b] [c]")
+  expect titles(first.focus) == ["a"]
+  expect first != shown("\{ My TV     }\n[a] [b] \{[c]}")
+}
+
+test "a box's highlighted side doesn't highlight the box that shares it" {
+  view = shown("\{+-+}-+\n\{|a|}b|\n\{+-+}-+", Look { tiles: :boxes })
+  expect titles(view.focus) == ["a"]
+}
+
 test "an ignored row is no part of a place" {
   look = Look { ignored_rows: [1] }
   expect shown("12:00 [x]\n\{[a]}", look) == shown("\{12:01}\n\{[a]}", look)
