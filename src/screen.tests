@@ -93,3 +93,73 @@ test "no output breaks the reader, or leaves a control character in a view" (out
   view = read(pane.frame(0), Look { tiles: each(TileShape.all) })
   expect view.lines.all(line => line.bytes.all(byte => byte >= ' ' and byte != 0x7f))
 }
+
+// Nine tiles, numbered row by row. Each is three columns wide.
+type Slot = Int where 0 <= it < 9
+
+table Layout   | shape: TileShape | drawing: Str    | row_step: Int | column_step: Int {
+  brackets     | :brackets        | "[#]"           | 1             | 3
+  boxes        | :boxes           | "+-+\n|#|\n+-+" | 3             | 3
+  shared_sides | :boxes           | "+-+\n|#|\n+-+" | 2             | 2
+}
+
+type LitPart = title | frame | whole
+
+// A bar is drawn in the highlight's style, right beside the tiles.
+type Bar = top | bottom | left | right
+data Grid { layout: Layout, lit_part: LitPart, bars: List<Bar> }
+
+fn Grid.view(self, highlighted: Slot) -> View {
+  var frame = tui.Frame.new((12, 12))
+  lines = @layout.drawing.lines()
+  (bottom, right) = (1 + 2 * @layout.row_step + lines.size, 4 + 2 * @layout.column_step)
+  for bar in @bars { draw_bar(edit frame, bar, bottom, right) }
+  for slot in 0..9 { @draw_tile(edit frame, slot, is_lit: false) }
+  @draw_tile(edit frame, highlighted, is_lit: true)
+  read(frame, Look { tiles: @layout.shape })
+}
+
+fn Grid.draw_tile(self, edit frame: tui.Frame, slot: Int, is_lit: Bool) {
+  (top, left) = (1 + slot / 3 * @layout.row_step, 1 + slot % 3 * @layout.column_step)
+  lines = @layout.drawing.lines()
+  for row, line in lines {
+    frame.put(left, top + row, line, tui.Style { reverse: is_lit and @lit_part is not :title })
+  }
+
+  style = tui.Style { reverse: is_lit and @lit_part is not :frame }
+  frame.put(left + 1, top + lines.size / 2, "{slot}", style)
+}
+
+fn draw_bar(edit frame: tui.Frame, bar: Bar, bottom: Int, right: Int) {
+  lit = tui.Style { reverse: true }
+  match bar {
+    :top => for column in 0..=right { frame.put(column, 0, " ", lit) }
+    :bottom => for column in 0..=right { frame.put(column, bottom, " ", lit) }
+    :left => for row in 0..=bottom { frame.put(0, row, " ", lit) }
+    :right => for row in 0..=bottom { frame.put(right, row, " ", lit) }
+  }
+}
+
+test "whatever it touches, just the highlighted tile has the focus, and each is its own place" (
+  grid: Grid,
+  slot: Slot,
+  other: Slot,
+) {
+  expect titles(grid.view(slot).focus) == ["{slot}"]
+  expect (grid.view(slot) == grid.view(other)) == (slot == other)
+}
+
+test "whatever it touches, a plain list's title is just its highlighted text" (
+  bars: List<Bar>,
+  highlighted: Slot,
+) {
+  var frame = tui.Frame.new((12, 12))
+  for bar in bars { draw_bar(edit frame, bar, 4, 10) }
+  for slot in 0..9 {
+    frame.put(1 + slot % 3 * 3, 1 + slot / 3, " {slot} ", tui.Style {
+      reverse: slot == highlighted,
+    })
+  }
+
+  expect titles(read(frame, Look {}).focus) == ["{highlighted}"]
+}
