@@ -1,7 +1,8 @@
 // Reads a terminal's cells as a View.
+import graph
 import unicode
 import extra/tui
-import ./cells { Cell, Row, TileShape }
+import ./cells { Cell, Outline, Row, TileShape }
 import ./highlight { Highlight }
 import ./view { Area, Tile, View }
 
@@ -21,14 +22,18 @@ pub fn read(frame: tui.Frame, look: Look) -> View {
   var lines: List<Text> = rows.map(row => copy text_of(row).trim_end())
   while lines.last() is some("") { _ = lines.pop() }
 
-  highlights = lit_areas(rows)
-  var tiles =
-    cells.outlines(rows, look.tiles).filter_map(drawn => tile_at(rows, drawn.area, drawn.inside))
-  var focus = tiles.filter(tile => highlights.any(area => area.overlaps(tile.area)))
+  highlights = lit_spans(rows)
+  outlines = cells.outlines(rows, look.tiles)
+  var tiles = List<Tile>(), focus = List<Tile>()
+  for outline in outlines {
+    tile = tile_at(rows, outline.area, [outline.inside]) else continue
+    if is_highlighted(outline, outlines, highlights) { focus.push(tile) }
+    tiles.push(tile)
+  }
 
   // In a plain list, nothing but the highlight shows where a tile is.
   if focus.is_empty() {
-    focus = highlights.filter_map(area => tile_at(rows, area, area))
+    focus = blocks(highlights).filter_map(block => tile_at(rows, bounds(block), block))
     tiles.extend(focus)
   }
 
@@ -67,39 +72,73 @@ fn light_after_marker(edit row: Row, marker: Str) {
 
 fn text_of(span: [Cell]) -> Text { span.map(cell => cell.text).join("") }
 
-// Returns the highlighted blocks. Spans that touch from one row to the next are one block.
-fn lit_areas(rows: [Row]) -> List<Area> {
-  var areas = List<Area>()
+// Returns each row's runs of highlighted cells, from the top.
+fn lit_spans(rows: [Row]) -> List<Area> {
+  var spans = List<Area>()
   for top, row in rows {
     var left = 0
     for span in row.chunks_by(cell => cell.is_lit) {
       right = left + span.size
-      if span[0].is_lit {
-        add_span(edit areas, Area { top, left, bottom: top + 1, right })
-      }
-
+      if span[0].is_lit { spans.push(Area { top, left, bottom: top + 1, right }) }
       left = right
     }
   }
 
-  areas
+  spans
 }
 
-fn add_span(edit areas: List<Area>, span: Area) {
-  edit block = areas.first_where(
-    area => area.bottom >= span.top and area.top < span.top and area.shares_columns(span)
-  ) else return areas.push(span)
-  block.bottom = span.bottom
-  block.left = min(block.left, span.left)
-  block.right = max(block.right, span.right)
+// A side that two boxes share may be lit for either. So a tile needs a lit cell of its own, or a
+// frame that's lit all the way round.
+fn is_highlighted(outline: Outline, outlines: [Outline], spans: [Area]) -> Bool {
+  near = spans.filter(span => span.overlaps(outline.area))
+  if near.is_empty() { return false }
+
+  var is_framed = true
+  for cell in outline.area.cells() {
+    if near.any(span => span.contains(cell)) {
+      if outlines.count(other => other.area.contains(cell)) == 1 { return true }
+    } else if not outline.inside.contains(cell) {
+      is_framed = false
+    }
+  }
+
+  is_framed
 }
 
-// Returns the tile whose title is the words `inside` it, or none if there aren't any.
-fn tile_at(rows: [Row], area: Area, inside: Area) -> Tile? {
+// Groups the spans that touch from one row to the next.
+fn blocks(spans: [Area]) -> List<List<Area>> {
+  var touching = graph.UnionFind.new()
+  for index, span in spans {
+    for earlier, above in reverse spans[..index] {
+      if above.bottom < span.top { break }
+      if above.shares_columns(span) { _ = touching.union(earlier, index) }
+    }
+  }
+
+  var found = Map<Size, List<Area>>()
+  for index, span in spans { found.get_or_insert(touching.find(index), []).push(span) }
+  found.values()
+}
+
+fn bounds(block: [Area]) -> Area {
+  var area = block[0]
+  for span in block {
+    area.left = min(area.left, span.left)
+    area.bottom = span.bottom
+    area.right = max(area.right, span.right)
+  }
+
+  area
+}
+
+// Returns the tile whose title is the words in these parts of it, or none if there aren't any.
+fn tile_at(rows: [Row], area: Area, parts: [Area]) -> Tile? {
   var words = List<Text>()
-  for row in rows[inside.top..inside.bottom] {
-    text = text_of(row[min(inside.left, row.size)..min(inside.right, row.size)])
-    for word in text.words() { words.push(word) }
+  for part in parts {
+    for row in rows[part.top..part.bottom] {
+      text = text_of(row[min(part.left, row.size)..min(part.right, row.size)])
+      for word in text.words() { words.push(word) }
+    }
   }
 
   if words.is_empty() { none } else { Tile { title: words.join(" "), area } }

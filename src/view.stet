@@ -15,12 +15,23 @@ pub fn Area.contains(self, other: Area) -> Bool {
   @top <= other.top and other.bottom <= @bottom and @left <= other.left and other.right <= @right
 }
 
+pub fn Area.cells(self) -> List<Area> {
+  var cells = List<Area>()
+  for top in @top..@bottom {
+    for left in @left..@right {
+      cells.push(Area { top, left, bottom: top + 1, right: left + 1 })
+    }
+  }
+
+  cells
+}
+
 pub data Tile { title: Text, area: Area }
 
 // Two screens are the same place if their views are equal. Colors and the cursor are left out.
 pub data View {
   lines: List<Text>,
-  highlights: List<Area>,
+  highlights: List<Area>,  // Each is a run of highlighted cells in one row.
   tiles: List<Tile>,
   focus: List<Tile>,  // The tiles that are highlighted. It's usually just one.
 }
