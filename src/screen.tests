@@ -62,6 +62,17 @@ test "the highlight may be a marker" {
   expect titles(shown("[ Up ] >[ Fall ] [ Heat ]", look).focus) == ["Fall"]
 }
 
+test "a marker in a box doesn't highlight the next box" {
+  look = Look { highlight: :marker(">"), tiles: :boxes }
+  view = shown("+------+ +------+\n|>Heat | | Lost |\n+------+ +------+", look)
+  expect titles(view.focus) == ["Heat"]
+}
+
+test "the marker's character at the end of a title is just text" {
+  view = shown("[ More > ] >[ Heat ]", Look { highlight: :marker(">") })
+  expect titles(view.focus) == ["Heat"] and titles(view.tiles) == ["More >", "Heat"]
+}
+
 test "a box is a tile, unless it has other boxes in it" {
   output = """
     ┌────────────────┐
