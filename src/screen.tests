@@ -174,3 +174,36 @@ test "whatever it touches, a plain list's title is just its highlighted text" (
 
   expect titles(read(frame, Look {}).focus) == ["{highlighted}"]
 }
+
+// A row of three tiles. The marker is in one of them, or just before it.
+type Spaces = Int where 0 <= it <= 2
+type Position = Int where 0 <= it < 3
+data MarkedRow { shape: TileShape, is_inside: Bool, padding: Spaces, has_chevron: [Bool; 3] }
+
+fn MarkedRow.title(self, at: Int) -> Text {
+  if @has_chevron[at] { "{at} >" } else { "{at}" }
+}
+
+fn MarkedRow.view(self, marked: Position) -> View {
+  (open, close) = if @shape is :boxes { ("|", "|") } else { ("[", "]") }
+  padding = " ".repeat(@padding)
+  var middle = "", edge = ""
+  for at in 0..3 {
+    marker = if at == marked { ">" } else { " " }
+    (outer, inner) = if @is_inside { ("", marker) } else { (marker, "") }
+    inside = "{inner}{padding}{@title(at)}{padding}"
+    middle.add("{outer}{open}{inside}{close}")
+    edge.add("{" ".repeat(outer.size)}+{"-".repeat(inside.size)}+")
+  }
+
+  shown("{edge}\n{middle}\n{edge}", Look { highlight: :marker(">"), tiles: @shape })
+}
+
+test "a marker highlights just its own tile, and changes no title" (
+  row: MarkedRow,
+  marked: Position,
+) {
+  view = row.view(marked)
+  expect titles(view.focus) == [row.title(marked)]
+  expect titles(view.tiles) == List.filled_by(3, at => row.title(at))
+}
