@@ -4,6 +4,7 @@ import unicode
 import extra/tui
 import ./cells { Cell, Outline, Row, TileShape }
 import ./highlight { Highlight }
+import ./marker
 import ./view { Area, Tile, View }
 
 // How the prototype draws its menu. Rows are counted from 1, as the user counts them.
@@ -19,11 +20,17 @@ pub fn read(frame: tui.Frame, look: Look) -> View {
     rows.push(if look.ignored_rows.has(index + 1) { [] } else { cells_of(runs, look.highlight) })
   }
 
+  outlines = cells.outlines(rows, look.tiles)
+  if look.highlight is :marker(character) {
+    for top in 0..rows.size {
+      marker.light(edit rows[top], character, outlines.filter(drawn => drawn.inside.has_row(top)))
+    }
+  }
+
   var lines: List<Text> = rows.map(row => copy text_of(row).trim_end())
   while lines.last() is some("") { _ = lines.pop() }
 
   highlights = lit_spans(rows)
-  outlines = cells.outlines(rows, look.tiles)
   var tiles = List<Tile>(), focus = List<Tile>()
   for outline in outlines {
     tile = tile_at(rows, outline.area, [outline.inside]) else continue
@@ -50,24 +57,7 @@ fn cells_of(runs: [tui.Run], highlight: Highlight) -> Row {
     }
   }
 
-  if highlight is :marker(marker) { light_after_marker(edit row, marker) }
   row
-}
-
-// Lights what a marker points at, up to a closing bracket or a gap of two spaces. The marker is
-// erased, so that it's no part of a title.
-fn light_after_marker(edit row: Row, marker: Str) {
-  at = row.find_where(cell => cell.text == marker) else return
-  row[at].text = " ".repeat(tui.display_width(marker))
-
-  var has_begun = false
-  for column in at + 1..row.size {
-    is_space = row[column].text == " "
-    if has_begun and is_space and row.get(column + 1)?.text == " " { return }
-    has_begun = has_begun or not row[column].text.is_blank()
-    row[column].is_lit = has_begun
-    if row[column].text == "]" { return }
-  }
 }
 
 fn text_of(span: [Cell]) -> Text { span.map(cell => cell.text).join("") }

@@ -3,6 +3,10 @@
 // A rectangle of cells, counted from 0. `bottom` and `right` are just outside it.
 pub data Area { top: Int, left: Int, bottom: Int, right: Int }
 
+pub fn Area.has_row(self, row: Int) -> Bool { @top <= row < @bottom }
+
+pub fn Area.has_column(self, column: Int) -> Bool { @left <= column < @right }
+
 pub fn Area.shares_rows(self, other: Area) -> Bool { @top < other.bottom and other.top < @bottom }
 
 pub fn Area.shares_columns(self, other: Area) -> Bool {
