@@ -92,6 +92,14 @@ test "an arrow shouldn't lose the highlight, but select may" {
   expect verdict(at("a"), :select, at("none")) == "fine"
 }
 
+test "a tab that stays highlighted doesn't hide a lost highlight" {
+  expect verdict(">[Films]\n [a]>[b]", :right, ">[Films]\n [a] [b]") == "vanishes"
+}
+
+test "a title bar doesn't hide a lost highlight" {
+  expect verdict(">My TV\n\n>[a] [b]", :up, ">My TV\n\n [a] [b]") == "vanishes"
+}
+
 // Nine tiles, numbered row by row. Wherever the rows are, each tile has the same number.
 type Shift = Int where 0 <= it <= 2
 data Layout { top: Shift, shifts: [Shift; 3] }
