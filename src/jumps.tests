@@ -163,3 +163,30 @@ test "a jump that two screens share is listed once, and a step beside it isn't" 
 
   expect find(map).map(jump => jump.leg) == [Leg { from: 0, button: :right, to: 1 }]
 }
+
+// What's drawn in the highlight's style above the tiles, whichever of them has the highlight.
+table Heading | drawing: Str {
+  nothing     | ""
+  title_bar   | ">My television"
+  tab         | ">[All the films]"
+}
+
+type Position = Int where 0 <= it < 9
+
+test "whatever else stays lit, losing the highlight is listed, unless it may have gone to a tab" (
+  heading: Heading,
+  source: Position,
+) {
+  unlit = "{heading.drawing}\n\n [0] [1] [2]\n [3] [4] [5]\n [6] [7] [8]"
+  lit = unlit.replace(" [{source}", ">[{source}")
+  for arrow in [Button.up, :down, :left, :right] {
+    is_toward_tab = arrow is :up or (arrow is :down and source >= 6)
+    expected = if heading is :tab and is_toward_tab { "fine" } else { "vanishes" }
+    expect verdict(lit, arrow, unlit) == expected
+    expect verdict(lit, arrow, "{lit}\nNo more that way") == "fine"
+  }
+}
+
+test "the highlight may go back to a sidebar's entry that stayed lit" {
+  expect verdict(">[Films] [a]\n [Shows]>[b]", :left, ">[Films] [a]\n [Shows] [b]") == "fine"
+}
