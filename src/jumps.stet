@@ -70,31 +70,63 @@ fn judge(before: View, button: Button, after: View) -> Surprise? {
 
   // A tab that stays highlighted throughout has no part in the move.
   [source] = before.focus.filter(tile => not after.focus.has(tile)) else return none
-  [target] = after.focus.filter(tile => not before.focus.has(tile)) else return none
-  seen_next = next_ahead(before, button, source.area)
-  if seen_next.any(tile => follow.afterward(tile, before, button, after) == target) { return none }
+  gained = after.focus.filter(tile => not before.focus.has(tile))
+  for tile in next_ahead(before, button, source.area) {
+    if follow.afterward(tile, before, button, after) is some(next) and gained.has(next) {
+      return none
+    }
+  }
 
-  // Any other move is judged on the screen as it ends up.
+  if is_highlight_lost(before, button, after, source) { return :vanishes }
+  [target] = gained else return none
+  judge_move(before, button, after, source, target)
+}
+
+// Whether all that's still lit was lit before, and can't be where the highlight went.
+fn is_highlight_lost(before: View, button: Button, after: View, source: Tile) -> Bool {
+  if not after.highlights.all(span => before.highlights.has(span)) { return false }
+  after.focus.all(tile => if before.focus.has(tile) {
+    area_afterward(source, before, button, after) is some(origin)
+      and not may_lead_to(after, button, origin, tile)
+  } else {
+    // A title bar passes for a tile once no real one is highlighted.
+    not before.focus.any(earlier => earlier.area.overlaps(tile.area))
+  })
+}
+
+// Judges a move on the screen as it ends up.
+fn judge_move(before: View, button: Button, after: View, source: Tile, target: Tile) -> Surprise? {
   origin = try area_afterward(source, before, button, after)
   if origin == target.area { return none }
 
   from = facing(button, origin)
   to = facing(button, target.area)
-  in_line = after.tiles.filter(tile => is_in_line(from, facing(button, tile.area)))
   next = copy next_ahead(after, button, origin).first()
 
   if not is_ahead(to, from) {
-    wraps_around = next is none
-      and in_line.has(target)
-      and not in_line.any(tile => is_ahead(to, facing(button, tile.area)))
-    return if wraps_around { none } else { :wrong_way }
+    return if wraps_around(after, button, origin, target) { none } else { :wrong_way }
   }
 
   expected = try next
   obvious = facing(button, expected.area)
-  is_passed = is_ahead(to, obvious) or (not in_line.has(target) and obvious.left <= to.left)
+  is_passed = is_ahead(to, obvious) or (not is_in_line(from, to) and obvious.left <= to.left)
   if not is_passed { return none }
+  seen_next = next_ahead(before, button, source.area)
   if seen_next.first() is some(seen) { :passes_over(seen) } else { :passes_newcomer(expected) }
+}
+
+fn may_lead_to(view: View, arrow: Button, origin: Area, tab: Tile) -> Bool {
+  from = facing(arrow, origin)
+  from.left + from.right < 2 * facing(arrow, tab.area).left
+    or wraps_around(view, arrow, origin, tab)
+}
+
+// Whether nothing is straight ahead, and the target is at the far end of the same row or column.
+fn wraps_around(view: View, arrow: Button, origin: Area, target: Tile) -> Bool {
+  from = facing(arrow, origin)
+  to = facing(arrow, target.area)
+  in_line = view.tiles.map(tile => facing(arrow, tile.area)).filter(area => is_in_line(from, area))
+  in_line.has(to) and not in_line.any(area => is_ahead(area, from) or is_ahead(to, area))
 }
 
 // Whether the highlight went from a tile to one that a viewer saw next to it in that direction.
