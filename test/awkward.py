@@ -80,6 +80,15 @@ def a_slow_answer_is_waited_for():
     check_sound(right="subprocess.run(['sleep', '0.3'])")
 
 
+def a_loading_screen_is_not_a_place():
+    check_sound(right="os.write(1, b' Loading'); time.sleep(0.2); time.sleep(0.2)")
+
+
+def a_sleep_that_outlasts_the_patience_is_not_an_answer():
+    check(3, ["Screens that never settled (1)\n  select at #1 [B]"],
+          ["--patience", "3s"], select="time.sleep(200)")
+
+
 def a_program_that_polls_and_redraws_settles():
     check_sound(wait="while not select.select([0], [], [], 0.016)[0]: draw()")
 
@@ -137,6 +146,7 @@ def nothing_is_left_running():
 
 
 CASES = [nothing_is_left_running, endings_are_told_apart, a_slow_answer_is_waited_for,
+         a_loading_screen_is_not_a_place, a_sleep_that_outlasts_the_patience_is_not_an_answer,
          a_program_that_polls_and_redraws_settles, a_clock_can_be_ignored,
          escapes_stay_off_the_real_terminal, a_flood_is_not_waited_for_forever,
          a_frozen_or_demanding_prototype_does_not_hang_the_explorer, the_real_terminal_is_out_of_reach]
