@@ -28,7 +28,9 @@ Rules 7 and 8 go by which tile is which, so they have the limit that README.md g
   places are explored first.
 - To exit with 0 is to quit, and any other ending is a crash. Neither is a way home.
 - A way home counts even if it worked only once. A trap that has an unreliable button says so.
-- A press whose screen never settles leads nobody knows where, so it makes the report incomplete.
+- A press whose screen never settles leads nobody knows where, so it makes the report incomplete. The
+  same goes if the whole prototype is still in one sleep when `--patience` runs out. If it's doing
+  anything else by then, a screen that has stopped changing is taken as its answer.
 - Tiles are followed only from one press to the next, by the rule in README.md. So "Play" can be
   reached on one page and unreached on another.
 - The nearest tile is the one whose top left corner is the fewest rows plus columns away, and of two

@@ -37,11 +37,15 @@ screen's text together with its highlight.
 | it has more than about 300 places | `--budget 40000`. A place takes about 15 presses |
 | it draws late, from a timer or the network | `--settle 500ms` |
 | it's slow to tell Esc from the start of an arrow | `--escape-wait 600ms` |
-| it always keeps a processor busy, so that each press takes 5 seconds | `--patience 1s` |
+| it always keeps a processor busy, or only polls on some screens, so that presses take 5 seconds | `--patience 1s` |
 
 After each press, the explorer waits until the screen has stopped changing and /proc shows that the
-prototype's processes aren't running or in the middle of a `sleep`. So a busy machine or a pretended
-loading screen needs no option.
+prototype is waiting for a key again. So a busy machine or a pretended loading screen usually needs no
+option. But two kinds of delay look just like waiting for a key, and need a `--settle` that outlasts
+them, or the report will be wrong:
+
+- a timer, which includes `setTimeout`, `asyncio.sleep`, Go's `time.Sleep` and Python's before 3.11
+- several sleeps in a row, either at the start or in a prototype that sleeps between looks at the keys
 
 The prototype runs with your rights, and is killed and restarted many times. Each start has to show
 the same screen, so if it saves anything, start it through a script that resets that. Two states that

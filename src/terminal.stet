@@ -29,7 +29,7 @@ const poll_interval = 5ms
 pub type Terminal { setup: Setup, running: Running? = none }
 
 // Dropping this kills the prototype and all that it started.
-type Running { child: exec.Child, master: net.ConnId, pane: tui.Pane }
+type Running { child: exec.Child, master: net.ConnId, pane: tui.Pane, vigil: Vigil = Vigil.new() }
 
 pub fn Terminal.new(take setup: Setup) -> Terminal { Terminal { setup } }
 
@@ -44,6 +44,7 @@ pub Terminal is Prototype {
   fn press(edit self, button: Button) -> Prototype.press {
     edit running = @running else panic("a press follows a start")
     stroke = @setup.keystroke(button)
+    running.vigil.note_press()
     running.send(running.pane.encode_event(:key(stroke.key, stroke.mods), 0, 0))
     quiet = if stroke.key is :escape {
       max(@setup.settle, @setup.escape_wait)
@@ -121,11 +122,11 @@ fn Running.view(self, look: Look) -> View { screen.read(@pane.frame(0), look) }
 // is canceled.
 fn Running.settle(edit self, setup: Setup, quiet: Duration, is_starting: Bool) -> Sight? {
   began = Clock.monotonic()
-  var latest = @view(setup.look), changed_at = began, vigil = Vigil {}
+  var latest = @view(setup.look), changed_at = began
   loop {
     // These come before the read, so that nothing that was written by then is missed.
     now = Clock.monotonic()
-    is_at_rest = now - changed_at >= quiet and vigil.observe(activity.of(Exec.pid(@child)))
+    is_at_rest = now - changed_at >= quiet and @vigil.observe(activity.of(Exec.pid(@child)))
 
     match @take_output() {
       :some_output => {
@@ -133,7 +134,7 @@ fn Running.settle(edit self, setup: Setup, quiet: Duration, is_starting: Bool) -
         if seen != latest {
           latest = seen
           changed_at = Clock.monotonic()
-          vigil = Vigil {}
+          @vigil.note_drawing()
         }
       }
       :no_output => {}
@@ -143,7 +144,7 @@ fn Running.settle(edit self, setup: Setup, quiet: Duration, is_starting: Bool) -
 
     is_quiet = now - changed_at >= quiet
     if now - began >= setup.patience {
-      return if is_quiet { :shows(latest) } else { :restless }
+      return if is_quiet and not @vigil.is_in_one_nap() { :shows(latest) } else { :restless }
     }
 
     is_unfinished = @pane.is_updating() or (is_starting and latest.is_blank())
