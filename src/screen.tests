@@ -73,6 +73,16 @@ test "the marker's character at the end of a title is just text" {
   expect titles(view.focus) == ["Heat"] and titles(view.tiles) == ["More >", "Heat"]
 }
 
+test "the marker's character in the middle of a title is just text" {
+  view = shown("[ Sound > Bass ] >[ Heat ]", Look { highlight: :marker(">") })
+  expect titles(view.focus) == ["Heat"] and titles(view.tiles) == ["Sound > Bass", "Heat"]
+}
+
+test "a sidebar's marker doesn't hide the one beside it" {
+  view = shown("> Films   [ Up ] >[ Heat ]", Look { highlight: :marker(">") })
+  expect titles(view.focus) == ["Heat"]
+}
+
 test "a box is a tile, unless it has other boxes in it" {
   output = """
     ┌────────────────┐
