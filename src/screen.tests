@@ -188,16 +188,30 @@ test "whatever it touches, a plain list's title is just its highlighted text" (
 // A row of three tiles. The marker is in one of them, or just before it.
 type Spaces = Int where 0 <= it <= 2
 type Position = Int where 0 <= it < 3
-data MarkedRow { shape: TileShape, is_inside: Bool, padding: Spaces, has_chevron: [Bool; 3] }
 
-fn MarkedRow.title(self, at: Int) -> Text {
-  if @has_chevron[at] { "{at} >" } else { "{at}" }
+// What follows a tile's number in its title.
+table Suffix | text: Str {
+  nothing    | ""
+  chevron    | " >"
+  chevrons   | ">>"
+  path       | ">x"
 }
+
+data MarkedRow {
+  shape: TileShape,
+  is_inside: Bool,
+  padding: Spaces,
+  suffixes: [Suffix; 3],
+  has_sidebar: Bool,  // Its current entry has a marker too.
+}
+
+fn MarkedRow.title(self, at: Int) -> Text { "{at}{@suffixes[at].text}" }
 
 fn MarkedRow.view(self, marked: Position) -> View {
   (open, close) = if @shape is :boxes { ("|", "|") } else { ("[", "]") }
   padding = " ".repeat(@padding)
-  var middle = "", edge = ""
+  sidebar = if @has_sidebar { "> TV  " } else { "" }
+  var middle = "{sidebar}", edge = " ".repeat(sidebar.size)
   for at in 0..3 {
     marker = if at == marked { ">" } else { " " }
     (outer, inner) = if @is_inside { ("", marker) } else { (marker, "") }
