@@ -52,6 +52,10 @@ the same screen, so if it saves anything, start it through a script that resets 
 look the same are one place, and a button that tells them apart is reported as unreliable. In a plain
 list, with no brackets or boxes, the highlighted text is the title, and unreached tiles can't be seen.
 
+A marker has to be drawn in front of a title, either before its tile or first thing inside it. Later
+in a tile's text, as in `[ More > ]`, the same character is just text. Anywhere else it's a marker, so
+in a plain list, ignore a row such as `Home > Films`.
+
 ## Which tile is which
 
 Unreached tiles and surprising jumps both follow tiles from one press to the next, by one rule.

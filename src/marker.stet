@@ -2,35 +2,28 @@
 import extra/tui
 import ./cells { Outline, Row }
 
-// Lights what a row's first marker points at, and erases the marker, so that it's no part of a
-// title. `outlines` are those that have this row inside them.
+// Lights what a row's markers point at, and erases them, so that they're no part of a title.
+// `outlines` are those that have this row inside them.
 pub fn light(edit row: Row, marker: Str, outlines: [Outline]) {
-  at = find(row, marker, outlines) else return
-  row[at].text = " ".repeat(tui.display_width(marker))
-  if outlines.any(outline => outline.inside.has_column(at)) {
-    row[at].is_lit = true
-    return
-  }
-
-  next_tile_end = outlines.map(outline => outline.area.right).filter(right => right > at).min()
-  light_words(edit row, at + 1, next_tile_end else row.size)
-}
-
-fn find(row: Row, marker: Str, outlines: [Outline]) -> Int? {
-  for at, cell in row {
-    if cell.text == marker and not outlines.any(outline => ends_title(row, at, outline)) {
-      return at
+  for at in 0..row.size {
+    if row[at].text != marker or is_in_title(row, at, outlines) { continue }
+    row[at].text = " ".repeat(tui.display_width(marker))
+    if outlines.any(outline => outline.inside.has_column(at)) {
+      row[at].is_lit = true
+    } else {
+      next_tile_end = outlines.map(outline => outline.area.right).filter(right => right > at).min()
+      light_words(edit row, at + 1, next_tile_end else row.size)
     }
   }
-
-  none
 }
 
-// Whether a cell is the last of a tile's text, as in [ More > ], where it points at nothing.
-fn ends_title(row: Row, at: Int, outline: Outline) -> Bool {
-  outline.inside.has_column(at)
-    and row[outline.inside.left..at].any(cell => not cell.text.is_blank())
-    and row[at + 1..outline.inside.right].all(cell => cell.text.is_blank())
+// Whether a cell is in text that an earlier marker points at, or follows other text in its tile, as
+// in [ More > ].
+fn is_in_title(row: Row, at: Int, outlines: [Outline]) -> Bool {
+  row[at].is_lit or outlines.any(outline => {
+    outline.inside.has_column(at)
+      and row[outline.inside.left..at].any(cell => not cell.text.is_blank())
+  })
 }
 
 // Lights the first text in these columns, up to a closing bracket or a gap of two spaces.
