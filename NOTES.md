@@ -4,6 +4,23 @@
 - **Can the tile that just gained the highlight be matched with the one that had it?** Here it can't,
   since it wouldn't then have gained it. So when `[ > Rocky II ]` scrolls into the place of
   `[ > Rocky ]`, it's the earlier `[ Rocky II ]`, though `> Rocky` is part of its title and nearer.
+- **Should a run that never saw a highlight pass?** With the wrong `--highlight`, a plain list is one
+  place, and the run exits with 0. The report says that nothing was highlighted, but a script that
+  only reads the exit code won't notice. It could exit with 3.
+- **Should a tile that stays in its slot be the same tile, whatever its title?** Here titles decide. So
+  two `[ The Lord… ]` side by side, `[ LOTR ]`, and a `[ > Heat ]` that loses its `>` behind a dialog
+  can each be listed as never reached, though they were. Going by the slot would mend those, but could
+  hide a skipped tile in a row that scrolls.
+- **Should a skipped `[ Alien ]` count as reached if it scrolls away as `[ Aliens ]` takes the
+  highlight?** Here it does, and the run can exit with 0. Asking for a `…` or a whole word would list it.
+- **Are brackets always a tile?** Here they are, unless `--tiles boxes` is passed. So the plain list
+  `Heat [HD]`, `Up [4K]` gets the titles `HD` and `4K`, with no warning. The whole highlighted text could
+  be the title, but then `[ Heat ] 1h57` would change its title under the highlight.
+- **Should a late change of the first screen lose the whole run?** Here a clock that ticks over after an
+  hour's exploring leaves no report. The findings so far could be printed, with no routes.
+- **Should the explorer look for answers that come late?** Here a delay that looks like waiting for a
+  key (README.md has the kinds) gives false unreliable buttons or jumps until `--settle` is raised.
+  Waiting longer now and then could find those, but would slow every run.
 
 ## Rules that must always hold
 1. Every route that I'm given was replayed from a fresh start, and ended where the report says.
@@ -31,6 +48,9 @@ Rules 7 and 8 go by which tile is which, so they have the limit that README.md g
 - A press whose screen never settles leads nobody knows where, so it makes the report incomplete. The
   same goes if the whole prototype is still in one sleep when `--patience` runs out. If it's doing
   anything else by then, a screen that has stopped changing is taken as its answer.
+- A tile is highlighted if any cell of its own is. A side that two boxes share counts only as part of a
+  frame that's lit all the way round. If no tile is highlighted, any highlighted text counts as one,
+  and highlighted rows that touch are one title.
 - Tiles are followed only from one press to the next, by the rule in README.md. So "Play" can be
   reached on one page and unreached on another.
 - The nearest tile is the one whose top left corner is the fewest rows plus columns away, and of two
@@ -41,6 +61,9 @@ Rules 7 and 8 go by which tile is which, so they have the limit that README.md g
   direction, or passes over or veers away from the next tile straight ahead. So is an arrow that loses
   the highlight. Wrapping to the far end of the same row or column isn't. A move that scrolls its
   first tile off the screen isn't judged, and nor is one where that tile moves and has a namesake.
+- A tab or a bar that stays lit has no part in a move. An arrow that leaves nothing else lit has lost
+  the highlight, unless it points or wraps toward that tab. A move that takes the highlight from
+  several tiles, or gives it to several, isn't judged.
 - "And not to" names the tile that was next straight ahead before the press, as it was shown then. If
   there was none, it names the one that's next afterward.
 - A route avoids presses that failed in recent replays, even if it's then longer. After eight failed

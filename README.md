@@ -32,7 +32,9 @@ screen's text together with its highlight.
 | the highlight isn't reverse video | `--highlight bold`, `underline`, `color:yellow`, `background:#ff8000`, `background:208` or `'marker:>'` |
 | tiles are boxes, and not `[ Titles in brackets ]` | `--tiles boxes` |
 | select isn't Enter, or back isn't Esc | `--select space`, `--back backspace` |
-| a row has a clock or a spinner | `--ignore-row 1` |
+| it's a plain list whose titles have brackets, such as `Heat [HD]` or `[x] Subtitles` | `--tiles boxes` |
+| a row has a clock, a spinner or hints such as `[Esc] back` | `--ignore-row 1` |
+| it's a plain list, with a title bar that's drawn like the highlight | `--ignore-row 1` |
 | it starts on a splash screen, or the home page's text changes with use | `--home 'Text that only home shows'` |
 | it has more than about 300 places | `--budget 40000`. A place takes about 15 presses |
 | it draws late, from a timer or the network | `--settle 500ms` |
@@ -127,9 +129,9 @@ before those are written out as text. They're about runs that finish.
   compared with a simple model on generated menus.
 - Which tile is which when several fit, and which moves are surprising. They're tried on generated
   rows that move, and on titles that change with the highlight.
-- With real prototypes, in test/: slow answers, floods of output, escape sequences, a prototype that
-  freezes or opens /dev/tty, crashes, and that no process is left behind, even if the explorer is
-  killed.
+- With real prototypes, in test/: slow answers, with or without work in the background, floods of
+  output, escape sequences, a prototype that freezes or opens /dev/tty, crashes, and that no process
+  is left behind, even if the explorer is killed.
 
 ## What's checked as it runs
 
