@@ -15,8 +15,8 @@ import ./survey { Plan, Survey }
 import ./terminal { Setup, Terminal }
 import ./view { View }
 
-// Every screen shows the empty text, so it would hide every trap.
-type HomeText = Text where not it.is_blank(), "can't be blank"
+// Every screen shows the empty text, so every screen would be home, or busy.
+type ScreenText = Text where not it.is_blank(), "can't be blank"
 
 type HighlightName = Text
   where highlight.parse(it) is not none,
@@ -27,7 +27,9 @@ data Options {
   budget: Size = 5000,  // the most presses to spend on exploring
   tries: Tries = 2,     // how often to try each button in each place
   map: Bool,            // also print where each button leads from each place
-  home: HomeText?,      // count any screen that shows this text as home
+  home: ScreenText?,    // count any screen that shows this text as home
+  // wait while a screen shows this text. A delay with no text of its own needs --settle
+  busy: List<ScreenText>,
   // reverse, bold, underline, color:C, background:C or marker:M
   highlight: HighlightName = "reverse",
   tiles: TileShape = :brackets,  // how tiles are drawn
@@ -47,6 +49,7 @@ data Options {
 
 Options is cli.Cli {
   home as "--home TEXT"
+  busy as "--busy TEXT"
   highlight as "--highlight STYLE"
   tiles as "--tiles"
   select as "--select KEY"
@@ -92,6 +95,7 @@ fn Options.setup(self) -> Setup {
       tiles: @tiles,
       ignored_rows: @ignore_row.map(row => Int(row)),
     },
+    busy_texts: @busy.map(text => Text(text)),
     settle: @settle,
     escape_wait: @escape_wait,
     patience: @patience,

@@ -59,6 +59,8 @@ test "a bad option is refused before anything starts" with scenarios {
   option = each(
     "--tries 1",
     "--home=",
+    "--busy=",
+    "--busy Loading --busy ' '",
     "--budget=-1",
     "--highlight red",
     "--settle 0s",

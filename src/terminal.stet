@@ -16,9 +16,10 @@ pub data Setup {
   select: tui.Keystroke,
   back: tui.Keystroke,
   look: Look,
-  settle: Duration,       // A screen has settled once it's unchanged for this long.
-  escape_wait: Duration,  // The same, after Esc, which a program can't tell from an arrow at once.
-  patience: Duration,     // The longest wait for one screen.
+  busy_texts: List<Text>,  // A screen that shows any of these isn't an answer yet.
+  settle: Duration,        // A screen has settled once it's unchanged for this long.
+  escape_wait: Duration,   // The same, after Esc, which a program can't tell from an arrow at once.
+  patience: Duration,      // The longest wait for one screen.
 }
 
 // A Linux terminal holds no more than this many unread bytes.
@@ -35,6 +36,8 @@ pub fn Terminal.new(take setup: Setup) -> Terminal { Terminal { setup } }
 
 pub Terminal is Prototype {
   fn restart(edit self) -> Prototype.restart {
+    claim if result is :saw(:shows(view)) { shows_none_of(view, old @setup.busy_texts) }
+
     @stop()
     @running = launch(@setup) catch CantStart(e) { return :broken(e.why) }
     edit running = @running else panic("it was just started")
@@ -42,6 +45,8 @@ pub Terminal is Prototype {
   }
 
   fn press(edit self, button: Button) -> Prototype.press {
+    claim if result is :saw(:shows(view)) { shows_none_of(view, old @setup.busy_texts) }
+
     edit running = @running else panic("a press follows a start")
     stroke = @setup.keystroke(button)
     running.vigil.note_press()
@@ -53,6 +58,13 @@ pub Terminal is Prototype {
     }
 
     :saw(running.settle(@setup, quiet, is_starting: false) else return :canceled)
+  }
+}
+
+// Only a screen that a start or a press returns can become a place, so a busy one never does.
+spec fn shows_none_of(view: View, texts: [Text]) -> Bool {
+  every text in texts {
+    every line in view.lines { not line.contains(text) }
   }
 }
 
@@ -121,6 +133,8 @@ fn Running.view(self, look: Look) -> View { screen.read(@pane.frame(0), look) }
 // view and not by the output, because many programs redraw all the time. Returns none if this task
 // is canceled.
 fn Running.settle(edit self, setup: Setup, quiet: Duration, is_starting: Bool) -> Sight? {
+  claim if result is some(:shows(view)) { shows_none_of(view, setup.busy_texts) }
+
   began = Clock.monotonic()
   var latest = @view(setup.look), changed_at = began
   loop {

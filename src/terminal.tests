@@ -11,7 +11,8 @@ const usual = Setup {
   rows: 4,
   select: tui.Keystroke { key: :enter },
   back: tui.Keystroke { key: :escape },
-  look: Look {},
+  look: Look { ignored_rows: [4] },
+  busy_texts: ["Loading", "Please wait"],
   settle: 50ms,
   escape_wait: 150ms,
   patience: 2s,
@@ -80,4 +81,52 @@ test "a screen that's redrawn the same has settled, and one that keeps changing 
 
 test "an exit is seen, with its code" {
   expect sights([:stdout("a"), :read_until("\r")], [:select], code: 3) == ["a", "ended(exited(3))"]
+}
+
+// What a prototype may show for a while, and whether `usual` takes it to be busy.
+table Notice  | drawing: Str            | lines: Str           | is_busy: Bool {
+  first_text  | "Loading..."            | "Loading..."         | true
+  second_text | "TV\r\n- Please wait -" | "TV/- Please wait -" | true
+  highlighted | "\u{1b}[7m[ Loading ]"  | "[ Loading ]"        | true
+  two_styles  | "Load\u{1b}[1ming"      | "Loading"            | true
+  lower_case  | "loading"               | "loading"            | false
+  two_rows    | "Please\r\nwait"        | "Please/wait"        | false
+  ignored_row | "TV\u{1b}[4HLoading"    | "TV"                 | false
+}
+
+// Each lasts longer than a screen takes to settle, and no sum of them is close to the patience.
+type Beats = Int where 1 <= it <= 8
+const beat = 300ms
+
+data Phase { notice: Notice, beats: Beats }
+
+fn drawing_step(drawing: Str) -> ScriptStep { :stdout("\u{1b}[m\u{1b}[H\u{1b}[2J{drawing}") }
+
+test "the answer is the first screen that isn't busy, and it comes as soon as that settles" (
+  phases: List<Phase>,
+  button: Button?,
+  crashes: Bool,
+) {
+  var steps: List<ScriptStep> = [], expected: Text? = none, busy_for = 0s
+  if button is some(pressed) {
+    steps.extend([:stdout("Home"), :read_until(if pressed is :select { "\r" } else { "\u{1b}" })])
+  }
+
+  for phase in phases {
+    steps.extend([drawing_step(phase.notice.drawing), :sleep(beat * phase.beats)])
+    if expected is not none { continue }
+    if phase.notice.is_busy {
+      busy_for += beat * phase.beats
+    } else {
+      expected = phase.notice.lines
+    }
+  }
+
+  if not crashes { steps.extend([drawing_step("Page"), idle]) }
+  last: Text = if crashes { "ended(exited(3))" } else { "Page" }
+
+  began = Clock.monotonic()
+  seen = sights(steps, if button is some(pressed) { [pressed] } else { [] }, code: 3)
+  expect seen.last() == if busy_for > usual.patience { "restless" } else { expected else last }
+  expect Clock.monotonic() - began < min(busy_for, usual.patience) + 250ms
 }

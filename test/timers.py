@@ -25,6 +25,34 @@ while True:
     elif key == b"\033": page = False
 """
 
+# The same menu with any kind of timer. It crashes if a key comes while it's loading.
+STRICT = r"""
+import asyncio, os, select, sys, time, tty
+def show(text): os.write(1, ("\033[H\033[2J" + text).encode())
+def has_key(seconds): return select.select([0], [], [], seconds)[0]
+def load():
+    show("Loading...")
+    %s
+    if has_key(0): sys.exit(9)
+tty.setraw(0)
+load()
+page = False
+while True:
+    show("Heat\r\n\033[7m[ Play ]\033[m" if page else "Home\r\n\033[7m[ Heat ]\033[m")
+    key = os.read(0, 16)
+    if key == b"\r" and not page:
+        load()
+        page = True
+    elif key == b"\033": page = False
+"""
+
+DELAYS = [
+    "has_key(0.3)",
+    "asyncio.run(asyncio.sleep(0.3))",
+    "for _ in range(10): time.sleep(0.03)",
+    "for dots in range(4): show('Loading' + '.' * dots); has_key(0.1)",
+]
+
 SOUND = """\
 Found 2 places with 24 presses of a budget of 5,000. Replaying the routes took 1 press.
 Every button was tried at least 2 times in every place.
@@ -60,6 +88,7 @@ CASES = [
     (["--busy", "Loading", "--patience", "2s"], TIMER, ["stuck"], (3, STUCK, "")),
     (["--busy", "Home", "--patience", "2s"], TIMER, [], (2, "", NO_START)),
 ]
+CASES += [(["--busy", "Loading"], STRICT % delay, [], (0, SOUND, "")) for delay in DELAYS]
 
 
 def failure(options, source, arguments, expected):
