@@ -18,9 +18,6 @@
   be the title, but then `[ Heat ] 1h57` would change its title under the highlight.
 - **Should a late change of the first screen lose the whole run?** Here a clock that ticks over after an
   hour's exploring leaves no report. The findings so far could be printed, with no routes.
-- **Should the explorer look for answers that come late?** Here a delay that looks like waiting for a
-  key (README.md has the kinds) gives false unreliable buttons or jumps until `--settle` is raised.
-  Waiting longer now and then could find those, but would slow every run.
 
 ## Rules that must always hold
 1. Every route that I'm given was replayed from a fresh start, and ended where the report says.
@@ -35,6 +32,8 @@
    jump.
 8. A tile that took the highlight isn't listed as never reached just because its text grew, and a tile
    that the arrows skip is still listed.
+9. A screen that shows a text of `--busy` is never a place, and no button is pressed after it's seen
+   until it has gone or the prototype is restarted.
 
 Rules 7 and 8 go by which tile is which, so they have the limit that README.md gives for that.
 
@@ -46,8 +45,10 @@ Rules 7 and 8 go by which tile is which, so they have the limit that README.md g
 - To exit with 0 is to quit, and any other ending is a crash. Neither is a way home.
 - A way home counts even if it worked only once. A trap that has an unreliable button says so.
 - A press whose screen never settles leads nobody knows where, so it makes the report incomplete. The
-  same goes if the whole prototype is still in one sleep when `--patience` runs out. If it's doing
-  anything else by then, a screen that has stopped changing is taken as its answer.
+  same goes if a text of `--busy` still shows, or the whole prototype is still in one sleep, when
+  `--patience` runs out. Otherwise, a screen that has stopped changing by then is taken as its answer.
+- A first screen that never settles gives no report, and a message that names `--busy` whether or not
+  it was passed. A prototype that ends while it's busy has quit or crashed, like any other.
 - A tile is highlighted if any cell of its own is. A side that two boxes share counts only as part of a
   frame that's lit all the way round. If no tile is highlighted, any highlighted text counts as one,
   and highlighted rows that touch are one title.

@@ -37,17 +37,25 @@ screen's text together with its highlight.
 | it's a plain list, with a title bar that's drawn like the highlight | `--ignore-row 1` |
 | it starts on a splash screen, or the home page's text changes with use | `--home 'Text that only home shows'` |
 | it has more than about 300 places | `--budget 40000`. A place takes about 15 presses |
-| it draws late, from a timer or the network | `--settle 500ms` |
+| it shows a loading screen, on a timer or while it waits for the network | `--busy Loading` |
+| it draws late, and shows no text of its own meanwhile | `--settle 500ms` |
 | it's slow to tell Esc from the start of an arrow | `--escape-wait 600ms` |
 | it always keeps a processor busy, or only polls on some screens, so that presses take 5 seconds | `--patience 1s` |
 
 After each press, the explorer waits until the screen has stopped changing and /proc shows that the
 prototype is waiting for a key again. So a busy machine or a pretended loading screen usually needs no
-option. But two kinds of delay look just like waiting for a key, and need a `--settle` that outlasts
-them, or the report will be wrong:
+option. But two kinds of delay look just like waiting for a key, and give a wrong report unless an
+option covers them:
 
 - a timer, which includes `setTimeout`, `asyncio.sleep`, Go's `time.Sleep` and Python's before 3.11
 - several sleeps in a row, either at the start or in a prototype that sleeps between looks at the keys
+
+If such a delay shows a text, pass that to `--busy`. While a screen shows it, at a start or after a
+press, the explorer presses nothing, and waits until a screen without it has settled. Other presses
+take no longer. The text is looked for as `--home`'s is: within one row, case matters, and not in
+ignored rows. Repeat the option for more texts. If one still shows when `--patience` runs out, that
+screen never settled, so choose a text that no real page shows. A delay that shows no text of its own
+still needs a `--settle` that outlasts it.
 
 The prototype runs with your rights, and is killed and restarted many times. Each start has to show
 the same screen, so if it saves anything, start it through a script that resets that. Two states that
@@ -117,6 +125,8 @@ before those are written out as text. They're about runs that finish.
   between the same two tiles is. Judging the other moves is only tested.
 - **Unreached tiles.** Two sightings are one tile exactly when a chain of those pairs joins them. A
   tile is listed exactly when none of its sightings was highlighted.
+- **Busy screens.** A start or a press never gives the explorer a screen that has a text of `--busy` in
+  one of its rows. How long it waits, and that it presses nothing meanwhile, are only tested.
 - **The prototype's start.** It's always started on a terminal of its own, with the option that kills
   its descendants along with it. What Linux then does is only tested.
 
@@ -129,9 +139,9 @@ before those are written out as text. They're about runs that finish.
   compared with a simple model on generated menus.
 - Which tile is which when several fit, and which moves are surprising. They're tried on generated
   rows that move, and on titles that change with the highlight.
-- With real prototypes, in test/: slow answers, with or without work in the background, floods of
-  output, escape sequences, a prototype that freezes or opens /dev/tty, crashes, and that no process
-  is left behind, even if the explorer is killed.
+- With real prototypes, in test/: slow answers, with or without work in the background, loading
+  screens on timers, floods of output, escape sequences, a prototype that freezes or opens /dev/tty,
+  crashes, and that no process is left behind, even if the explorer is killed.
 
 ## What's checked as it runs
 

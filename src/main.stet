@@ -115,7 +115,8 @@ fn explain(failure: Failure) -> Text {
     :broken(why) => why
     :interrupted => "interrupted"
     :ended_at_start(ending) => "the prototype {report.ending_text(ending)} before any press"
-    :restless_at_start => "the first screen never settled. See --ignore-row and --patience"
+    :restless_at_start =>
+      "the first screen never settled. See --ignore-row and --patience, and also --busy"
     :blank_at_start => "the prototype showed nothing. See --patience"
     :start_changed(first, later) =>
       "a restart showed another first screen: {difference(first, later)}. "

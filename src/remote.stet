@@ -21,8 +21,8 @@ pub type Ending = exited(Int) | killed(Int) | hung_up
 // To exit with 0 is to quit, as many menus do when back is pressed at home.
 pub fn Ending.is_crash(self) -> Bool { self != :exited(0) }
 
-// What follows a start or a press. A screen is restless if it never stops changing, or the
-// prototype sleeps for longer than anyone waits.
+// What follows a start or a press. A screen is restless if it never stops changing, or if it
+// stays busy or the prototype sleeps for longer than anyone waits.
 pub type Sight = shows(View) | ended(Ending) | restless
 
 // The program that's being explored. Each call returns once its screen has settled, or says why

@@ -129,9 +129,9 @@ fn Running.send(self, bytes: [u8]) {
 
 fn Running.view(self, look: Look) -> View { screen.read(@pane.frame(0), look) }
 
-// Waits until the view has been unchanged for `quiet`, and the prototype is at rest. It goes by the
-// view and not by the output, because many programs redraw all the time. Returns none if this task
-// is canceled.
+// Waits until a view that isn't busy has been unchanged for `quiet`, and the prototype is at rest.
+// It goes by the view and not by the output, because many programs redraw all the time. Returns
+// none if this task is canceled.
 fn Running.settle(edit self, setup: Setup, quiet: Duration, is_starting: Bool) -> Sight? {
   claim if result is some(:shows(view)) { shows_none_of(view, setup.busy_texts) }
 
@@ -157,11 +157,13 @@ fn Running.settle(edit self, setup: Setup, quiet: Duration, is_starting: Bool) -
     }
 
     is_quiet = now - changed_at >= quiet
+    is_busy = setup.busy_texts.any(text => latest.shows(text))
     if now - began >= setup.patience {
-      return if is_quiet and not @vigil.is_in_one_nap() { :shows(latest) } else { :restless }
+      has_settled = is_quiet and not is_busy and not @vigil.is_in_one_nap()
+      return if has_settled { :shows(latest) } else { :restless }
     }
 
-    is_unfinished = @pane.is_updating() or (is_starting and latest.is_blank())
+    is_unfinished = is_busy or @pane.is_updating() or (is_starting and latest.is_blank())
     if is_quiet and is_at_rest and not is_unfinished { return :shows(latest) }
   }
 }
