@@ -1,0 +1,57 @@
+#!/usr/bin/env python3
+"""Explores real lists that the options don't fit, and compares the whole report."""
+import os
+import subprocess
+import sys
+from concurrent.futures import ThreadPoolExecutor
+
+LIST = r"""
+import os, sys, tty
+NAMES = ["Heat", "Up", "Fargo"]
+if "badges" in sys.argv: NAMES = ["Heat [HD]", "Up [4K]", "Fargo [HD]"]
+if "tiles" in sys.argv: NAMES = ["[ Heat ]", "[ Up ]", "[ Fargo ]"]
+side = "\033[7mFilms\033[m  " if "sidebar" in sys.argv else "       "
+at, style = 0, 1 if "bold" in sys.argv else 7
+tty.setraw(0)
+while True:
+    out = "\033[H\033[2JHome"
+    for i, name in enumerate(NAMES):
+        out += f"\r\n{side if i == 0 else ' ' * 7}\033[{style * (i == at)}m{name}\033[m"
+    os.write(1, out.encode())
+    key = os.read(0, 16)
+    at = max(0, min(2, at + (key == b"\033[B") - (key == b"\033[A")))
+"""
+
+# Each case is the options, the prototype's arguments, the exit code and the report.
+CASES = [
+    ([], ["bold"], 3, """\
+Found 1 place with 12 presses of a budget of 5,000. Replaying the routes took 0 presses.
+Every button was tried at least 2 times in every place.
+Nothing was ever highlighted. See --highlight.
+Only highlighted tiles were seen, so unreached ones can't be listed. See --tiles.
+"""),
+    ([], ["bold", "tiles"], 1, """\
+Found 1 place with 12 presses of a budget of 5,000. Replaying the routes took 0 presses.
+Every button was tried at least 2 times in every place.
+Nothing was ever highlighted. See --highlight.
+
+Tiles never reached (3)
+  [Heat], shown at #0 on "Home"
+    route: (the start)
+  [Up], shown at #0 on "Home"
+    route: (the start)
+  [Fargo], shown at #0 on "Home"
+    route: (the start)
+"""),
+]
+
+
+def check(options, arguments, code, report):
+    command = [os.environ["PROGRAM"], *options, sys.executable, "-c", LIST, *arguments]
+    run = subprocess.run(command, capture_output=True, text=True, timeout=100)
+    assert (run.returncode, run.stdout) == (code, report), (
+        f"{options} {arguments} exited with {run.returncode}\n{run.stdout}{run.stderr}")
+
+
+with ThreadPoolExecutor(3) as pool:
+    list(pool.map(lambda case: check(*case), CASES))
