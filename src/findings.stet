@@ -36,6 +36,7 @@ pub fn of(map: Atlas, home_text: Str?, tries: Int) -> Findings {
   claim lists_titles(result.titles, map)
   claim identical(result.jumps, jumps.find(map))
     and identical(result.unreached, unreached.find(map))
+  claim result.saw_highlight() == any place in map.places { not place.view.focus.is_empty() }
   claim result.is_complete() == is_explored(map, tries)
   claim lists_traps(result.traps, traps.find(map.places, traps.homes(map.places, home_text)))
 
@@ -233,6 +234,8 @@ fn grouped_traps(map: Atlas, home_text: Str?) -> List<Trap> {
 
   found.values()
 }
+
+pub fn Findings.saw_highlight(self) -> Bool { not @titles.is_empty() }
 
 pub fn Findings.is_complete(self) -> Bool {
   @untried == 0 and @unrepeated == 0 and @restless.is_empty()

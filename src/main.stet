@@ -66,9 +66,12 @@ table Verdict  | exit_code: u8 {
 }
 
 fn verdict_on(found: Findings) -> Verdict {
-  // A menu passes exactly when everything was tried and no list has anything in it.
+  // A menu passes exactly when a highlight was seen, everything was tried and no problem is listed.
   claim (result.exit_code == 0)
-    == (found.is_complete() and found.unreached.is_empty() and fault_count(found) == 0)
+    == (found.saw_highlight()
+      and found.is_complete()
+      and found.unreached.is_empty()
+      and fault_count(found) == 0)
   claim (result.exit_code == 1)
     == (fault_count(found) > 0 or (found.is_complete() and not found.unreached.is_empty()))
   claim result.exit_code != 2

@@ -1,5 +1,5 @@
 // These tests run the real main on a simulated machine. The scripts in test/ use real prototypes.
-import exec { Script }
+import exec { Script, ScriptStep }
 import server/scenarios { CommandResult, run_command }
 
 const one_tile = Script { steps: [:stdout("TV\r\n\u{1b}[7m[ Up ]"), :read_to_end] }
@@ -83,5 +83,44 @@ test "a trap exits with 1, unless --home names its screen" with scenarios {
     expect trapped.exit_code == 1 and trapped.stdout.contains("No way home (1)")
     expect run_command("--home Splash menu").exit_code == 1
     expect run_command("--home Lobby menu").exit_code == 0
+  })
+}
+
+// A page of a menu in which select goes on to the next, and nothing leads back.
+table Page    | drawing: Str    | is_lit: Bool {
+  plain       | "Heat"          | false
+  bold        | "\u{1b}[1mHeat" | false
+  empty_bar   | "\u{1b}[7m    " | false
+  highlighted | "\u{1b}[7mHeat" | true
+}
+
+type Pages = List<Page> where 1 <= it.size <= 3
+
+test "a menu is only called sound if one of its pages had a highlight" (
+  pages: Pages,
+  is_cut_short: Bool,
+  has_traps: Bool,
+) with scenarios {
+  var steps = List<ScriptStep>()
+  for number, page in pages {
+    steps.extend([
+      :stdout("\u{1b}[m\u{1b}[H\u{1b}[2JPage{number}\r\n{page.drawing}"),
+      :read_until("\r"),
+    ])
+  }
+
+  // Select does nothing on the last page, and a budget of 0 shows only the first.
+  steps[steps.size - 1] = :read_to_end
+  seen = if is_cut_short { pages[..1] } else { pages[..] }
+  is_clear = not (has_traps and seen.size > 1)
+  is_lit = seen.any(page => page.is_lit)
+  with_tool(() => {
+    Exec.register("menu", Script { steps })
+    budget = if is_cut_short { 0 } else { 5000 }
+    result = run_command("--budget {budget} --home {if has_traps { "Page0" } else { "Page" }} menu")
+    expect result.stdout.contains("No problems were found.") == (is_lit and is_clear)
+    expect result.stdout.contains("Nothing was ever highlighted.") == not is_lit
+    expect result.exit_code
+      == if not is_clear { 1 } else if is_lit and not is_cut_short { 0 } else { 3 }
   })
 }
