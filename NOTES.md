@@ -4,9 +4,6 @@
 - **Can the tile that just gained the highlight be matched with the one that had it?** Here it can't,
   since it wouldn't then have gained it. So when `[ > Rocky II ]` scrolls into the place of
   `[ > Rocky ]`, it's the earlier `[ Rocky II ]`, though `> Rocky` is part of its title and nearer.
-- **Should a run that never saw a highlight pass?** With the wrong `--highlight`, a plain list is one
-  place, and the run exits with 0. The report says that nothing was highlighted, but a script that
-  only reads the exit code won't notice. It could exit with 3.
 - **Should a tile that stays in its slot be the same tile, whatever its title?** Here titles decide. So
   two `[ The Lord… ]` side by side, `[ LOTR ]`, and a `[ > Heat ]` that loses its `>` behind a dialog
   can each be listed as never reached, though they were. Going by the slot would mend those, but could
@@ -34,6 +31,7 @@
    that the arrows skip is still listed.
 9. A screen that shows a text of `--busy` is never a place, and no button is pressed after it's seen
    until it has gone or the prototype is restarted.
+10. Exit code 0 means that a highlight was seen, everything was tried, and no problem was found.
 
 Rules 7 and 8 go by which tile is which, so they have the limit that README.md gives for that.
 
@@ -52,6 +50,8 @@ Rules 7 and 8 go by which tile is which, so they have the limit that README.md g
 - A tile is highlighted if any cell of its own is. A side that two boxes share counts only as part of a
   frame that's lit all the way round. If no tile is highlighted, any highlighted text counts as one,
   and highlighted rows that touch are one title.
+- A highlight has to have a title to count as seen, so a lit bar with no text isn't one. A report that
+  saw none never says "No problems were found.", even if it's also incomplete.
 - Tiles are followed only from one press to the next, by the rule in README.md. So "Play" can be
   reached on one page and unreached on another.
 - The nearest tile is the one whose top left corner is the fewest rows plus columns away, and of two

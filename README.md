@@ -19,8 +19,9 @@ The demo is a curses menu with one fault of each kind. Exploring it takes about 
 A route leads from a fresh start to the place that's named above it. For a faulty button, follow the
 route and then press that button.
 
-The exit code is 0 if everything was tried and nothing is wrong, 1 if there are problems, 2 if no
-report could be made, and 3 if no problem was found but the exploration is incomplete.
+The exit code is 0 if a highlight was seen, everything was tried and nothing is wrong, 1 if there are
+problems, and 2 if no report could be made. It's 3 if no problem was found, but the exploration is
+incomplete or nothing was ever highlighted.
 
 ## Exploring your own prototype
 
@@ -114,7 +115,7 @@ before those are written out as text. They're about runs that finish.
   the budget, and its two counts add up to the presses that were made.
 - **Completeness and the verdict.** The findings are complete exactly when every button was tried
   `--tries` times in every place found, and every screen settled. The verdict is exit code 0 exactly
-  when they're complete and list no problem.
+  when they're complete and list no problem, and a title was highlighted in some place.
 - **Following tiles.** A tile is paired with one other at most, and only if their titles are equal,
   or an arrow moved the highlight and the unhighlighted title is part of the highlighted one. A title
   that's on each screen once is always paired, and two tiles that could be paired by a partial title
@@ -134,7 +135,8 @@ before those are written out as text. They're about runs that finish.
 
 - Reading tiles and highlights, and deciding that a screen has settled.
 - That the options reach the survey, that the report prints just what was found and replayed, and
-  that it says when it's incomplete. The printed routes are read back and played on generated menus.
+  that it says when it's incomplete or saw no highlight. The printed routes are read back and played
+  on generated menus.
 - That routes are shortest, whatever the budget, and that exploring finds every place. Both are
   compared with a simple model on generated menus.
 - Which tile is which when several fit, and which moves are surprising. They're tried on generated

@@ -173,16 +173,20 @@ fn crash_in(outcome: Outcome) -> Ending? {
 
 fn titles(map: Atlas) -> List<Title> {
   claim lists_titles(result, map)
+  claim result.is_empty() == every place in map.places { place.view.focus.is_empty() }
 
   var places = Map<Text, List<PlaceId>>()
   for id, place in map.places {
     invariant every text, ids in places { highlights_in_all(map, ids, text) }
     invariant every done in 0..id { has_titles(places, done, map.places[done].view.focus) }
+    invariant places.is_empty() == every done in 0..id { map.places[done].view.focus.is_empty() }
 
     for index, tile in place.view.focus {
       invariant every text, ids in places { highlights_in_all(map, ids, text) }
       invariant every done in 0..id { has_titles(places, done, map.places[done].view.focus) }
       invariant has_titles(places, id, place.view.focus[..index])
+      invariant places.is_empty()
+        == (index == 0 and every done in 0..id { map.places[done].view.focus.is_empty() })
 
       places.get_or_insert(tile.title, []).push(id)
     }

@@ -77,7 +77,7 @@ fn verdict_on(found: Findings) -> Verdict {
   claim result.exit_code != 2
 
   if found.has_problems() { return :has_problems }
-  if found.is_complete() { :sound } else { :incomplete }
+  if found.is_complete() and found.saw_highlight() { :sound } else { :incomplete }
 }
 
 // These are problems even if the exploration is incomplete.

@@ -76,7 +76,7 @@ test "a bad option is refused before anything starts" with scenarios {
 test "a trap exits with 1, unless --home names its screen" with scenarios {
   with_tool(() => {
     Exec.register("menu", Script {
-      steps: [:stdout("Splash"), :read_until("\r"), :stdout("\rLobby "), :read_to_end],
+      steps: [:stdout("\u{1b}[7mSplash"), :read_until("\r"), :stdout("\rLobby "), :read_to_end],
     })
 
     trapped = run_command("menu")

@@ -41,7 +41,7 @@ fn summary(survey: Survey) -> Text {
     lines.add("Never settled: {found.restless.size}.\n")
   }
 
-  if found.titles.is_empty() {
+  if not found.saw_highlight() {
     lines.add("Nothing was ever highlighted. See --highlight.\n")
   }
 
@@ -55,7 +55,7 @@ fn summary(survey: Survey) -> Text {
     }
   }
 
-  if not found.has_problems() { lines.add("No problems were found.\n") }
+  if found.saw_highlight() and not found.has_problems() { lines.add("No problems were found.\n") }
   lines
 }
 
