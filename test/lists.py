@@ -1,5 +1,5 @@
 #!/usr/bin/env python3
-"""Explores real lists that the options don't fit, and compares the whole report."""
+"""Explores real lists that may be misread, and compares the whole report."""
 import os
 import subprocess
 import sys
@@ -42,6 +42,37 @@ Tiles never reached (3)
     route: (the start)
   [Fargo], shown at #0 on "Home"
     route: (the start)
+"""),
+    ([], ["badges"], 0, """\
+Found 3 places with 38 presses of a budget of 5,000. Replaying the routes took 1 press.
+Every button was tried at least 2 times in every place.
+Highlighted text goes on outside [HD], so titles may be wrong. See --tiles.
+No problems were found.
+
+Fewest presses found for each title (2)
+  0  HD  (the start)
+  1  4K  down
+"""),
+    (["--tiles", "boxes"], ["badges"], 0, """\
+Found 3 places with 38 presses of a budget of 5,000. Replaying the routes took 2 presses.
+Every button was tried at least 2 times in every place.
+Only highlighted tiles were seen, so unreached ones can't be listed. See --tiles.
+No problems were found.
+
+Fewest presses found for each title (3)
+  0  Heat [HD]   (the start)
+  1  Up [4K]     down
+  2  Fargo [HD]  down x2
+"""),
+    ([], ["tiles", "sidebar"], 0, """\
+Found 3 places with 38 presses of a budget of 5,000. Replaying the routes took 2 presses.
+Every button was tried at least 2 times in every place.
+No problems were found.
+
+Fewest presses found for each title (3)
+  0  Heat   (the start)
+  1  Up     down
+  2  Fargo  down x2
 """),
 ]
 
