@@ -1,5 +1,8 @@
+import extra/tui
+import ./cells { TileShape }
 import ./fake_menu { FakeMenu, State, Wire, grid, state, step, wired }
 import ./remote { Prototype }
+import ./screen { Look }
 import ./survey { Plan }
 
 with Prototype = FakeMenu {}
@@ -117,4 +120,87 @@ test "each printed route leads to the room that's printed with it" (
       expect count == "{buttons_in(route).size}"
     }
   }
+}
+
+// A row is drawn from these. A tile has three parts, which may each be lit or not.
+table Filler     | text: Str | is_word: Bool {
+  letter         | "a"       | true
+  accented       | "é"       | true
+  wide           | "侍"      | true
+  digit          | "7"       | true
+  space          | " "       | false
+  symbol         | "★"       | false
+  empty_brackets | "[ ]"     | false
+}
+
+type Piece = filler(Filler, is_lit: Bool) | tile(title: u8, lit_parts: [Bool; 3])
+type Page = [[Piece; 5]; 2]
+
+data Part { text: Text, is_lit: Bool, is_word: Bool = false, title: Text? = none }
+
+fn parts_of(row: [Piece]) -> List<Part> {
+  row.flat_map(piece => match piece {
+    :filler(filler, is_lit) => [Part { text: filler.text, is_lit, is_word: filler.is_word }]
+    :tile(number, lit_parts) => List.filled_by(3, at => {
+      title = "T{number}"
+      Part { text: ["[", title[..], "]"][at], is_lit: lit_parts[at], title }
+    })
+  })
+}
+
+fn drawing_of(row: [Piece]) -> Text {
+  parts_of(row).map(part => "\u{1b}[{if part.is_lit { 7 } else { 0 }}m{part.text}").join("")
+}
+
+// Returns the titles of the tiles that have a part in the same lit run as a word.
+fn doubtful_titles(row: [Piece]) -> List<Text> {
+  parts = parts_of(row)
+  var titles = List<Text>()
+  for at, part in parts {
+    title = part.title else continue
+    for other_at, other in parts {
+      between = parts[min(at, other_at)..=max(at, other_at)]
+      if other.is_word and between.all(each_part => each_part.is_lit) { titles.push(title) }
+    }
+  }
+
+  titles
+}
+
+fn page_view(number: Int, page: Page, tiles: TileShape) -> View {
+  var pane = tui.Pane.new(40, 3, 0)
+  _ = pane.push("Page {number}")
+  for row in page { _ = pane.push("\r\n{drawing_of(row)}") }
+  screen.read(pane.frame(0), Look { tiles })
+}
+
+// Select goes on to the next page, so a page's number is its place's.
+type Slides { views: List<View>, at: Int = 0 }
+
+Slides is Prototype {
+  fn restart(edit self) -> Prototype.restart {
+    @at = 0
+    :saw(:shows(@views[@at]))
+  }
+
+  fn press(edit self, button: Button) -> Prototype.press {
+    if button is :select and @at + 1 < @views.size { @at += 1 }
+    :saw(:shows(@views[@at]))
+  }
+}
+
+test "the summary names the first tile whose highlight runs on into other words, and no other" (
+  pages: [Page; 3],
+) {
+  tiles = each(TileShape.all)
+  views = List.filled_by(pages.size, number => page_view(number, pages[number], tiles))
+  report = with Prototype = Slides { views } { text(survey.run(Plan { home_text: "Page" })) }
+
+  var expected = ""
+  doubtful = pages.flat_map(page => page.flat_map(row => doubtful_titles(row)))
+  if tiles is :brackets and doubtful.first() is some(title) {
+    expected = "Highlighted text goes on outside [{title}], so titles may be wrong. See --tiles."
+  }
+
+  expect report.lines().filter(line => line.starts_with("Highlighted")).join("\n") == expected
 }
