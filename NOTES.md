@@ -10,9 +10,6 @@
   hide a skipped tile in a row that scrolls.
 - **Should a skipped `[ Alien ]` count as reached if it scrolls away as `[ Aliens ]` takes the
   highlight?** Here it does, and the run can exit with 0. Asking for a `…` or a whole word would list it.
-- **Are brackets always a tile?** Here they are, unless `--tiles boxes` is passed. So the plain list
-  `Heat [HD]`, `Up [4K]` gets the titles `HD` and `4K`, with no warning. The whole highlighted text could
-  be the title, but then `[ Heat ] 1h57` would change its title under the highlight.
 - **Should a late change of the first screen lose the whole run?** Here a clock that ticks over after an
   hour's exploring leaves no report. The findings so far could be printed, with no routes.
 
@@ -52,6 +49,9 @@ Rules 7 and 8 go by which tile is which, so they have the limit that README.md g
   and highlighted rows that touch are one title.
 - A highlight has to have a title to count as seen, so a lit bar with no text isn't one. A report that
   saw none never says "No problems were found.", even if it's also incomplete.
+- The warning that titles may be wrong comes once, as the summary's last note. It names the first such
+  tile on the screen, in the lowest-numbered place that has one, by its title alone. Letters and digits
+  of any script count, and empty brackets are no tile.
 - Tiles are followed only from one press to the next, by the rule in README.md. So "Play" can be
   reached on one page and unreached on another.
 - The nearest tile is the one whose top left corner is the fewest rows plus columns away, and of two

@@ -63,6 +63,10 @@ the same screen, so if it saves anything, start it through a script that resets 
 look the same are one place, and a button that tells them apart is reported as unreliable. In a plain
 list, with no brackets or boxes, the highlighted text is the title, and unreached tiles can't be seen.
 
+Brackets are tiles unless you pass `--tiles boxes`, so `Heat [HD]` gets the title `HD`. If an unbroken
+run of highlighted cells covers part of such a tile, and also a letter or digit outside every tile,
+the summary warns that titles may be wrong. That doesn't change the exit code.
+
 A marker has to be drawn in front of a title, either before its tile or first thing inside it. Later
 in a tile's text, as in `[ More > ]`, the same character is just text. Anywhere else it's a marker, so
 in a plain list, ignore a row such as `Home > Films`.
@@ -133,7 +137,8 @@ before those are written out as text. They're about runs that finish.
 
 ## What's only tested
 
-- Reading tiles and highlights, and deciding that a screen has settled.
+- Reading tiles and highlights, the warning that titles may be wrong, and deciding that a screen has
+  settled.
 - That the options reach the survey, that the report prints just what was found and replayed, and
   that it says when it's incomplete or saw no highlight. The printed routes are read back and played
   on generated menus.

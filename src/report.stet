@@ -55,6 +55,11 @@ fn summary(survey: Survey) -> Text {
     }
   }
 
+  if survey.map.places.filter_map(place => copy place.view.badge).first() is some(badge) {
+    lines.add("Highlighted text goes on outside [{badge.title}], so titles may be wrong. ")
+    lines.add("See --tiles.\n")
+  }
+
   if found.saw_highlight() and not found.has_problems() { lines.add("No problems were found.\n") }
   lines
 }

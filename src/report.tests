@@ -3,6 +3,7 @@ import ./cells { TileShape }
 import ./fake_menu { FakeMenu, State, Wire, grid, state, step, wired }
 import ./remote { Prototype }
 import ./screen { Look }
+import ./sketch { drawn }
 import ./survey { Plan }
 
 with Prototype = FakeMenu {}
@@ -187,6 +188,17 @@ Slides is Prototype {
     if button is :select and @at + 1 < @views.size { @at += 1 }
     :saw(:shows(@views[@at]))
   }
+}
+
+test "the warning about a badge comes after the other notes" {
+  views = [drawn(">Heat [HD]")]
+  report = with Prototype = Slides { views } { text(survey.run(Plan { home_text: "Lobby" })) }
+  expect report.lines()[2..6] == [
+    "Only highlighted tiles were seen, so unreached ones can't be listed. See --tiles.",
+    "No screen showed the text of --home, so only the start is home.",
+    "Highlighted text goes on outside [HD], so titles may be wrong. See --tiles.",
+    "No problems were found.",
+  ]
 }
 
 test "the summary names the first tile whose highlight runs on into other words, and no other" (

@@ -38,13 +38,15 @@ pub fn read(frame: tui.Frame, look: Look) -> View {
     tiles.push(tile)
   }
 
+  badge = if look.tiles is :brackets { first_badge(rows, focus, highlights) } else { none }
+
   // In a plain list, nothing but the highlight shows where a tile is.
   if focus.is_empty() {
     focus = blocks(highlights).filter_map(block => tile_at(rows, bounds(block), block))
     tiles.extend(focus)
   }
 
-  View { lines, highlights, tiles, focus }
+  View { lines, highlights, tiles, focus, badge }
 }
 
 fn cells_of(runs: [tui.Run], highlight: Highlight) -> Row {
@@ -93,6 +95,17 @@ fn is_highlighted(outline: Outline, outlines: [Outline], spans: [Area]) -> Bool 
   }
 
   is_framed
+}
+
+// Returns the first tile whose highlight runs on to a letter or a digit that's in no tile. A tile
+// in brackets has the focus if any of its cells is lit, so the others can't matter.
+fn first_badge(rows: [Row], focus: [Tile], spans: [Area]) -> Tile? {
+  straying = spans.filter(span => span.cells().any(cell => {
+    rows[cell.top][cell.left].text.chars.any(c => unicode.is_letter(c) or unicode.is_digit(c))
+      and not focus.any(tile => tile.area.contains(cell))
+  }))
+
+  copy focus.first_where(tile => straying.any(span => span.overlaps(tile.area)))
 }
 
 // Groups the spans that touch from one row to the next.

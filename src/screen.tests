@@ -24,6 +24,14 @@ test "a badge belongs to its tile, and a stray bracket hides nothing" {
   expect titles(shown(`] [ cut [ Up [HD] ] [ Fall`).tiles) == ["Up [HD]"]
 }
 
+test "a tile may be a badge if its highlight runs on into other words, whatever draws that" {
+  expect shown(`{Heat [HD]}`).badge?.title == "HD"
+  expect shown(`> Heat [HD]`, Look { highlight: :marker(">") }).badge?.title == "HD"
+  expect shown(each(`{Films} {[ Up ]}`, `{» [ Up [HD] ] [ Heat ]}`, `{[ ] Subtitles}`)).badge
+    is none
+  expect shown("+-+\n\{|a| 1h57}\n+-+", Look { tiles: :boxes }).badge is none
+}
+
 test "a wide character takes two columns" {
   expect shown(`[七人の侍] [ Amélie ]`).tiles.map(tile => (tile.title, tile.area.left))
     == [("七人の侍", 0), ("Amélie", 11)]

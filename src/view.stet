@@ -37,7 +37,8 @@ pub data View {
   lines: List<Text>,
   highlights: List<Area>,  // Each is a run of highlighted cells in one row.
   tiles: List<Tile>,
-  focus: List<Tile>,  // The tiles that are highlighted. It's usually just one.
+  focus: List<Tile>,    // The tiles that are highlighted. It's usually just one.
+  badge: Tile? = none,  // The first tile that may only be part of a title, as in Heat [HD].
 }
 
 pub fn View.is_blank(self) -> Bool { @lines.is_empty() }
