@@ -1,17 +1,9 @@
 # Notes
 
 ## Open questions
-- **Can the tile that just gained the highlight be matched with the one that had it?** Here it can't,
-  since it wouldn't then have gained it. So when `[ > Rocky II ]` scrolls into the place of
-  `[ > Rocky ]`, it's the earlier `[ Rocky II ]`, though `> Rocky` is part of its title and nearer.
-- **Should a tile that stays in its slot be the same tile, whatever its title?** Here titles decide. So
-  two `[ The Lord… ]` side by side, `[ LOTR ]`, and a `[ > Heat ]` that loses its `>` behind a dialog
-  can each be listed as never reached, though they were. Going by the slot would mend those, but could
-  hide a skipped tile in a row that scrolls.
-- **Should a skipped `[ Alien ]` count as reached if it scrolls away as `[ Aliens ]` takes the
-  highlight?** Here it does, and the run can exit with 0. Asking for a `…` or a whole word would list it.
-- **Should a late change of the first screen lose the whole run?** Here a clock that ticks over after an
-  hour's exploring leaves no report. The findings so far could be printed, with no routes.
+- **Should a highlight that never moves count as seen?** Here it does, since a menu may have just one
+  tile. So a plain list that's drawn in bold, under a title bar in reverse video, still exits with 0 if
+  `--highlight` is left out: the bar is its only title. A run that found one place could exit with 3.
 
 ## Rules that must always hold
 1. Every route that I'm given was replayed from a fresh start, and ended where the report says.
@@ -54,6 +46,8 @@ Rules 7 and 8 go by which tile is which, so they have the limit that README.md g
   of any script count, and empty brackets are no tile.
 - Tiles are followed only from one press to the next, by the rule in README.md. So "Play" can be
   reached on one page and unreached on another.
+- A tile that has just gained the highlight is never matched by a partial title with the one that had
+  it. So when `[ > Rocky II ]` scrolls into the place of `[ > Rocky ]`, it's the earlier `[ Rocky II ]`.
 - The nearest tile is the one whose top left corner is the fewest rows plus columns away, and of two
   that are as near, the first on the screen.
 - An unreached tile only counts as a problem if the exploration is complete.

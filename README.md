@@ -131,7 +131,8 @@ before those are written out as text. They're about runs that finish.
 - **Unreached tiles.** Two sightings are one tile exactly when a chain of those pairs joins them. A
   tile is listed exactly when none of its sightings was highlighted.
 - **Busy screens.** A start or a press never gives the explorer a screen that has a text of `--busy` in
-  one of its rows. How long it waits, and that it presses nothing meanwhile, are only tested.
+  one of its rows. That the option's texts get there, how long it waits, and that it presses nothing
+  meanwhile are only tested.
 - **The prototype's start.** It's always started on a terminal of its own, with the option that kills
   its descendants along with it. What Linux then does is only tested.
 
