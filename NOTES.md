@@ -1,15 +1,18 @@
 # Notes
 
 ## Open questions
-- **Should a highlight that never moves count as seen?** Here it does, since a menu may have just one
-  tile. So a plain list that's drawn in bold, under a title bar in reverse video, still exits with 0 if
-  `--highlight` is left out: the bar is its only title. A run that found one place could exit with 3.
+- **Is it a return if a page opens itself?** Say that Heat's page has a tile that opens Heat's page
+  again. Back from the copy shows the screen from before, but that can be the very same place, and a
+  return has to lead to another. It looks just like a lost press, so here that back is unreliable. Rules
+  3 and 11 clash on such a menu, and 3 wins.
 
 ## Rules that must always hold
 1. Every route that I'm given was replayed from a fresh start, and ended where the report says.
-2. A place is called a trap only if every button was tried there and everywhere it leads, and none
-   of them led home.
-3. A button that gave two different results in one place is marked unreliable, and no other is.
+2. A place is called a trap only if every button was tried there and everywhere it leads, and presses
+   that were really made show that it has no way home. Where a return goes after a select is never
+   guessed.
+3. A button that gave two different results in one place is marked unreliable, unless both were returns
+   with different trails. No other button is.
 4. Exploring never presses more buttons than my budget, and a report on a menu that wasn't fully
    explored says so.
 5. If the menu behaves consistently, no shorter route to a title was seen than the one I'm given.
@@ -20,7 +23,10 @@
    that the arrows skip is still listed.
 9. A screen that shows a text of `--busy` is never a place, and no button is pressed after it's seen
    until it has gone or the prototype is restarted.
-10. Exit code 0 means that a highlight was seen, everything was tried, and no problem was found.
+10. Exit code 0 means that a highlight and more than one place were seen, everything was tried, and no
+    problem was found.
+11. In a menu where select opens pages, and back closes them and shows the screen from before, back is
+    never listed as unreliable or as losing a place.
 
 Rules 7 and 8 go by which tile is which, so they have the limit that README.md gives for that.
 
@@ -29,6 +35,18 @@ Rules 7 and 8 go by which tile is which, so they have the limit that README.md g
   can't leave is a trap. `--home TEXT` adds other places.
 - Each button is tried twice in each place (`--tries`), and three times as often in a trap. Shallow
   places are explored first.
+- The backs that settle a trap are pressed after every button has had its tries, and before a trap's
+  extra ones. One press of each is enough, but one that does nothing may have been lost, so it's
+  repeated, up to eight times. After eight failed tries to get there, a back is left untried.
+- Those backs only count as never tried once every button has been tried everywhere that the place
+  leads. Each counts once, however many selects it's waiting for.
+- A back on the very page that a select opens isn't settled by a return to a later select, as when
+  Help was opened again from one of its own topics.
+- A page that only traps open is trapped with them. Traps that just share a page that isn't trapped are
+  listed apart.
+- A lost place is a problem even if the report is incomplete. Its highlighted titles are compared as a
+  set, so a place with no highlight differs from one that has any.
+- A route is only said to use an unreliable button if that button is listed as one.
 - To exit with 0 is to quit, and any other ending is a crash. Neither is a way home.
 - A way home counts even if it worked only once. A trap that has an unreliable button says so.
 - A press whose screen never settles leads nobody knows where, so it makes the report incomplete. The
@@ -41,6 +59,7 @@ Rules 7 and 8 go by which tile is which, so they have the limit that README.md g
   and highlighted rows that touch are one title.
 - A highlight has to have a title to count as seen, so a lit bar with no text isn't one. A report that
   saw none never says "No problems were found.", even if it's also incomplete.
+- "Only one place was found." is only said of a run that would otherwise exit with 0.
 - The warning that titles may be wrong comes once, as the summary's last note. It names the first such
   tile on the screen, in the lowest-numbered place that has one, by its title alone. Letters and digits
   of any script count, and empty brackets are no tile.
