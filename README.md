@@ -21,7 +21,7 @@ route and then press that button.
 
 The exit code is 0 if a highlight was seen, everything was tried and nothing is wrong, 1 if there are
 problems, and 2 if no report could be made. It's 3 if no problem was found, but the exploration is
-incomplete or nothing was ever highlighted.
+incomplete, nothing was ever highlighted, or only one place was found.
 
 ## Exploring your own prototype
 
@@ -119,7 +119,8 @@ before those are written out as text. They're about runs that finish.
   the budget, and its two counts add up to the presses that were made.
 - **Completeness and the verdict.** The findings are complete exactly when every button was tried
   `--tries` times in every place found, and every screen settled. The verdict is exit code 0 exactly
-  when they're complete and list no problem, and a title was highlighted in some place.
+  when they're complete and list no problem, there's more than one place, and a title was highlighted
+  in one of them.
 - **Following tiles.** A tile is paired with one other at most, and only if their titles are equal,
   or an arrow moved the highlight and the unhighlighted title is part of the highlighted one. A title
   that's on each screen once is always paired, and two tiles that could be paired by a partial title

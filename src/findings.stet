@@ -19,6 +19,7 @@ pub data ButtonAt { place: PlaceId, button: Button }
 pub data Crash { at: ButtonAt, ending: Ending }
 
 pub data Findings {
+  place_count: Size,
   titles: List<Title>,
   unreached: List<Unreached>,
   traps: List<Trap>,
@@ -31,6 +32,7 @@ pub data Findings {
 }
 
 pub fn of(map: Atlas, home_text: Str?, tries: Int) -> Findings {
+  claim result.place_count == map.places.size
   claim lists_unreliable(result.unreliable, map)
   claim lists_crashes(result.crashes, map)
   claim lists_titles(result.titles, map)
@@ -41,6 +43,7 @@ pub fn of(map: Atlas, home_text: Str?, tries: Int) -> Findings {
   claim lists_traps(result.traps, traps.find(map.places, traps.homes(map.places, home_text)))
 
   Findings {
+    place_count: map.places.size,
     titles: titles(map),
     unreached: unreached.find(map),
     traps: grouped_traps(map, home_text),
@@ -243,6 +246,11 @@ pub fn Findings.saw_highlight(self) -> Bool { not @titles.is_empty() }
 
 pub fn Findings.is_complete(self) -> Bool {
   @untried == 0 and @unrepeated == 0 and @restless.is_empty()
+}
+
+// Whether all went well, but in just one place. Its highlight may be a title bar that's always lit.
+pub fn Findings.is_one_place(self) -> Bool {
+  @place_count <= 1 and @saw_highlight() and @is_complete() and not @has_problems()
 }
 
 pub fn Findings.has_problems(self) -> Bool {

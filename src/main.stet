@@ -66,9 +66,11 @@ table Verdict  | exit_code: u8 {
 }
 
 fn verdict_on(found: Findings) -> Verdict {
-  // A menu passes exactly when a highlight was seen, everything was tried and no problem is listed.
+  // A menu passes exactly when a highlight and a second place were seen, everything was tried and
+  // no problem is listed.
   claim (result.exit_code == 0)
     == (found.saw_highlight()
+      and found.place_count > 1
       and found.is_complete()
       and found.unreached.is_empty()
       and fault_count(found) == 0)
@@ -77,6 +79,7 @@ fn verdict_on(found: Findings) -> Verdict {
   claim result.exit_code != 2
 
   if found.has_problems() { return :has_problems }
+  if found.is_one_place() { return :incomplete }
   if found.is_complete() and found.saw_highlight() { :sound } else { :incomplete }
 }
 

@@ -10,11 +10,12 @@ fn refusal(message: Str) -> CommandResult {
   CommandResult { exit_code: 2, stderr: "get-there: {message}\n" }
 }
 
-test "a sound menu exits with 0, and options after the program are its own" with scenarios {
+test "a menu of one place exits with 3, and options after the program are its own" with scenarios {
   with_tool(() => {
     Exec.register("menu", one_tile)
     result = run_command("--tries 3 menu --budget 1")
-    expect result.exit_code == 0 and result.stdout.contains("with 18 presses")
+    expect result.exit_code == 3 and result.stdout.contains("with 18 presses")
+    expect result.stdout.contains("Only one place was found. See --highlight.")
     expect result.stdout.ends_with("  0  Up  (the start)\n")
     expect Exec.calls[0] == ["menu", "--budget", "1"]
   })
@@ -96,7 +97,7 @@ table Page    | drawing: Str    | is_lit: Bool {
 
 type Pages = List<Page> where 1 <= it.size <= 3
 
-test "a menu is only called sound if one of its pages had a highlight" (
+test "a menu is only called sound if it has several pages, and one had a highlight" (
   pages: Pages,
   is_cut_short: Bool,
   has_traps: Bool,
@@ -114,13 +115,16 @@ test "a menu is only called sound if one of its pages had a highlight" (
   seen = if is_cut_short { pages[..1] } else { pages[..] }
   is_clear = not (has_traps and seen.size > 1)
   is_lit = seen.any(page => page.is_lit)
+  is_lone = is_lit and pages.size == 1 and not is_cut_short
   with_tool(() => {
     Exec.register("menu", Script { steps })
     budget = if is_cut_short { 0 } else { 5000 }
     result = run_command("--budget {budget} --home {if has_traps { "Page0" } else { "Page" }} menu")
-    expect result.stdout.contains("No problems were found.") == (is_lit and is_clear)
+    expect result.stdout.contains("No problems were found.")
+      == (is_lit and is_clear and not is_lone)
+    expect result.stdout.contains("Only one place was found.") == is_lone
     expect result.stdout.contains("Nothing was ever highlighted.") == not is_lit
     expect result.exit_code
-      == if not is_clear { 1 } else if is_lit and not is_cut_short { 0 } else { 3 }
+      == if not is_clear { 1 } else if is_lit and seen.size > 1 { 0 } else { 3 }
   })
 }

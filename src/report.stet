@@ -60,7 +60,12 @@ fn summary(survey: Survey) -> Text {
     lines.add("See --tiles.\n")
   }
 
-  if found.saw_highlight() and not found.has_problems() { lines.add("No problems were found.\n") }
+  if found.is_one_place() {
+    lines.add("Only one place was found. See --highlight.\n")
+  } else if found.saw_highlight() and not found.has_problems() {
+    lines.add("No problems were found.\n")
+  }
+
   lines
 }
 

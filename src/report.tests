@@ -197,7 +197,7 @@ test "the warning about a badge comes after the other notes" {
     "Only highlighted tiles were seen, so unreached ones can't be listed. See --tiles.",
     "No screen showed the text of --home, so only the start is home.",
     "Highlighted text goes on outside [HD], so titles may be wrong. See --tiles.",
-    "No problems were found.",
+    "Only one place was found. See --highlight.",
   ]
 }
 

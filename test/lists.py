@@ -11,10 +11,11 @@ NAMES = ["Heat", "Up", "Fargo"]
 if "badges" in sys.argv: NAMES = ["Heat [HD]", "Up [4K]", "Fargo [HD]"]
 if "tiles" in sys.argv: NAMES = ["[ Heat ]", "[ Up ]", "[ Fargo ]"]
 side = "\033[7mFilms\033[m  " if "sidebar" in sys.argv else "       "
+heading = "\033[7m My TV \033[m\r\n" if "bar" in sys.argv else "Home"
 at, style = 0, 1 if "bold" in sys.argv else 7
 tty.setraw(0)
 while True:
-    out = "\033[H\033[2JHome"
+    out = "\033[H\033[2J" + heading
     for i, name in enumerate(NAMES):
         out += f"\r\n{side if i == 0 else ' ' * 7}\033[{style * (i == at)}m{name}\033[m"
     os.write(1, out.encode())
@@ -42,6 +43,15 @@ Tiles never reached (3)
     route: (the start)
   [Fargo], shown at #0 on "Home"
     route: (the start)
+"""),
+    ([], ["bold", "bar"], 3, """\
+Found 1 place with 12 presses of a budget of 5,000. Replaying the routes took 0 presses.
+Every button was tried at least 2 times in every place.
+Only highlighted tiles were seen, so unreached ones can't be listed. See --tiles.
+Only one place was found. See --highlight.
+
+Fewest presses found for each title (1)
+  0  My TV  (the start)
 """),
     ([], ["badges"], 0, """\
 Found 3 places with 38 presses of a budget of 5,000. Replaying the routes took 1 press.
