@@ -1,10 +1,12 @@
 # Notes
 
 ## Open questions
-- **Is it a return if a page opens itself?** Say that Heat's page has a tile that opens Heat's page
-  again. Back from the copy shows the screen from before, but that can be the very same place, and a
-  return has to lead to another. It looks just like a lost press, so here that back is unreliable. Rules
-  3 and 11 clash on such a menu, and 3 wins.
+- **Should a sound back that sometimes stays put be unreliable?** Rules 3 and 11 clash on two kinds of
+  menu, and here 3 wins, since both look just like a lost press.
+  - A tile opens the first page again. Back returns from the copy, but on the original it does nothing,
+    or quits.
+  - A tile opens the page that it's on. Back from the copy can show the very same place, and a return
+    has to lead to another.
 
 ## Rules that must always hold
 1. Every route that I'm given was replayed from a fresh start, and ended where the report says.
@@ -26,7 +28,7 @@
 10. Exit code 0 means that a highlight and more than one place were seen, everything was tried, and no
     problem was found.
 11. In a menu where select opens pages, and back closes them and shows the screen from before, back is
-    never listed as unreliable or as losing a place.
+    never listed as unreliable or as losing a place. The open question has two exceptions.
 
 Rules 7 and 8 go by which tile is which, so they have the limit that README.md gives for that.
 

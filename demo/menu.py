@@ -43,16 +43,20 @@ class Page:
 
 
 def main(screen):
-    # Heat is listed twice, so back from its page goes to either of two places.
-    pages = [Page("Home")]
+    # Heat is listed twice, so back from its page returns to either of two places. That's no fault.
+    pages, is_deaf = [Page("Home")], False
     while pages:
         page = pages[-1]
         page.draw(screen)
         key = screen.getch()
         if key in ARROWS:
             page.move(*ARROWS[key])
+        elif key == ESCAPE and page.name == "Fargo" and (is_deaf := not is_deaf):
+            pass  # Fault: this back only works every other time.
         elif key == ESCAPE and page.name != "Enter your PIN":  # Fault: a trap.
             pages.pop()
+            if page.name == "Lost":  # Fault: this back forgets the chosen tile.
+                pages[-1] = Page("Home")
         elif key == ENTER and page.title() == "Network":
             raise NotImplementedError  # Fault: a crash.
         elif key == ENTER and page.title() == "Parental lock":

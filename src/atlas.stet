@@ -1,5 +1,6 @@
 // The map of a menu: the places that were seen, and what each button did in each of them.
 import ./remote { Button, Ending, Sight }
+import ./trails { TrailId, Trails }
 import ./view { View }
 
 // A place's position in `Atlas.places`.
@@ -10,33 +11,52 @@ pub const start: PlaceId = 0
 
 pub type Outcome = place(PlaceId) | ended(Ending) | restless
 
+// What one press gave, and the trail that it was made with.
+pub data Try { outcome: Outcome, trail: TrailId, is_return: Bool }
+
 // All that's known about one button in one place.
 pub type Move {
   pub readonly tries: Size = 0,
   pub readonly outcomes: List<Outcome> = [],
-  pub readonly history: ProofOnly<List<Outcome>> = proof_only([]),
+  pub readonly history: List<Try> = [],
 }
   // `outcomes` has what the presses in `history` gave, each once.
   claim @tries == @history.size
-  claim every outcome: Outcome { @outcomes.has(outcome) == @history.has(outcome) }
+  claim every press in @history { @outcomes.has(press.outcome) }
+  claim every outcome in @outcomes {
+    any press in @history { press.outcome == outcome }
+  }
+
   claim every i in 0..@outcomes.size {
     every j in 0..i { @outcomes[i] != @outcomes[j] }
   }
 
-fn Move.record(edit self, outcome: Outcome) {
-  claim @history == old @history + [outcome]
+fn Move.record(edit self, press: Try) {
+  claim @history == old @history + [press]
 
   @tries += 1
-  if not @outcomes.has(outcome) { @outcomes.push(outcome) }
-  @history = proof_only(@history + [outcome])
+  if not @outcomes.has(press.outcome) { @outcomes.push(press.outcome) }
+  @history.push(press)
 }
+
+pub fn Move.has_several_results(self) -> Bool { @outcomes.size > 1 }
 
 pub fn Move.is_unreliable(self) -> Bool {
   claim result == any first in @history {
-    any second in @history { first != second }
+    any second in @history {
+      first.outcome != second.outcome
+        and not (first.is_return and second.is_return and first.trail != second.trail)
+    }
   }
 
-  @outcomes.size > 1
+  if not @has_several_results() { return false }
+  var by_trail = Map<TrailId, Outcome>()
+  for press in @history {
+    if not press.is_return { return true }
+    if by_trail.get_or_insert(press.trail, press.outcome) != press.outcome { return true }
+  }
+
+  false
 }
 
 pub type Place {
@@ -51,7 +71,11 @@ fn Place.new(view: View, depth: Size) -> Place {
 
 pub fn Place.move(self, button: Button) -> read Move { @moves[Int(button)] }
 
-pub type Atlas { pub readonly places: List<Place>, ids: Map<View, PlaceId> } where places.size > 0
+pub type Atlas {
+  pub readonly places: List<Place>,
+  pub readonly trails: Trails = Trails.new(),
+  ids: Map<View, PlaceId>,
+} where places.size > 0
   claim every view, id in @ids { id < @places.size and @places[id].view == view }
 
   // No screen is two places.
@@ -89,27 +113,50 @@ pub spec fn Atlas.adds_press(
   earlier: Atlas,
   from: PlaceId,
   button: Button,
-  outcome: Outcome,
+  press: Try,
 ) -> Bool {
   @keeps_places(earlier)
     and (every id, place in earlier.places {
       every other: Button {
         @places[id].move(other).history
-          == place.move(other).history + if id == from and other == button { [outcome] } else { [] }
+          == place.move(other).history + if id == from and other == button { [press] } else { [] }
       }
     })
     // The only place that can be new is the one that the press led to, and nothing is tried there.
     and every id in earlier.places.size..@places.size {
-      outcome == :place(id) and every other: Button { @places[id].move(other).tries == 0 }
+      press.outcome == :place(id) and every other: Button { @places[id].move(other).tries == 0 }
     }
 }
 
+// Whether this is an earlier map with just this press added, as it was made.
+pub spec fn Atlas.records(
+  self,
+  earlier: Atlas,
+  from: PlaceId,
+  button: Button,
+  trail: [PlaceId],
+  outcome: Outcome,
+) -> Bool {
+  from < @places.size
+    and @places[from].move(button).history.last() is some(press)
+    and @adds_press(earlier, from, button, press)
+    and press.outcome == outcome
+    and press.is_return
+      == (button is :back and outcome is :place(to) and to != from and trail.has(to))
+}
+
 // Notes what was seen after a press, and adds the place if it's new.
-pub fn Atlas.record(edit self, from: PlaceId, button: Button, sight: Sight) -> Outcome {
+pub fn Atlas.record(
+  edit self,
+  from: PlaceId,
+  button: Button,
+  sight: Sight,
+  trail: [PlaceId] = [],
+) -> Outcome {
   require from < @places.size
 
   claim @is_outcome_of(sight, result)
-  claim @adds_press(old self, from, button, result)
+  claim @records(old self, from, button, trail, result)
 
   outcome: Outcome = match sight {
     :shows(view) => :place(@identify(view, @places[from].depth + 1))
@@ -117,7 +164,9 @@ pub fn Atlas.record(edit self, from: PlaceId, button: Button, sight: Sight) -> O
     :restless => :restless
   }
 
-  @places[from].moves[Int(button)].record(outcome)
+  is_return = trails.is_return(trail, from, button, outcome)
+  press = Try { outcome, trail: @trails.identify(trail), is_return }
+  @places[from].moves[Int(button)].record(press)
   outcome
 }
 

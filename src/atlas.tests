@@ -17,3 +17,22 @@ test "a button is unreliable once it has given two results, whatever it does lat
   expect map.places[0].move(:up).is_unreliable() and map.places[0].move(:up).tries == 4
   expect not map.places[0].move(:right).is_unreliable()
 }
+
+// Returns a back in room 3 that was pressed with each of these trails, and led to each of these
+// rooms.
+fn back_after(presses: [(List<PlaceId>, Int)]) -> Move {
+  var map = sketch(3, [])
+  for (trail, to) in presses { _ = map.record(3, :back, :shows(room_view(to)), trail) }
+  map.places[3].move(:back)
+}
+
+test "returns with different trails may differ" {
+  expect not back_after([([0], 0), ([1], 1), ([0, 2], 2), ([0], 0)]).is_unreliable()
+  expect not back_after([([0, 1], 0), ([1, 0], 1)]).is_unreliable()
+}
+
+test "any other two results of back make it unreliable" {
+  expect back_after([([0, 1], 1), ([2], 2), ([0, 1], 0)]).is_unreliable()  // It skips a page.
+  expect back_after([([0], 0), ([1], 2)]).is_unreliable()  // Room 2 isn't on the trail.
+  expect back_after([([0], 0), ([1, 3], 3)]).is_unreliable()  // To stay put is no return.
+}

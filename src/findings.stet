@@ -2,6 +2,7 @@
 import graph
 import ./atlas { Atlas, Move, Outcome, PlaceId }
 import ./jumps { Jump }
+import ./lost { Lost }
 import ./remote { Button, Ending }
 import ./routes { Leg }
 import ./traps
@@ -24,6 +25,7 @@ pub data Findings {
   unreached: List<Unreached>,
   traps: List<Trap>,
   jumps: List<Jump>,
+  lost: List<Lost>,
   unreliable: List<ButtonAt>,
   crashes: List<Crash>,
   restless: List<ButtonAt>,
@@ -37,6 +39,7 @@ pub fn of(map: Atlas, home_text: Str?, tries: Int) -> Findings {
   claim lists_crashes(result.crashes, map)
   claim lists_titles(result.titles, map)
   claim identical(result.jumps, jumps.find(map))
+    and identical(result.lost, lost.find(map))
     and identical(result.unreached, unreached.find(map))
   claim result.saw_highlight() == any place in map.places { not place.view.focus.is_empty() }
   claim result.is_complete() == is_explored(map, tries)
@@ -48,6 +51,7 @@ pub fn of(map: Atlas, home_text: Str?, tries: Int) -> Findings {
     unreached: unreached.find(map),
     traps: grouped_traps(map, home_text),
     jumps: jumps.find(map),
+    lost: lost.find(map),
     unreliable: unreliable(map),
     crashes: crashes(map),
     restless: restless(map),
@@ -113,7 +117,8 @@ spec fn has_button(buttons: [ButtonAt], place: Int, button: Button) -> Bool {
   any at in buttons { at.place == place and at.button == button }
 }
 
-// Whether a button is listed exactly when two of its presses in one place gave different results.
+// Whether a button is listed exactly when two of its presses in one place gave different results,
+// unless both were returns with different trails.
 spec fn lists_unreliable(listed: [ButtonAt], map: Atlas) -> Bool {
   (every at in listed {
     at.place < map.places.size and is_inconsistent(map.places[at.place].move(at.button))
@@ -127,7 +132,10 @@ spec fn lists_unreliable(listed: [ButtonAt], map: Atlas) -> Bool {
 
 spec fn is_inconsistent(move: Move) -> Bool {
   any first in move.history {
-    any second in move.history { first != second }
+    any second in move.history {
+      first.outcome != second.outcome
+        and (not first.is_return or not second.is_return or first.trail == second.trail)
+    }
   }
 }
 
@@ -256,6 +264,7 @@ pub fn Findings.is_one_place(self) -> Bool {
 pub fn Findings.has_problems(self) -> Bool {
   // Until the map is complete, a tile that wasn't reached may just be beyond the budget.
   if @is_complete() and not @unreached.is_empty() { return true }
+  if not @lost.is_empty() { return true }
   not (@traps.is_empty() and @jumps.is_empty() and @unreliable.is_empty() and @crashes.is_empty())
 }
 
@@ -265,12 +274,14 @@ pub fn Findings.goals(self) -> List<List<PlaceId>> {
   claim every trap in @traps { result.has(trap.places) }
   claim every found in @unreached { result.has(found.places) }
   claim every jump in @jumps { result.has([jump.leg.from]) }
+  claim every found in @lost { result.has([found.place]) }
   claim every at in @unreliable + @restless { result.has([at.place]) }
   claim every crash in @crashes { result.has([crash.at.place]) }
 
   var goals = @titles.map(title => title.places) + @traps.map(trap => trap.places)
   goals.extend(@unreached.map(found => found.places))
   for jump in @jumps { goals.push([jump.leg.from]) }
+  for found in @lost { goals.push([found.place]) }
   for at in @unreliable + @restless + @crashes.map(crash => crash.at) { goals.push([at.place]) }
   goals
 }

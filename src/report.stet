@@ -18,6 +18,7 @@ pub fn text(survey: Survey) -> Text {
     section(unreached_heading, unreached_entries(survey)),
     section("No way home", trap_entries(survey)),
     section("Surprising jumps", jump_entries(survey)),
+    section("Back loses the viewer's place", lost_entries(survey)),
     section("Unreliable buttons", unreliable_entries(survey)),
     section("Crashes", crash_entries(survey)),
     section("Screens that never settled", restless_entries(survey)),
@@ -138,6 +139,14 @@ fn jump_entries(survey: Survey) -> List<Entry> {
   })
 }
 
+fn lost_entries(survey: Survey) -> List<Entry> {
+  survey.findings.lost.map(lost => {
+    what_happens = ": back at {place_name(survey, lost.back.from)} "
+      + "goes to {place_name(survey, lost.back.to)}"
+    button_entry(survey, ButtonAt { place: lost.place, button: :select }, what_happens)
+  })
+}
+
 fn unreliable_entries(survey: Survey) -> List<Entry> {
   survey.findings.unreliable.map(at => {
     var entry = button_entry(survey, at, "")
@@ -193,6 +202,7 @@ pub fn map_table(survey: Survey) -> Text {
 
 fn move_cell(from: PlaceId, move: Move) -> Text {
   if move.tries == 0 { return "?" }
+  if move.has_several_results() and not move.is_unreliable() { return "return" }
   names: List<Text> = move.outcomes.map(outcome => match outcome {
     :place(id) => if id == from { "." } else { "#{id}" }
     :ended(ending) => if ending.is_crash() { "crash" } else { "quit" }

@@ -33,10 +33,12 @@ pub fn from_start(map: Atlas, doubts: Doubts, is_goal: fn(PlaceId) -> Bool) -> L
   cheapest(map, atlas.start, is_goal, leg => u32(1 + doubts.of(leg) * map.places.size))
 }
 
-// Returns the shortest route from `here` to a goal that uses no unreliable button.
+// Returns the shortest route from `here` to a goal whose presses have always given one result.
 pub fn walk(map: Atlas, here: PlaceId, is_goal: fn(PlaceId) -> Bool) -> List<Leg>? {
   if is_goal(here) { return [] }
-  cheapest(map, here, is_goal, leg => if is_unreliable(map, leg) { none } else { 1 })
+  cheapest(map, here, is_goal, leg => {
+    if map.places[leg.from].move(leg.button).has_several_results() { none } else { 1 }
+  })
 }
 
 pub fn is_unreliable(map: Atlas, leg: Leg) -> Bool {

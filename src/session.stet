@@ -2,6 +2,7 @@
 import ./atlas { Atlas, Outcome, PlaceId }
 import ./remote { Button, Ending, Prototype, Sight }
 import ./routes { Doubts, Leg }
+import ./trails
 import ./view { View }
 
 // The reasons that there can be no report.
@@ -16,6 +17,7 @@ pub type Failure =
 pub type Session {
   pub readonly map: Atlas,
   pub readonly here: PlaceId? = atlas.start,  // This is none if only a restart can go on.
+  pub readonly trail: List<PlaceId> = [],
   pub readonly presses: Size = 0,
   pub readonly replaying_presses: Size = 0,  // How many of those `replay` made.
   pub readonly starts: Size = 1,
@@ -31,6 +33,7 @@ pub fn Session.begin() -> Session {
   }
 
   claim if succeeds { result.here == atlas.start and result.map.places.size == 1 }
+  claim if succeeds { result.trail.is_empty() }
 
   Session { map: Atlas.new(first_view()) }
 }
@@ -56,9 +59,10 @@ pub fn Session.restart(edit self) {
   }
 
   claim @here == if succeeds { atlas.start } else { none }
-  claim identical(@map, old @map)
+  claim identical(@map, old @map) and @trail.is_empty()
 
   @here = none
+  @trail.clear()
   @starts += 1
   later = first_view()
   first = @map.places[atlas.start].view
@@ -76,7 +80,9 @@ pub fn Session.press(edit self, button: Button) -> Outcome {
   }
 
   claim if succeeds {
-    old @here is some(from) and @map.adds_press(old @map, from, button, result)
+    old @here is some(from)
+      and @map.records(old @map, from, button, old @trail, result)
+      and trails.follows(@trail, old @trail, from, button, result)
   }
 
   // The next press is recorded in the place that this one showed.
@@ -92,7 +98,8 @@ pub fn Session.press(edit self, button: Button) -> Outcome {
     :timed_out | :canceled | :malformed => fail Failure.interrupted
   }
 
-  outcome = @map.record(from, button, sight)
+  outcome = @map.record(from, button, sight, @trail)
+  trails.advance(edit @trail, from, button, outcome)
   @here = if outcome is :place(id) { id } else { none }
   outcome
 }

@@ -1,4 +1,4 @@
-import ./fake_menu { FakeMenu, grid }
+import ./fake_menu { FakeMenu, grid, state }
 import ./sketch { room_view }
 
 with Prototype = FakeMenu { states: grid(1, 3) }
@@ -50,4 +50,12 @@ test "a press that gets no answer is a failure, and isn't put on the map" {
   Prototype.press.answer_next(each(:timed_out, :canceled, :malformed))
   expect session.press(:right) fails Failure.interrupted
   expect session.map.places[0].move(:right).tries == 0
+}
+
+test "a replay is made with a trail of its own" {
+  Prototype.states = [state(0, [(:select, 1)]), state(1, [(:select, 2)]), state(2, [])]
+  var session = Session.begin()
+  for _ in 0..3 { _ = session.press(:select) }
+  expect session.trail == [0, 1]
+  expect session.replay(session.plan(id => id == 1)) is not none and session.trail == [0]
 }

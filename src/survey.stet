@@ -47,17 +47,20 @@ pub fn run(plan: Plan) -> Survey {
   // If the first screen varies, it's better to find that out before a long exploration.
   session.restart()
 
+  var found = findings.of(session.map, plan.home_text, plan.tries)
   for _ in 0..max_rounds {
     invariant session.presses == Prototype.press.calls.size
     invariant session.presses - session.replaying_presses == plan.budget - searcher.budget_left
     invariant searcher.budget_left <= plan.budget
+    invariant identical(found, findings.of(session.map, plan.home_text, plan.tries))
     invariant every _, route in replays.shortest { was_replayed(route) }
 
     searcher.explore(edit session)
     known = outcome_count(session.map)
 
     // The farthest go first, since the way to them often passes the others.
-    var goals = findings.of(session.map, plan.home_text, plan.tries).goals()
+    explored = findings.of(session.map, plan.home_text, plan.tries)
+    var goals = explored.goals()
     goals.sort_by(goal => -session.map.places[goal[0]].depth)
     for goal in goals {
       invariant session.presses == Prototype.press.calls.size
@@ -67,13 +70,15 @@ pub fn run(plan: Plan) -> Survey {
       replays.confirm(edit session, goal)
     }
 
-    if outcome_count(session.map) == known { break }
+    // Even a known result can be a new finding, if back gave it with another trail.
+    found = findings.of(session.map, plan.home_text, plan.tries)
+    if outcome_count(session.map) == known and found.goals() == explored.goals() { break }
   }
 
   Survey {
     plan,
     map: session.map,
-    findings: findings.of(session.map, plan.home_text, plan.tries),
+    findings: found,
     exploring_presses: session.presses - session.replaying_presses,
     replaying_presses: session.replaying_presses,
     starts: session.starts,

@@ -1,4 +1,5 @@
 import ./fake_menu { FakeMenu, State, Wire, distances, grid, state, step, wired }
+import ./fake_pages { Drafts, FakePages, Page, drafted, spot_in }
 import ./findings { ButtonAt, Crash }
 import ./remote { Button, Prototype }
 import ./sketch { Room, room_view }
@@ -150,4 +151,39 @@ test "whatever the budget, no shorter route to any of several places was seen" (
   goal: List<PlaceId> = rooms.filter(id => id < survey.map.places.size).map(id => PlaceId(id))
   fewest = seen_distances(survey.map)
   expect survey.route_to(goal)?.size() == goal.map(id => fewest[id]).min().map(size => Size(size))
+}
+
+fn surveyed_pages(pages: [Page], plan: Plan = Plan {}) -> Survey {
+  with Prototype = FakePages { pages } { run(plan) }
+}
+
+test "a back that always shows the screen from before is never at fault" (
+  drafts: Drafts,
+  budget: u8,
+) {
+  pages = drafted(drafts).map(page => Page { ..page, back: :closes })
+  survey = surveyed_pages(pages, Plan { budget: each(Size(budget), 5000) })
+
+  expect survey.findings.lost.is_empty()
+
+  // The exceptions are the open question in NOTES.md, where a sound back may leave the screen as it
+  // is.
+  for at in survey.findings.unreliable {
+    number = spot_in(survey.map.places[at.place].view).page
+    opens_itself = pages[number].tiles.has(number)
+    expect opens_itself or (number == 0 and pages.any(page => page.tiles.has(0)))
+    expect at.button is :back
+  }
+}
+
+test "a back that returns from a copy of a page, and also stays put there, is unreliable" {
+  opens_home = [Page { tiles: [none, none, 1] }, Page { tiles: [2] }, Page { tiles: [0] }]
+  expect surveyed_pages(opens_home).findings.unreliable.map(at => at.button) == [:back]
+
+  opens_itself = [
+    Page { tiles: [1] },
+    Page { tiles: [2, none, 2] },
+    Page { tiles: [none, none, 2] },
+  ]
+  expect surveyed_pages(opens_itself).findings.unreliable.map(at => at.button) == [:back]
 }

@@ -1,0 +1,78 @@
+// A prototype for tests, in which select opens pages and back closes them.
+import ./remote { Button, Prototype }
+import ./view { Area, Tile, View }
+
+// What back does on a page.
+pub type Back =
+  | closes
+  | is_dead
+  | forgets      // It closes the page, and puts the highlight on the first tile of the one before.
+  | goes_home    // It closes every page.
+  | skips_traps  // It closes the page, and then those where back is dead.
+
+// A page is a row of tiles, which may each open a page.
+pub data Page { tiles: List<Int?>, back: Back = :closes }
+
+pub data Spot { page: Int, tile: Int }
+
+pub shared type FakePages { pub pages: List<Page> = [], pub open: List<Spot> = [] }
+
+pub FakePages is Prototype {
+  fn restart(edit self) -> Prototype.restart {
+    @open = [Spot { page: 0, tile: 0 }]
+    :saw(:shows(spot_view(@open[0])))
+  }
+
+  fn press(edit self, button: Button) -> Prototype.press {
+    @open = pressed(@pages, @open, button)
+    :saw(:shows(spot_view(@open[@open.size - 1])))
+  }
+}
+
+// Returns the pages that are open after a press. Back never closes the first.
+pub fn pressed(pages: [Page], take open: List<Spot>, button: Button) -> List<Spot> {
+  top = open.size - 1
+  spot = open[top]
+  page = pages[spot.page]
+  match button {
+    :up | :down => {}
+    :left => open[top].tile = max(spot.tile - 1, 0)
+    :right => open[top].tile = min(spot.tile + 1, page.tiles.size - 1)
+    :select => if page.tiles[spot.tile] is some(next) { open.push(Spot { page: next, tile: 0 }) }
+    :back => if top > 0 and page.back is not :is_dead {
+      open.truncate(if page.back is :goes_home { 1 } else { top })
+      if page.back is :forgets { open[top - 1].tile = 0 }
+      while page.back is :skips_traps
+          and open.size > 1
+          and pages[open[open.size - 1].page].back is :is_dead {
+        _ = open.pop()
+      }
+    }
+  }
+
+  open
+}
+
+pub fn spot_view(spot: Spot) -> View {
+  area = Area { top: 1, left: 10 * spot.tile, bottom: 2, right: 10 * spot.tile + 9 }
+  tile = Tile { title: "Tile {spot.page}.{spot.tile}", area }
+  View { lines: ["Page {spot.page}"], highlights: [area], tiles: [tile], focus: [tile] }
+}
+
+// A generated menu is five pages of up to three tiles.
+type PageNumber = Int where 0 <= it < 5
+type Width = Int where 1 <= it <= 3
+pub data Draft { opens: [PageNumber?; 3], width: Width, back: Back }
+pub type Drafts = [Draft; 5]
+
+pub fn drafted(drafts: Drafts) -> List<Page> {
+  drafts.map(draft => {
+    tiles: List<Int?> = draft.opens[..draft.width].map(next => next.map(page => Int(page)))
+    Page { tiles, back: draft.back }
+  })
+}
+
+pub fn spot_in(view: View) -> Spot {
+  page = view.lines[0].trim_prefix("Page ").to_int() else panic("{view.lines[0]} isn't a page")
+  Spot { page, tile: view.focus[0].area.left / 10 }
+}

@@ -1,0 +1,54 @@
+// Finds the places that back should have gone to, but missed for another tile of the same page.
+import graph
+import ./atlas { Atlas, PlaceId }
+import ./routes { Leg }
+import ./view { View }
+
+// A place where select was pressed, and the back that lost it.
+pub data Lost { place: PlaceId, back: Leg }
+
+// Each place is listed once, in order, with the first place where back lost it and the first
+// result.
+pub fn find(map: Atlas) -> List<Lost> {
+  arrows = graph.Graph.from_edges(map.places.size, arrow_edges(map))
+    else panic("every leg joins two places on the map")
+
+  var backs = routes.all_legs(map).filter(leg => leg.button is :back)
+  backs.sort_by(leg => (leg.from, leg.to))
+
+  var found = List<Lost>()
+  for back in backs {
+    for place in lost_by(map, arrows, back) {
+      if not found.any(known => known.place == place) { found.push(Lost { place, back }) }
+    }
+  }
+
+  found.sorted_by(lost => lost.place)
+}
+
+fn arrow_edges(map: Atlas) -> List<(Int, Int)> {
+  routes.all_legs(map).filter(leg => leg.button.is_arrow()).map(leg => (Int(leg.from), Int(leg.to)))
+}
+
+// Returns the place that each press of this back lost, if it lost one.
+fn lost_by(map: Atlas, arrows: graph.Graph, back: Leg) -> List<PlaceId> {
+  presses = map.places[back.from].move(:back).history
+    .filter(press => { press.outcome == :place(back.to) and not press.is_return })
+
+  if presses.is_empty() { return [] }
+  is_on_new_page = arrows.reached([back.to])
+  is_on_old_page = arrows.reached([back.from])
+
+  var lost = List<PlaceId>()
+  for press in presses {
+    trail = map.trails.places(press.trail)
+    place = trail.last_where(id => is_on_new_page[id] and not is_on_old_page[id]) else continue
+    if lit_titles(map.places[place].view) != lit_titles(map.places[back.to].view) {
+      lost.push(place)
+    }
+  }
+
+  lost
+}
+
+fn lit_titles(view: View) -> Set<Text> { Set.of(view.focus.map(tile => tile.title)) }

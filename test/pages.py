@@ -1,0 +1,134 @@
+#!/usr/bin/env python3
+"""Explores real menus whose pages are opened from several places, and compares the whole report."""
+import os
+import subprocess
+import sys
+from concurrent.futures import ThreadPoolExecutor
+
+MENU = r"""
+import os, sys, tty
+on = sys.argv[1:]
+PAGES = {"Home": ["Heat", "Up"], "Heat": ["Play"], "Up": ["Play"], "Play": ["Pause"]}
+if "skip" in on: PAGES["Home"] = ["Heat"]
+if "pin" in on: PAGES = {"Home": ["PIN", "Up", "Help"], "PIN": ["Help"], "Help": ["OK"]}
+if "more" in on: PAGES["Help"] = ["OK", "More"]
+stack, backs = [["Home", 0]], 0
+tty.setraw(0)
+while True:
+    page, at = top = stack[-1]
+    titles = PAGES[page]
+    tiles = [f"\033[{7 * (i == at)}m[ {t} ]\033[m" for i, t in enumerate(titles)]
+    os.write(1, f"\033[H\033[2J{page}\r\n{' '.join(tiles)}".encode())
+    key = os.read(0, 16)
+    top[1] = max(0, min(len(titles) - 1, at + (key == b"\033[C") - (key == b"\033[D")))
+    if key == b"\r" and titles[at] in PAGES: stack.append([titles[at], 0])
+    if key == b"\033" and page not in ("Home", "PIN"):
+        stack.pop()
+        backs += page == "Play"
+        if "forget" in on: stack[-1][1] = 0
+        if "skip" in on and page == "Play" and backs % 2 == 0: stack.pop()
+        if "exit" in on: del stack[1:]
+"""
+
+# Each case is the options, the prototype's arguments, the exit code and the report.
+CASES = [
+    (["--map"], [], 0, """\
+Found 5 places with 65 presses of a budget of 5,000. Replaying the routes took 3 presses.
+Every button was tried at least 2 times in every place.
+No problems were found.
+
+Fewest presses found for each title (4)
+  0  Heat   (the start)
+  1  Play   select
+  1  Up     right
+  2  Pause  select x2
+
+Where each button leads (. stays put, ? was never tried)
+  up  down  left  right  select  back    from
+  .   .     .     #1     #2      .       #0 [Heat] on "Home"
+  .   .     #0    .      #4      .       #1 [Up] on "Home"
+  .   .     .     .      #3      #0      #2 [Play] on "Heat"
+  .   .     .     .      .       return  #3 [Pause] on "Play"
+  .   .     .     .      #3      #1      #4 [Play] on "Up"
+"""),
+    (["--map"], ["skip"], 1, """\
+Found 3 places with 37 presses of a budget of 5,000. Replaying the routes took 2 presses.
+Every button was tried at least 2 times in every place.
+Only highlighted tiles were seen, so unreached ones can't be listed. See --tiles.
+
+Unreliable buttons (1)
+  back at #2 [Pause] on "Play"
+    route: select x2
+    sometimes leads to #1 [Play] on "Heat"
+    sometimes leads to #0 [Heat] on "Home"
+
+Fewest presses found for each title (3)
+  0  Heat   (the start)
+  1  Play   select
+  2  Pause  select x2
+
+Where each button leads (. stays put, ? was never tried)
+  up  down  left  right  select  back   from
+  .   .     .     .      #1      .      #0 [Heat] on "Home"
+  .   .     .     .      #2      #0     #1 [Play] on "Heat"
+  .   .     .     .      .       #1/#0  #2 [Pause] on "Play"
+"""),
+    ([], ["forget"], 1, """\
+Found 5 places with 65 presses of a budget of 5,000. Replaying the routes took 3 presses.
+Every button was tried at least 2 times in every place.
+
+Back loses the viewer's place (1)
+  select at #1 [Up] on "Home": back at #4 [Play] on "Up" goes to #0 [Heat] on "Home"
+    route: right
+
+Fewest presses found for each title (4)
+  0  Heat   (the start)
+  1  Play   select
+  1  Up     right
+  2  Pause  select x2
+"""),
+    (["--budget", "40"], ["forget"], 1, """\
+Found 5 places with 40 presses of a budget of 40. Replaying the routes took 3 presses.
+INCOMPLETE: there may be more places, more problems and shorter routes. Buttons never tried: 0. Tried too few times: 20. Never settled: 0.
+
+Back loses the viewer's place (1)
+  select at #1 [Up] on "Home": back at #4 [Play] on "Up" goes to #0 [Heat] on "Home"
+    route: right
+
+Fewest presses found for each title (4)
+  0  Heat   (the start)
+  1  Play   select
+  1  Up     right
+  2  Pause  select x2
+"""),
+    (["--map"], ["pin", "exit"], 0, """\
+Found 5 places with 65 presses of a budget of 5,000. Replaying the routes took 3 presses.
+Every button was tried at least 2 times in every place.
+No problems were found.
+
+Fewest presses found for each title (4)
+  0  PIN   (the start)
+  1  Help  select
+  1  Up    right
+  2  OK    select x2
+
+Where each button leads (. stays put, ? was never tried)
+  up  down  left  right  select  back    from
+  .   .     .     #1     #2      .       #0 [PIN] on "Home"
+  .   .     #0    #4     .       .       #1 [Up] on "Home"
+  .   .     .     .      #3      .       #2 [Help] on "PIN"
+  .   .     .     .      .       return  #3 [OK] on "Help"
+  .   .     #1    .      #3      .       #4 [Help] on "Home"
+"""),
+]
+
+
+def check(options, arguments, code, report):
+    command = [os.environ["PROGRAM"], *options, sys.executable, "-c", MENU, *arguments]
+    run = subprocess.run(command, capture_output=True, text=True, timeout=100)
+    assert (run.returncode, run.stdout) == (code, report), (
+        f"{options} {arguments} exited with {run.returncode}\n{run.stdout}{run.stderr}")
+
+
+with ThreadPoolExecutor(3) as pool:
+    list(pool.map(lambda case: check(*case), CASES))
