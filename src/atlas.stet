@@ -11,8 +11,10 @@ pub const start: PlaceId = 0
 
 pub type Outcome = place(PlaceId) | ended(Ending) | restless
 
-// What one press gave, and the trail that it was made with.
-pub data Try { outcome: Outcome, trail: TrailId, is_return: Bool }
+// What one press gave, the trail that it was made with, and the entries that it removed from that.
+pub data Try { outcome: Outcome, trail: TrailId, closed: List<PlaceId> }
+
+pub fn Try.is_return(self) -> Bool { not @closed.is_empty() }
 
 // All that's known about one button in one place.
 pub type Move {
@@ -45,14 +47,14 @@ pub fn Move.is_unreliable(self) -> Bool {
   claim result == any first in @history {
     any second in @history {
       first.outcome != second.outcome
-        and not (first.is_return and second.is_return and first.trail != second.trail)
+        and not (first.is_return() and second.is_return() and first.trail != second.trail)
     }
   }
 
   if not @has_several_results() { return false }
   var by_trail = Map<TrailId, Outcome>()
   for press in @history {
-    if not press.is_return { return true }
+    if not press.is_return() { return true }
     if by_trail.get_or_insert(press.trail, press.outcome) != press.outcome { return true }
   }
 
@@ -141,8 +143,7 @@ pub spec fn Atlas.records(
     and @places[from].move(button).history.last() is some(press)
     and @adds_press(earlier, from, button, press)
     and press.outcome == outcome
-    and press.is_return
-      == (button is :back and outcome is :place(to) and to != from and trail.has(to))
+    and trails.closes(press.closed, trail, from, button, outcome)
 }
 
 // Notes what was seen after a press, and adds the place if it's new.
@@ -164,8 +165,8 @@ pub fn Atlas.record(
     :restless => :restless
   }
 
-  is_return = trails.is_return(trail, from, button, outcome)
-  press = Try { outcome, trail: @trails.identify(trail), is_return }
+  closed = trails.closed_by(trail, from, button, outcome)
+  press = Try { outcome, trail: @trails.identify(trail), closed }
   @places[from].moves[Int(button)].record(press)
   outcome
 }

@@ -1,5 +1,5 @@
 // Decides which button to try next, and goes to where it can be tried.
-import ./atlas { Place, PlaceId }
+import ./atlas { Atlas, Place, PlaceId }
 import ./remote { Button, Prototype }
 import ./routes { Leg }
 import ./session { Session }
@@ -58,7 +58,7 @@ pub fn Explorer.explore(edit self, edit session: Session) {
   claim Prototype.press.calls.size <= old @budget_left
 
   while @budget_left > 0 {
-    goals = @next_goals(session.map.places)
+    goals = @next_goals(session.map)
     if goals.is_empty() { return }
     errand = @choose(session, Set.of(goals))
     @undo = none
@@ -88,7 +88,8 @@ fn Explorer.travel(edit self, edit session: Session, errand: Errand) -> Bool {
 
 // Returns the places where a try is most needed. First every button is tried once, then again, and
 // then the traps get a closer look.
-fn Explorer.next_goals(self, places: [Place]) -> List<PlaceId> {
+fn Explorer.next_goals(self, map: Atlas) -> List<PlaceId> {
+  places = map.places
   untried = @lacking(places, 1)
   if untried.map(id => places[id].depth).min() is some(shallowest) {
     return untried.filter(id => places[id].depth <= shallowest + depth_slack)
@@ -97,7 +98,7 @@ fn Explorer.next_goals(self, places: [Place]) -> List<PlaceId> {
   unrepeated = @lacking(places, @tries)
   if not unrepeated.is_empty() { return unrepeated }
 
-  is_trap = traps.find(places, traps.homes(places, @home_text))
+  is_trap = traps.find(map, traps.homes(places, @home_text))
   @lacking(places, @tries * trap_scrutiny).filter(id => is_trap[id])
 }
 

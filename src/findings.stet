@@ -29,7 +29,7 @@ pub data Findings {
   unreliable: List<ButtonAt>,
   crashes: List<Crash>,
   restless: List<ButtonAt>,
-  untried: Size,     // How many buttons were never tried.
+  untried: Size,     // How many buttons were never tried, or not after a select that matters.
   unrepeated: Size,  // How many were tried, but less often than the user asked.
 }
 
@@ -42,8 +42,10 @@ pub fn of(map: Atlas, home_text: Str?, tries: Int) -> Findings {
     and identical(result.lost, lost.find(map))
     and identical(result.unreached, unreached.find(map))
   claim result.saw_highlight() == any place in map.places { not place.view.focus.is_empty() }
-  claim result.is_complete() == is_explored(map, tries)
-  claim lists_traps(result.traps, traps.find(map.places, traps.homes(map.places, home_text)))
+  claim result.is_complete()
+    == (is_explored(map, tries)
+      and traps.unsettled(map, traps.homes(map.places, home_text)).is_empty())
+  claim lists_traps(result.traps, traps.find(map, traps.homes(map.places, home_text)))
 
   Findings {
     place_count: map.places.size,
@@ -55,7 +57,7 @@ pub fn of(map: Atlas, home_text: Str?, tries: Int) -> Findings {
     unreliable: unreliable(map),
     crashes: crashes(map),
     restless: restless(map),
-    untried: count_tried(map, 0, 1),
+    untried: count_tried(map, 0, 1) + unsettled_backs(map, home_text),
     unrepeated: count_tried(map, 1, tries),
   }
 }
@@ -72,6 +74,11 @@ fn restless(map: Atlas) -> List<ButtonAt> {
   }
 
   buttons_where(map, move => move.outcomes.has(:restless))
+}
+
+fn unsettled_backs(map: Atlas, home_text: Str?) -> Size {
+  probes = traps.unsettled(map, traps.homes(map.places, home_text))
+  Set.of(probes.map(probe => probe.place)).size
 }
 
 // Counts the buttons that were tried at least `least` times, and fewer than `limit`.
@@ -134,7 +141,7 @@ spec fn is_inconsistent(move: Move) -> Bool {
   any first in move.history {
     any second in move.history {
       first.outcome != second.outcome
-        and (not first.is_return or not second.is_return or first.trail == second.trail)
+        and (not first.is_return() or not second.is_return() or first.trail == second.trail)
     }
   }
 }
@@ -227,13 +234,13 @@ spec fn has_titles(places: Map<Text, List<PlaceId>>, id: PlaceId, focus: [Tile])
 }
 
 fn grouped_traps(map: Atlas, home_text: Str?) -> List<Trap> {
-  claim lists_traps(result, traps.find(map.places, traps.homes(map.places, home_text)))
+  claim lists_traps(result, traps.find(map, traps.homes(map.places, home_text)))
 
-  is_trap = traps.find(map.places, traps.homes(map.places, home_text))
+  is_trap = traps.find(map, traps.homes(map.places, home_text))
   legs = routes.all_legs(map)
   var groups = graph.UnionFind.new()
   for leg in legs {
-    if is_trap[leg.from] { _ = groups.union(leg.from, leg.to) }
+    if is_trap[leg.from] and is_trap[leg.to] { _ = groups.union(leg.from, leg.to) }
   }
 
   var found = Map<Size, Trap>()
@@ -243,7 +250,7 @@ fn grouped_traps(map: Atlas, home_text: Str?) -> List<Trap> {
   }
 
   for leg in legs {
-    if is_trap[leg.from] { continue }
+    if is_trap[leg.from] or routes.is_return(map, leg) { continue }
     if edit found.get(groups.find(leg.to)) is some(trap) { trap.entrances.push(leg) }
   }
 

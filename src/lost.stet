@@ -10,10 +10,9 @@ pub data Lost { place: PlaceId, back: Leg }
 // Each place is listed once, in order, with the first place where back lost it and the first
 // result.
 pub fn find(map: Atlas) -> List<Lost> {
-  arrows = graph.Graph.from_edges(map.places.size, arrow_edges(map))
-    else panic("every leg joins two places on the map")
-
-  var backs = routes.all_legs(map).filter(leg => leg.button is :back)
+  legs = routes.all_legs(map)
+  arrows = routes.graph_of(map, legs.filter(leg => leg.button.is_arrow()))
+  var backs = legs.filter(leg => leg.button is :back)
   backs.sort_by(leg => (leg.from, leg.to))
 
   var found = List<Lost>()
@@ -26,14 +25,10 @@ pub fn find(map: Atlas) -> List<Lost> {
   found.sorted_by(lost => lost.place)
 }
 
-fn arrow_edges(map: Atlas) -> List<(Int, Int)> {
-  routes.all_legs(map).filter(leg => leg.button.is_arrow()).map(leg => (Int(leg.from), Int(leg.to)))
-}
-
 // Returns the place that each press of this back lost, if it lost one.
 fn lost_by(map: Atlas, arrows: graph.Graph, back: Leg) -> List<PlaceId> {
   presses = map.places[back.from].move(:back).history
-    .filter(press => { press.outcome == :place(back.to) and not press.is_return })
+    .filter(press => { press.outcome == :place(back.to) and not press.is_return() })
 
   if presses.is_empty() { return [] }
   is_on_new_page = arrows.reached([back.to])

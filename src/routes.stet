@@ -45,6 +45,18 @@ pub fn is_unreliable(map: Atlas, leg: Leg) -> Bool {
   map.places[leg.from].move(leg.button).is_unreliable()
 }
 
+// Whether each press that made this leg was a return, so that it only leads there for a viewer who
+// came from there.
+pub fn is_return(map: Atlas, leg: Leg) -> Bool {
+  map.places[leg.from].move(leg.button).history
+    .all(press => { press.outcome != :place(leg.to) or press.is_return() })
+}
+
+pub fn graph_of(map: Atlas, legs: [Leg]) -> graph.Graph {
+  graph.Graph.from_edges(map.places.size, legs.map(leg => (Int(leg.from), Int(leg.to))))
+    else panic("every leg joins two places on the map")
+}
+
 // Returns where a route that begins at `origin` ends.
 pub fn end_of(route: [Leg], origin: PlaceId) -> PlaceId { route.last()?.to else origin }
 

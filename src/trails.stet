@@ -2,23 +2,44 @@
 import ./atlas { Outcome, PlaceId }
 import ./remote { Button }
 
-// Whether a press was a back that led to another place that's on the trail.
-pub fn is_return(trail: [PlaceId], from: PlaceId, button: Button, outcome: Outcome) -> Bool {
-  button is :back and outcome is :place(to) and to != from and trail.has(to)
+// Returns the entries that a press removes from the trail. There are some just if it's a return,
+// which is a back that leads to another place that's on the trail.
+pub fn closed_by(trail: [PlaceId], from: PlaceId, button: Button, outcome: Outcome) -> [PlaceId] {
+  claim closes(result, trail, from, button, outcome)
+
+  if button is :back and outcome is :place(to) and to != from and trail.find_last(to) is some(at) {
+    return trail[at..]
+  }
+
+  []
+}
+
+// A return removes its place's latest entry and all after it. No other press removes any.
+pub spec fn closes(
+  closed: [PlaceId],
+  trail: [PlaceId],
+  from: PlaceId,
+  button: Button,
+  outcome: Outcome,
+) -> Bool {
+  :place(to) = outcome else return closed.is_empty()
+  if button is not :back or to == from or not trail.has(to) { return closed.is_empty() }
+  0 < closed.size <= trail.size
+    and closed == trail[trail.size - closed.size..]
+    and closed[0] == to
+    and every later in 1..closed.size { closed[later] != to }
 }
 
 // Brings a trail up to date with a press.
 pub fn advance(edit trail: List<PlaceId>, from: PlaceId, button: Button, outcome: Outcome) {
   claim follows(trail, old trail, from, button, outcome)
 
-  :place(to) = outcome else return
-  if to == from { return }
-  if button is :select { trail.push(from) }
-  if button is :back and trail.find_last(to) is some(latest) { trail.truncate(latest) }
+  trail.truncate(trail.size - closed_by(trail, from, button, outcome).size)
+  if button is :select and outcome is :place(to) and to != from { trail.push(from) }
 }
 
-// A select that leads to another place adds the one where it was pressed. A return removes its
-// place's latest entry and all after it. No other press changes the trail.
+// A select that leads to another place adds the one where it was pressed. Only that and a return
+// change the trail.
 pub spec fn follows(
   trail: [PlaceId],
   earlier: [PlaceId],
@@ -26,13 +47,8 @@ pub spec fn follows(
   button: Button,
   outcome: Outcome,
 ) -> Bool {
-  :place(to) = outcome else return trail == earlier
-  if button is :select and to != from { return trail == earlier + [from] }
-  if button is not :back or to == from or not earlier.has(to) { return trail == earlier }
-  trail.size < earlier.size
-    and trail == earlier[..trail.size]
-    and earlier[trail.size] == to
-    and every later in trail.size + 1..earlier.size { earlier[later] != to }
+  if button is :select and outcome is :place(to) and to != from { return trail == earlier + [from] }
+  trail.is_prefix_of(earlier) and closes(earlier[trail.size..], earlier, from, button, outcome)
 }
 
 // A trail's number in `Trails`. Equal trails have the same one.

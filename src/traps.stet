@@ -1,6 +1,8 @@
 // Finds the places that have no way home.
-import ./atlas { Outcome, Place, PlaceId }
+import ./atlas { Atlas, Place, PlaceId }
+import ./probes { Probe }
 import ./remote { Button }
+import ./routes { Leg }
 
 // Returns whether each place is home: the start, and any screen that shows `home_text`.
 pub fn homes(places: [Place], home_text: Str?) -> List<Bool> {
@@ -18,118 +20,106 @@ pub fn homes(places: [Place], home_text: Str?) -> List<Bool> {
   })
 }
 
-// Whether every button was tried here, and each press ended the prototype or led to a place that's
-// `inside`. Nobody knows where a press that left the screen restless leads.
-spec fn is_enclosed(place: Place, inside: [Bool]) -> Bool {
-  every move in place.moves {
-    move.tries > 0 and not move.outcomes.has(:restless) and every outcome in move.outcomes {
-      if outcome is :place(next) { next < inside.size and inside[next] }
-    }
+// Returns whether each place is a trap.
+pub fn find(map: Atlas, is_home: [Bool]) -> List<Bool> {
+  require is_home.size == map.places.size
+
+  is_suspect = suspects(map, is_home)
+  var is_cleared = copy is_home
+  for probe in unsettled(map, is_home) {
+    if is_suspect[probe.opener] { is_cleared[probe.opener] = true }
+    if is_suspect[probe.place] { is_cleared[probe.place] = true }
   }
+
+  suspects(map, is_cleared)
 }
 
-// Whether the places that are `inside` have no home among them, and no way out.
-spec fn is_sealed(places: [Place], is_home: [Bool], inside: [Bool]) -> Bool {
-  inside.size == places.size and is_home.size == places.size and every id in 0..places.size {
-    if inside[id] { not is_home[id] and is_enclosed(places[id], inside) }
-  }
+// Returns the backs that still have to be pressed to tell which places are traps.
+pub fn unsettled(map: Atlas, is_home: [Bool]) -> List<Probe> {
+  require is_home.size == map.places.size
+
+  is_dead_end = enclosed(routes.all_legs(map), may_lead_home(map, is_home))
+  probes.missing(map, suspects(map, is_home), is_dead_end)
 }
 
-fn may_lead_out(place: Place, inside: [Bool]) -> Bool {
-  claim result == not is_enclosed(place, inside)
+// Returns whether each place would be a trap, if no back that's yet to be pressed led it home.
+fn suspects(map: Atlas, is_home: [Bool]) -> List<Bool> {
+  require is_home.size == map.places.size
 
-  place.moves.any(
-    move => move.tries == 0 or move.outcomes.any(outcome => match outcome {
-      :place(next) => not inside[next]
-      :ended(_) => false
-      :restless => true
-    })
+  legs = routes.all_legs(map)
+  needs_return =
+    enclosed(legs.filter(leg => not routes.is_return(map, leg)), may_lead_home(map, is_home))
+
+  // A return leads on from where it was pressed, since the viewer may have come that way. But after
+  // a select, it only leads where it was seen to with that select on the trail.
+  enclosed(
+    legs.filter(leg => leg.button is not :select) + round_trips(map),
+    needs_return.map(is_needed => not is_needed),
   )
 }
 
-// Returns whether each place is a trap.
-pub fn find(places: [Place], is_home: [Bool]) -> List<Bool> {
-  require is_home.size == places.size
-
-  claim is_sealed(places, is_home, result)
-
-  // No trap is missed.
-  claim every other: List<Bool> {
-    if is_sealed(places, is_home, other) { is_within(other, result) }
+// Returns a leg from each select that a return has undone, to where that return led.
+fn round_trips(map: Atlas) -> List<Leg> {
+  var legs = List<Leg>()
+  for place in map.places {
+    for press in place.move(:back).history {
+      :place(to) = press.outcome else continue
+      for from in press.closed { legs.push(Leg { from, button: :select, to }) }
+    }
   }
 
-  var inside = is_home.map(home => not home)
+  legs
+}
+
+// Nobody knows where a button leads if it wasn't tried, or left the screen restless.
+fn may_lead_home(map: Atlas, is_home: [Bool]) -> List<Bool> {
+  List.filled_by(map.places.size, id => {
+    is_home[id] or map.places[id].moves.any(move => move.tries == 0 or move.outcomes.has(:restless))
+  })
+}
+
+// Returns whether each place has no way to one that's open, along these legs.
+fn enclosed(legs: [Leg], is_open: [Bool]) -> List<Bool> {
+  claim is_sealed(legs, is_open, result)
+
+  // No such place is missed.
+  claim every other: List<Bool> {
+    if is_sealed(legs, is_open, other) { is_within(other, result) }
+  }
+
+  var inside = is_open.map(open => not open)
   loop {
     // The way home usually leads to earlier places, and the way to an untried button to later ones.
     // So sweeping in both directions takes only a few rounds.
     var has_changed = false
-    for id in 0..places.size {
-      invariant is_candidate(places, is_home, inside)
-      invariant has_changed or every done in 0..id {
-        if inside[done] { is_enclosed(places[done], inside) }
-      }
-
-      if inside[id] and may_lead_out(places[id], inside) {
-        inside[id] = false
+    for leg in legs {
+      if inside[leg.from] and not inside[leg.to] {
+        inside[leg.from] = false
         has_changed = true
       }
     }
 
     if not has_changed { return inside }
 
-    for id in reverse 0..places.size {
-      if inside[id] and may_lead_out(places[id], inside) { inside[id] = false }
+    for leg in reverse legs {
+      if not inside[leg.to] { inside[leg.from] = false }
     }
   }
+}
+
+// Whether none of the places that are `inside` is open, and no leg leads out of them.
+spec fn is_sealed(legs: [Leg], is_open: [Bool], inside: [Bool]) -> Bool {
+  inside.size == is_open.size
+    and (every id in 0..inside.size {
+      if inside[id] { not is_open[id] }
+    })
+    and every leg in legs {
+      if leg.from < inside.size and inside[leg.from] { leg.to < inside.size and inside[leg.to] }
+    }
 }
 
 spec fn is_within(part: [Bool], whole: [Bool]) -> Bool {
   part.size == whole.size and every id in 0..part.size {
     if part[id] { whole[id] }
   }
-}
-
-// Whether `inside` has no home in it, and still has every trap.
-spec fn is_candidate(places: [Place], is_home: [Bool], inside: [Bool]) -> Bool {
-  inside.size == places.size
-    and is_home.size == places.size
-    and (every id in 0..places.size {
-      if inside[id] { not is_home[id] }
-    })
-    and every other: List<Bool> {
-      if is_sealed(places, is_home, other) { is_within(other, inside) }
-    }
-}
-
-// Whether some press was seen to lead from each of these places to the next.
-spec fn is_walk(places: [Place], walk: [PlaceId]) -> Bool {
-  (every id in walk { id < places.size }) and every step in 1..walk.size {
-    any move in places[walk[step - 1]].moves { move.outcomes.has(:place(walk[step])) }
-  }
-}
-
-// However a viewer wanders from a trap, they never come home, or to a button that wasn't tried.
-pub proof fn no_way_out(places: [Place], is_home: [Bool], walk: [PlaceId], step: Size) {
-  require is_home.size == places.size, is_walk(places, walk), step < walk.size
-  require find(places, is_home)[walk[0]]
-
-  claim not is_home[walk[step]]
-  claim every button: Button { places[walk[step]].move(button).tries > 0 }
-
-  stays_inside(places, is_home, find(places, is_home), walk, step)
-}
-
-proof fn stays_inside(
-  places: [Place],
-  is_home: [Bool],
-  inside: [Bool],
-  walk: [PlaceId],
-  step: Size,
-) {
-  require is_sealed(places, is_home, inside), is_walk(places, walk), step < walk.size
-  require inside[walk[0]]
-
-  claim inside[walk[step]]
-
-  if step > 0 { stays_inside(places, is_home, inside, walk, step - 1) }
 }

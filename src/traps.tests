@@ -1,4 +1,4 @@
-import ./sketch { Press, Room, sketch }
+import ./sketch { Press, Room, room_view, sketch }
 
 // Presses that try every button in these rooms, apart from `right` where it leads on to `last`.
 fn stuck(rooms: [Room], last: Room) -> List<Press> {
@@ -14,7 +14,7 @@ fn stuck(rooms: [Room], last: Room) -> List<Press> {
 }
 
 fn traps_among_three(presses: [Press]) -> List<Bool> {
-  find(sketch(2, presses).places, [true, false, false])
+  find(sketch(2, presses), [true, false, false])
 }
 
 test "a dead end is a trap, and so is a place that only leads to it" {
@@ -44,4 +44,75 @@ test "only the start and the screens that show the text are home" {
   expect homes(places, none) == [true, false, false]
   expect homes(places, "Room 2") == [true, false, true]
   expect homes(places, "room 2") == [true, false, false]
+}
+
+// Home is room 0. Its select opens Help, and its right leads to PIN, whose select opens Help too.
+// Down in Help leads to More, and up leads back.
+const home = 0
+const pin = 1
+const help = 2
+const more = 3
+
+data Back { trail: List<PlaceId>, from: PlaceId, to: PlaceId }
+
+fn shared_help(backs: [Back]) -> Atlas {
+  var map = Atlas.new(room_view(home))
+  wires = Map.of_pairs([
+    ((home, Button.right), pin),
+    ((home, Button.select), help),
+    ((pin, Button.select), help),
+    ((help, Button.down), more),
+    ((more, Button.up), help),
+  ])
+
+  for room in home..=more {
+    for button in Button.all {
+      if button is :back and room >= help { continue }
+      _ = map.record(room, button, :shows(room_view(wires.get((room, button)) else room)))
+    }
+  }
+
+  for back in backs {
+    _ = map.record(back.from, :back, :shows(room_view(back.to)), back.trail)
+  }
+
+  map
+}
+
+// Returns the traps, and the select and the back of each probe that's missing.
+fn judged(backs: [Back]) -> (List<Int>, List<(Int, Int)>) {
+  map = shared_help(backs)
+  is_home = homes(map.places, none)
+  is_trap = find(map, is_home)
+  (
+    List.filled_by(is_trap.size, id => id).filter(id => is_trap[id]),
+    unsettled(map, is_home).map(probe => (Int(probe.opener), Int(probe.place))),
+  )
+}
+
+fn returns_to(opener: PlaceId) -> List<Back> {
+  [help, more].map(from => Back { trail: [opener], from, to: opener })
+}
+
+test "a place whose only exit returns to it is a trap, but the page that it opens isn't" {
+  expect judged(returns_to(home) + returns_to(pin)) == ([pin], [])
+}
+
+test "it's no trap until each of those backs has been pressed after its select" {
+  expect judged(returns_to(home)) == ([], [(pin, help), (pin, more)])
+  expect judged(returns_to(home) + returns_to(pin)[..1]) == ([], [(pin, more)])
+}
+
+test "one back that leads home after the select settles it" {
+  escape = Back { trail: each([home, pin], [pin]), from: more, to: home }
+  expect judged(returns_to(home) + [escape]) == ([], [])
+}
+
+test "a return to a later select doesn't show where back leads from a page that's opened directly" {
+  later = Back { trail: [pin, more], from: help, to: more }
+  expect judged(returns_to(home) + returns_to(pin)[1..] + [later]) == ([], [(pin, help)])
+}
+
+test "a page isn't trapped just because back was only pressed after a trap opened it" {
+  expect judged(returns_to(pin)) == ([], [(home, help), (home, more)])
 }

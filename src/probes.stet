@@ -1,0 +1,62 @@
+// Says which backs have to be pressed after which selects, before a place can be called a trap.
+import ./atlas { Atlas, PlaceId }
+import ./routes
+
+// A press of back in `place`, while the select at `opener` is on the trail.
+pub data Probe { opener: PlaceId, place: PlaceId }
+
+// `is_direct` says that just arrows lead to the back from the select.
+data Need { probe: Probe, is_direct: Bool }
+
+// The selects that were on the trail when one back was pressed. A return to a later select says
+// nothing about a page that was opened directly, so it doesn't count for `direct`.
+data Openers { all: Set<PlaceId>, direct: Set<PlaceId> }
+
+// Returns the probes that haven't been made. A dead end has no way home whatever the returns do.
+pub fn missing(map: Atlas, is_suspect: [Bool], is_dead_end: [Bool]) -> List<Probe> {
+  needed = needs(map, is_suspect, is_dead_end)
+  places = Set.of(needed.map(need => need.probe.place))
+  made = Map.of(places.keys(), id => (id, openers_at(map, id)))
+  needed.filter(need => not made[need.probe.place].meets(need)).map(need => need.probe)
+}
+
+fn Openers.meets(self, need: Need) -> Bool {
+  if need.is_direct { @direct.has(need.probe.opener) } else { @all.has(need.probe.opener) }
+}
+
+fn openers_at(map: Atlas, id: PlaceId) -> Openers {
+  var openers = Openers { all: Set(), direct: Set() }
+  for press in map.places[id].move(:back).history {
+    trail = map.trails.places(press.trail)
+    openers.all.extend(trail)
+    openers.direct.extend(if press.is_return() { press.closed } else { trail })
+  }
+
+  openers
+}
+
+fn needs(map: Atlas, is_suspect: [Bool], is_dead_end: [Bool]) -> List<Need> {
+  if not is_suspect.has(true) { return [] }
+  legs = routes.all_legs(map)
+  arrows = routes.graph_of(map, legs.filter(leg => leg.button.is_arrow()))
+  onward = routes.graph_of(map, legs.filter(leg => not routes.is_return(map, leg)))
+  returns = map.places.map(place => place.move(:back).history.any(press => press.is_return()))
+
+  var needed = List<Need>()
+  for select in legs {
+    if select.button is not :select or is_dead_end[select.from] { continue }
+    page = Set.of(arrows.reachable([select.to]))
+    opened = if is_suspect[select.from] { onward.reachable([select.to]) } else { page.keys() }
+    for place in opened {
+      // A back may lead the select's place home. And on the page that the select opens, it may
+      // return there, although it has only been seen to return to traps.
+      is_direct = page.has(place)
+      may_free_opener = is_suspect[select.from] and not is_dead_end[place]
+      if returns[place] and (may_free_opener or (is_direct and is_suspect[place])) {
+        needed.push(Need { probe: Probe { opener: select.from, place }, is_direct })
+      }
+    }
+  }
+
+  needed
+}
