@@ -1,5 +1,6 @@
 // Decides which button to try next, and goes to where it can be tried.
 import ./atlas { Atlas, Place, PlaceId }
+import ./probes { Probe }
 import ./remote { Button, Prototype }
 import ./routes { Leg }
 import ./session { Session }
@@ -18,7 +19,8 @@ const depth_slack = 3
 // A restart takes about as long as this many presses.
 const restart_cost = 5
 
-// A place is given up after this many routes to it in a row have gone astray.
+// A place is given up after this many routes to it in a row have gone astray, and a probe
+// after this many tries that settled nothing.
 pub const max_attempts = 8
 
 pub type Explorer {
@@ -26,12 +28,15 @@ pub type Explorer {
   tries: Tries,
   home_text: Text?,
   failed_attempts: Map<PlaceId, Int> = Map(),
+  probe_attempts: Map<Probe, Int> = Map(),
   undo: Button? = none,  // The button that may undo the last try.
 }
 
 pub fn Explorer.new(budget: Size, tries: Tries, home_text: Str?) -> Explorer {
   Explorer { budget_left: budget, tries, home_text }
 }
+
+type Job = try_in(List<PlaceId>) | probe(List<Probe>)
 
 // A try, and the way to it.
 data Errand {
@@ -58,16 +63,39 @@ pub fn Explorer.explore(edit self, edit session: Session) {
   claim Prototype.press.calls.size <= old @budget_left
 
   while @budget_left > 0 {
-    goals = @next_goals(session.map)
-    if goals.is_empty() { return }
-    errand = @choose(session, Set.of(goals))
-    @undo = none
-    if @travel(edit session, errand) and @budget_left > 0 {
-      @budget_left -= 1
-      _ = session.press(errand.button)
-      if not errand.is_undo { @undo = remote.opposite(errand.button) }
+    goals = match @next_job(session.map) {
+      :try_in(places) => Set.of(places)
+      :probe(waiting) => {
+        @probe(edit session, waiting)
+        continue
+      }
     }
+
+    if goals.is_empty() { return }
+    errand = @choose(session, goals)
+    @undo = none
+    if @run(edit session, errand) and not errand.is_undo { @undo = remote.opposite(errand.button) }
   }
+}
+
+// Goes to a select that has a probe, opens its page and presses back.
+fn Explorer.probe(edit self, edit session: Session, waiting: [Probe]) {
+  @undo = none
+  errand = @choose(session, Set.of(waiting.map(probe => probe.opener)))
+  if not @travel(edit session, errand) or @budget_left == 0 { return }
+
+  probe = waiting.first_where(probe => session.here == probe.opener) else panic("it went to one")
+  @probe_attempts.increment(probe)
+  route = routes.opening(session.map, probe.opener, probe.place) else panic("its select led there")
+  _ = @run(edit session, Errand { route, button: :back })
+}
+
+// Returns whether it got as far as the try.
+fn Explorer.run(edit self, edit session: Session, errand: Errand) -> Bool {
+  if not @travel(edit session, errand) or @budget_left == 0 { return false }
+  @budget_left -= 1
+  _ = session.press(errand.button)
+  true
 }
 
 // Goes as far along an errand's route as the budget allows, and returns false if it went astray.
@@ -86,20 +114,31 @@ fn Explorer.travel(edit self, edit session: Session, errand: Errand) -> Bool {
   is_on_track
 }
 
-// Returns the places where a try is most needed. First every button is tried once, then again, and
-// then the traps get a closer look.
-fn Explorer.next_goals(self, map: Atlas) -> List<PlaceId> {
+// Returns what's most needed. First every button is tried once, then again, then the probes settle
+// which places are traps, and then those get a closer look.
+fn Explorer.next_job(self, map: Atlas) -> Job {
   places = map.places
   untried = @lacking(places, 1)
   if untried.map(id => places[id].depth).min() is some(shallowest) {
-    return untried.filter(id => places[id].depth <= shallowest + depth_slack)
+    return :try_in(untried.filter(id => places[id].depth <= shallowest + depth_slack))
   }
 
   unrepeated = @lacking(places, @tries)
-  if not unrepeated.is_empty() { return unrepeated }
+  if not unrepeated.is_empty() { return :try_in(unrepeated) }
 
-  is_trap = traps.find(map, traps.homes(places, @home_text))
-  @lacking(places, @tries * trap_scrutiny).filter(id => is_trap[id])
+  is_home = traps.homes(places, @home_text)
+  waiting = traps.unsettled(map, is_home, counts_idle: false).filter(probe => {
+    (@probe_attempts.get(probe) else 0) < max_attempts and not @has_given_up(probe.opener)
+  })
+
+  if not waiting.is_empty() { return :probe(waiting) }
+
+  is_trap = traps.find(map, is_home)
+  :try_in(@lacking(places, @tries * trap_scrutiny).filter(id => is_trap[id]))
+}
+
+fn Explorer.has_given_up(self, id: PlaceId) -> Bool {
+  (@failed_attempts.get(id) else 0) >= max_attempts
 }
 
 // Returns the places that have a button with fewer tries than this, and haven't been given up.
@@ -107,7 +146,7 @@ fn Explorer.lacking(self, places: [Place], tries: Int) -> List<PlaceId> {
   var ids = List<PlaceId>()
   for id, place in places {
     if place.moves.all(move => move.tries >= tries) { continue }
-    if (@failed_attempts.get(id) else 0) < max_attempts { ids.push(id) }
+    if not @has_given_up(id) { ids.push(id) }
   }
 
   ids

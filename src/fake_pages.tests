@@ -15,7 +15,16 @@ pub data Page { tiles: List<Int?>, back: Back = :closes }
 
 pub data Spot { page: Int, tile: Int }
 
-pub shared type FakePages { pub pages: List<Page> = [], pub open: List<Spot> = [] }
+pub shared type FakePages {
+  pages: List<Page>,
+  lost_press: Int?,  // This press does nothing. They're counted from 0.
+  press_count: Int = 0,
+  open: List<Spot> = [],
+}
+
+pub fn FakePages.new(pages: [Page], lost_press: Int? = none) -> FakePages {
+  FakePages { pages, lost_press }
+}
 
 pub FakePages is Prototype {
   fn restart(edit self) -> Prototype.restart {
@@ -24,7 +33,8 @@ pub FakePages is Prototype {
   }
 
   fn press(edit self, button: Button) -> Prototype.press {
-    @open = pressed(@pages, @open, button)
+    if @lost_press != @press_count { @open = pressed(@pages, @open, button) }
+    @press_count += 1
     :saw(:shows(spot_view(@open[@open.size - 1])))
   }
 }

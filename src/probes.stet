@@ -13,10 +13,15 @@ data Need { probe: Probe, is_direct: Bool }
 data Openers { all: Set<PlaceId>, direct: Set<PlaceId> }
 
 // Returns the probes that haven't been made. A dead end has no way home whatever the returns do.
-pub fn missing(map: Atlas, is_suspect: [Bool], is_dead_end: [Bool]) -> List<Probe> {
+pub fn missing(
+  map: Atlas,
+  is_suspect: [Bool],
+  is_dead_end: [Bool],
+  counts_idle: Bool,
+) -> List<Probe> {
   needed = needs(map, is_suspect, is_dead_end)
   places = Set.of(needed.map(need => need.probe.place))
-  made = Map.of(places.keys(), id => (id, openers_at(map, id)))
+  made = Map.of(places.keys(), id => (id, openers_at(map, id, counts_idle)))
   needed.filter(need => not made[need.probe.place].meets(need)).map(need => need.probe)
 }
 
@@ -24,9 +29,10 @@ fn Openers.meets(self, need: Need) -> Bool {
   if need.is_direct { @direct.has(need.probe.opener) } else { @all.has(need.probe.opener) }
 }
 
-fn openers_at(map: Atlas, id: PlaceId) -> Openers {
+fn openers_at(map: Atlas, id: PlaceId, counts_idle: Bool) -> Openers {
   var openers = Openers { all: Set(), direct: Set() }
   for press in map.places[id].move(:back).history {
+    if press.outcome == :place(id) and not counts_idle { continue }
     trail = map.trails.places(press.trail)
     openers.all.extend(trail)
     openers.direct.extend(if press.is_return() { press.closed } else { trail })

@@ -41,6 +41,28 @@ pub fn walk(map: Atlas, here: PlaceId, is_goal: fn(PlaceId) -> Bool) -> List<Leg
   })
 }
 
+// Returns a route that begins with select at `opener`, and takes no return. It keeps to the arrows
+// after that if it can, since another select would change where back leads.
+pub fn opening(map: Atlas, opener: PlaceId, goal: PlaceId) -> List<Leg>? {
+  found: List<List<Leg>> = map.places[opener].move(:select).outcomes.filter_map(outcome => {
+    :place(to) = outcome else return none
+    if to == opener { return none }
+    rest = try cheapest(
+      map,
+      to,
+      id => id == goal,
+      leg => {
+        if leg.button.is_arrow() { return 1 }
+        if is_return(map, leg) { none } else { u32(map.places.size) }
+      },
+    )
+
+    [Leg { from: opener, button: :select, to }] + rest
+  })
+
+  copy found.min_by(route => route.count(leg => not leg.button.is_arrow()))
+}
+
 pub fn is_unreliable(map: Atlas, leg: Leg) -> Bool {
   map.places[leg.from].move(leg.button).is_unreliable()
 }

@@ -1,5 +1,6 @@
+import graph
 import ./fake_menu { FakeMenu, State, Wire, distances, grid, state, step, wired }
-import ./fake_pages { Drafts, FakePages, Page, drafted, spot_in }
+import ./fake_pages { Back, Drafts, FakePages, Page, Spot, drafted, pressed, spot_in }
 import ./findings { ButtonAt, Crash }
 import ./remote { Button, Prototype }
 import ./sketch { Room, room_view }
@@ -153,8 +154,8 @@ test "whatever the budget, no shorter route to any of several places was seen" (
   expect survey.route_to(goal)?.size() == goal.map(id => fewest[id]).min().map(size => Size(size))
 }
 
-fn surveyed_pages(pages: [Page], plan: Plan = Plan {}) -> Survey {
-  with Prototype = FakePages { pages } { run(plan) }
+fn surveyed_pages(pages: [Page], plan: Plan = Plan {}, lost_press: Int? = none) -> Survey {
+  with Prototype = FakePages.new(pages, lost_press) { run(plan) }
 }
 
 test "a back that always shows the screen from before is never at fault" (
@@ -186,4 +187,101 @@ test "a back that returns from a copy of a page, and also stays put there, is un
     Page { tiles: [none, none, 2] },
   ]
   expect surveyed_pages(opens_itself).findings.unreliable.map(at => at.button) == [:back]
+}
+
+// Returns the pages of each trap's places.
+fn Survey.trapped_pages(self) -> List<List<Int>> {
+  @findings.traps.map(trap => trap.places.map(id => spot_in(@map.places[id].view).page))
+}
+
+// Home opens two PINs and a Help of four tiles, and each PIN opens Help too.
+fn two_pins(back_in_help: Back) -> List<Page> {
+  pin = Page { tiles: [3], back: :is_dead }
+  [
+    Page { tiles: [3, 1, 2] },
+    pin,
+    pin,
+    Page { tiles: [none, none, none, none], back: back_in_help },
+  ]
+}
+
+test "traps that share a page are listed apart, each with just its own entrance" {
+  survey = surveyed_pages(two_pins(:closes))
+  expect survey.findings.is_complete() and survey.trapped_pages() == [[1], [2]]
+  for trap in survey.findings.traps {
+    expect trap.entrances.map(leg => leg.button) == [:select]
+    expect survey.map.places[trap.places[0]].moves.all(move => move.tries >= 6)
+  }
+}
+
+test "whatever the budget, a report is only complete once the traps are settled" {
+  budget = each(0..220)
+  survey = surveyed_pages(two_pins(:closes), Plan { budget })
+  expect survey.exploring_presses <= budget
+  expect not survey.findings.is_complete() or survey.trapped_pages() == [[1], [2]]
+  expect surveyed_pages(two_pins(:skips_traps), Plan { budget }).findings.traps.is_empty()
+}
+
+test "one lost press, whenever it comes, makes no trap of a page whose way home is a return" {
+  pages = [
+    Page { tiles: [2, 1] },
+    Page { tiles: [2], back: :is_dead },
+    Page { tiles: [none], back: :skips_traps },
+  ]
+  expect surveyed_pages(pages, lost_press: each(0..80)).findings.traps.is_empty()
+}
+
+test "a back that can't be reached after its select is given up, and its place is no trap" {
+  // Back in page 4 only leads to the start of page 3 if that opened it, and never after page 2.
+  survey = surveyed_pages([
+    Page { tiles: [none, none, 1] },
+    Page { tiles: [2, 3], back: :is_dead },
+    Page { tiles: [4], back: :is_dead },
+    Page { tiles: [none, 4], back: :goes_home },
+    Page { tiles: [none], back: :forgets },
+  ])
+
+  expect survey.findings.traps.is_empty() and survey.findings.untried > 0
+  expect survey.findings.unreliable.size == 1 and survey.exploring_presses < 1000
+}
+
+// Returns every stack of up to six pages that some presses lead to.
+fn stacks_after(pages: [Page], open: List<Spot>) -> Set<List<Spot>> {
+  graph.reachable([open], before => {
+    Button.all.map(button => pressed(pages, before, button)).filter(after => after.size <= 6)
+  })
+}
+
+test "a trap is a place that has no way home, however the viewer came there" (
+  drafts: Drafts,
+  budget: u8,
+) {
+  // Pages only open later ones, so there are few stacks.
+  var pages = drafted(drafts)
+  for number in 0..pages.size {
+    for edit next in pages[number].tiles {
+      if next is some(page) and page <= number { next = none }
+    }
+  }
+
+  survey = surveyed_pages(pages, Plan { budget: each(Size(budget), 5000) })
+  first = Spot { page: 0, tile: 0 }
+  var free = Set<Spot>(), stuck = Set<Spot>()
+  for open in stacks_after(pages, [first]) {
+    spot = open[open.size - 1]
+    if stacks_after(pages, open).has([first]) { free.add(spot) } else { stuck.add(spot) }
+  }
+
+  // A back that forgets is no return, so like any other button, it's taken to do the same for all.
+  has_only_returns = pages.all(page => page.back is not :forgets)
+  is_complete = survey.findings.is_complete()
+  expect is_complete or survey.plan.budget < 5000 or not has_only_returns
+  for id, place in survey.map.places {
+    spot = spot_in(place.view)
+    is_listed = survey.findings.traps.any(trap => trap.places.has(id))
+    expect stuck.has(spot) or not is_listed
+
+    // Until the report is complete, there may be a better way in that exploring hasn't taken.
+    if is_complete and has_only_returns { expect is_listed == not free.has(spot) }
+  }
 }

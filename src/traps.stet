@@ -34,12 +34,13 @@ pub fn find(map: Atlas, is_home: [Bool]) -> List<Bool> {
   suspects(map, is_cleared)
 }
 
-// Returns the backs that still have to be pressed to tell which places are traps.
-pub fn unsettled(map: Atlas, is_home: [Bool]) -> List<Probe> {
+// Returns the backs that still have to be pressed to tell which places are traps. A press that did
+// nothing may have been lost, so it can be left out of the count.
+pub fn unsettled(map: Atlas, is_home: [Bool], counts_idle: Bool = true) -> List<Probe> {
   require is_home.size == map.places.size
 
   is_dead_end = enclosed(routes.all_legs(map), may_lead_home(map, is_home))
-  probes.missing(map, suspects(map, is_home), is_dead_end)
+  probes.missing(map, suspects(map, is_home), is_dead_end, counts_idle)
 }
 
 // Returns whether each place would be a trap, if no back that's yet to be pressed led it home.

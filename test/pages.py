@@ -101,6 +101,41 @@ Fewest presses found for each title (4)
   1  Up     right
   2  Pause  select x2
 """),
+    (["--budget", "85"], ["pin"], 1, """\
+Found 5 places with 85 presses of a budget of 85. Replaying the routes took 3 presses.
+Every button was tried at least 2 times in every place.
+
+No way home (1)
+  #2 [Help] on "PIN"
+    route: select
+    entered by select at #0 [PIN] on "Home"
+    | PIN
+    | [ Help ]
+
+Fewest presses found for each title (4)
+  0  PIN   (the start)
+  1  Help  select
+  1  Up    right
+  2  OK    select x2
+"""),
+    (["--budget", "100"], ["pin", "more"], 1, """\
+Found 6 places with 100 presses of a budget of 100. Replaying the routes took 4 presses.
+Every button was tried at least 2 times in every place.
+
+No way home (1)
+  #2 [Help] on "PIN"
+    route: select
+    entered by select at #0 [PIN] on "Home"
+    | PIN
+    | [ Help ]
+
+Fewest presses found for each title (5)
+  0  PIN   (the start)
+  1  Help  select
+  1  Up    right
+  2  OK    select x2
+  3  More  select x2, right
+"""),
     (["--map"], ["pin", "exit"], 0, """\
 Found 5 places with 65 presses of a budget of 5,000. Replaying the routes took 3 presses.
 Every button was tried at least 2 times in every place.
