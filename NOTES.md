@@ -39,7 +39,7 @@ Rules 7 and 8 go by which tile is which, so they have the limit that README.md g
   places are explored first.
 - The backs that settle a trap are pressed after every button has had its tries, and before a trap's
   extra ones. One press of each is enough, but one that does nothing may have been lost, so it's
-  repeated, up to eight times. After eight failed tries to get there, a back is left untried.
+  pressed up to eight times. After eight failed tries to get there, a back is left untried.
 - Those backs only count as never tried once every button has been tried everywhere that the place
   leads. Each counts once, however many selects it's waiting for.
 - A back on the very page that a select opens isn't settled by a return to a later select, as when

@@ -85,9 +85,16 @@ fn Explorer.probe(edit self, edit session: Session, waiting: [Probe]) {
   if not @travel(edit session, errand) or @budget_left == 0 { return }
 
   probe = waiting.first_where(probe => session.here == probe.opener) else panic("it went to one")
-  @probe_attempts.increment(probe)
-  route = routes.opening(session.map, probe.opener, probe.place) else panic("its select led there")
-  _ = @run(edit session, Errand { route, button: :back })
+  var route =
+    routes.opening(session.map, probe.opener, probe.place) else panic("its select led there")
+
+  // If back does nothing, it's pressed again on the spot, since it may take two presses.
+  for _ in (@probe_attempts.get(probe) else 0)..max_attempts {
+    @probe_attempts.increment(probe)
+    is_pressed = @run(edit session, Errand { route, button: :back })
+    if not is_pressed or session.here != probe.place { return }
+    route = []
+  }
 }
 
 // Returns whether it got as far as the try.

@@ -231,6 +231,16 @@ test "one lost press, whenever it comes, makes no trap of a page whose way home 
   expect surveyed_pages(pages, lost_press: each(0..80)).findings.traps.is_empty()
 }
 
+test "a back that seems to do nothing after a select is pressed again before that makes a trap" {
+  // Back from the second copy of page 1 shows the first, from which it leads home.
+  pages = [
+    Page { tiles: [1] },
+    Page { tiles: [2], back: :skips_traps },
+    Page { tiles: [none, 1], back: :is_dead },
+  ]
+  expect surveyed_pages(pages).findings.traps.is_empty()
+}
+
 test "a back that can't be reached after its select is given up, and its place is no trap" {
   // Back in page 4 only leads to the start of page 3 if that opened it, and never after page 2.
   survey = surveyed_pages([
