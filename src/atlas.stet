@@ -53,7 +53,15 @@ pub fn Move.is_unreliable(self) -> Bool {
 
   if not @has_several_results() { return false }
   var by_trail = Map<TrailId, Outcome>()
-  for press in @history {
+  for done, press in @history {
+    invariant every earlier in @history[..done] {
+      earlier.is_return() and by_trail.get(earlier.trail) == earlier.outcome
+    }
+
+    invariant every trail, outcome in by_trail {
+      any earlier in @history { earlier.trail == trail and earlier.outcome == outcome }
+    }
+
     if not press.is_return() { return true }
     if by_trail.get_or_insert(press.trail, press.outcome) != press.outcome { return true }
   }
@@ -143,6 +151,8 @@ pub spec fn Atlas.records(
     and @places[from].move(button).history.last() is some(press)
     and @adds_press(earlier, from, button, press)
     and press.outcome == outcome
+    and @trails.is_number_of(press.trail, trail)
+    and @trails.keeps(earlier.trails)
     and trails.closes(press.closed, trail, from, button, outcome)
 }
 

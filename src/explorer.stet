@@ -1,5 +1,5 @@
 // Decides which button to try next, and goes to where it can be tried.
-import ./atlas { Atlas, Place, PlaceId }
+import ./atlas { Place, PlaceId }
 import ./probes { Probe }
 import ./remote { Button, Prototype }
 import ./routes { Leg }
@@ -29,14 +29,13 @@ pub type Explorer {
   home_text: Text?,
   failed_attempts: Map<PlaceId, Int> = Map(),
   probe_attempts: Map<Probe, Int> = Map(),
+  last_probe: Probe? = none,
   undo: Button? = none,  // The button that may undo the last try.
 }
 
 pub fn Explorer.new(budget: Size, tries: Tries, home_text: Str?) -> Explorer {
   Explorer { budget_left: budget, tries, home_text }
 }
-
-type Job = try_in(List<PlaceId>) | probe(List<Probe>)
 
 // A try, and the way to it.
 data Errand {
@@ -63,46 +62,14 @@ pub fn Explorer.explore(edit self, edit session: Session) {
   claim Prototype.press.calls.size <= old @budget_left
 
   while @budget_left > 0 {
-    goals = match @next_job(session.map) {
-      :try_in(places) => Set.of(places)
-      :probe(waiting) => {
-        @probe(edit session, waiting)
-        continue
-      }
-    }
-
-    if goals.is_empty() { return }
-    errand = @choose(session, goals)
+    errand = @next_errand(session) else return
     @undo = none
-    if @run(edit session, errand) and not errand.is_undo { @undo = remote.opposite(errand.button) }
+    if @travel(edit session, errand) and @budget_left > 0 {
+      @budget_left -= 1
+      _ = session.press(errand.button)
+      if not errand.is_undo { @undo = remote.opposite(errand.button) }
+    }
   }
-}
-
-// Goes to a select that has a probe, opens its page and presses back.
-fn Explorer.probe(edit self, edit session: Session, waiting: [Probe]) {
-  @undo = none
-  errand = @choose(session, Set.of(waiting.map(probe => probe.opener)))
-  if not @travel(edit session, errand) or @budget_left == 0 { return }
-
-  probe = waiting.first_where(probe => session.here == probe.opener) else panic("it went to one")
-  var route =
-    routes.opening(session.map, probe.opener, probe.place) else panic("its select led there")
-
-  // If back does nothing, it's pressed again on the spot, since it may take two presses.
-  for _ in (@probe_attempts.get(probe) else 0)..max_attempts {
-    @probe_attempts.increment(probe)
-    is_pressed = @run(edit session, Errand { route, button: :back })
-    if not is_pressed or session.here != probe.place { return }
-    route = []
-  }
-}
-
-// Returns whether it got as far as the try.
-fn Explorer.run(edit self, edit session: Session, errand: Errand) -> Bool {
-  if not @travel(edit session, errand) or @budget_left == 0 { return false }
-  @budget_left -= 1
-  _ = session.press(errand.button)
-  true
 }
 
 // Goes as far along an errand's route as the budget allows, and returns false if it went astray.
@@ -121,31 +88,52 @@ fn Explorer.travel(edit self, edit session: Session, errand: Errand) -> Bool {
   is_on_track
 }
 
-// Returns what's most needed. First every button is tried once, then again, then the probes settle
-// which places are traps, and then those get a closer look.
-fn Explorer.next_job(self, map: Atlas) -> Job {
-  places = map.places
+// First every button is tried once, and then again. Next the probes settle which places are traps,
+// and then those get a closer look.
+fn Explorer.next_errand(edit self, session: Session) -> Errand? {
+  claim @budget_left == old @budget_left
+
+  places = session.map.places
   untried = @lacking(places, 1)
   if untried.map(id => places[id].depth).min() is some(shallowest) {
-    return :try_in(untried.filter(id => places[id].depth <= shallowest + depth_slack))
+    return @choose(session, untried.filter(id => places[id].depth <= shallowest + depth_slack))
   }
 
   unrepeated = @lacking(places, @tries)
-  if not unrepeated.is_empty() { return :try_in(unrepeated) }
+  if not unrepeated.is_empty() { return @choose(session, unrepeated) }
 
   is_home = traps.homes(places, @home_text)
-  waiting = traps.unsettled(map, is_home, counts_idle: false).filter(probe => {
-    (@probe_attempts.get(probe) else 0) < max_attempts and not @has_given_up(probe.opener)
-  })
+  waiting = traps.unsettled(session.map, is_home, counts_idle: false)
+    .filter(probe => (@probe_attempts.get(probe) else 0) < max_attempts)
+  if not waiting.is_empty() { return @choose_probe(session, waiting) }
 
-  if not waiting.is_empty() { return :probe(waiting) }
-
-  is_trap = traps.find(map, is_home)
-  :try_in(@lacking(places, @tries * trap_scrutiny).filter(id => is_trap[id]))
+  is_trap = traps.find(session.map, is_home)
+  doubted = @lacking(places, @tries * trap_scrutiny).filter(id => is_trap[id])
+  if doubted.is_empty() { none } else { @choose(session, doubted) }
 }
 
-fn Explorer.has_given_up(self, id: PlaceId) -> Bool {
-  (@failed_attempts.get(id) else 0) >= max_attempts
+// Returns the way to the nearest select that has a probe, and on through it to the back.
+fn Explorer.choose_probe(edit self, session: Session, waiting: [Probe]) -> Errand {
+  claim @budget_left == old @budget_left
+
+  // If back has just done nothing, it's pressed again on the spot, since it may take two presses.
+  if @last_probe is some(probe) and waiting.has(probe) {
+    if session.here == probe.place and session.trail.has(probe.opener) {
+      @probe_attempts.increment(probe)
+      return Errand { button: :back }
+    }
+  }
+
+  @undo = none
+  approach = @choose(session, waiting.map(probe => probe.opener))
+  origin = if approach.needs_restart { atlas.start } else { session.here else panic("it walks") }
+  opener = routes.end_of(approach.route, origin)
+  probe = waiting.first_where(other => other.opener == opener) else panic("it was a goal")
+  opening = routes.opening(session.map, opener, probe.place) else panic("the select led there")
+
+  @probe_attempts.increment(probe)
+  @last_probe = probe
+  Errand { ..approach, route: approach.route + opening, button: :back }
 }
 
 // Returns the places that have a button with fewer tries than this, and haven't been given up.
@@ -153,13 +141,14 @@ fn Explorer.lacking(self, places: [Place], tries: Int) -> List<PlaceId> {
   var ids = List<PlaceId>()
   for id, place in places {
     if place.moves.all(move => move.tries >= tries) { continue }
-    if not @has_given_up(id) { ids.push(id) }
+    if (@failed_attempts.get(id) else 0) < max_attempts { ids.push(id) }
   }
 
   ids
 }
 
-fn Explorer.choose(self, session: Session, goals: Set<PlaceId>) -> Errand {
+fn Explorer.choose(self, session: Session, ids: [PlaceId]) -> Errand {
+  goals = Set.of(ids)
   places = session.map.places
   if session.here is some(here) {
     if routes.walk(session.map, here, id => goals.has(id)) is some(route) {

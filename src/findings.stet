@@ -245,11 +245,15 @@ fn grouped_traps(map: Atlas, home_text: Str?) -> List<Trap> {
 
   var found = Map<Size, Trap>()
   for id in 0..map.places.size {
+    invariant lists_traps(found.values(), is_trap[..id])
+
     if not is_trap[id] { continue }
     found.get_or_insert(groups.find(id), Trap { places: [], entrances: [] }).places.push(id)
   }
 
   for leg in legs {
+    invariant lists_traps(found.values(), is_trap)
+
     if is_trap[leg.from] or routes.is_return(map, leg) { continue }
     if edit found.get(groups.find(leg.to)) is some(trap) { trap.entrances.push(leg) }
   }

@@ -10,6 +10,9 @@ pub data Lost { place: PlaceId, back: Leg }
 // Each place is listed once, in order, with the first place where back lost it and the first
 // result.
 pub fn find(map: Atlas) -> List<Lost> {
+  // A back that always returns loses nothing, and only a place where the viewer came from is lost.
+  claim every lost in result { missed(map, lost.back, lost.place) }
+
   legs = routes.all_legs(map)
   arrows = routes.graph_of(map, legs.filter(leg => leg.button.is_arrow()))
   var backs = legs.filter(leg => leg.button is :back)
@@ -25,8 +28,24 @@ pub fn find(map: Atlas) -> List<Lost> {
   found.sorted_by(lost => lost.place)
 }
 
+// Whether a press of this back was no return, had this place on its trail, and led to another
+// highlight.
+spec fn missed(map: Atlas, back: Leg, place: PlaceId) -> Bool {
+  back.from < map.places.size
+    and back.to < map.places.size
+    and place < map.places.size
+    and map.places[place].view.focus != map.places[back.to].view.focus
+    and any press in map.places[back.from].move(:back).history {
+      press.outcome == :place(back.to)
+        and not press.is_return()
+        and map.trails.has(press.trail, place)
+    }
+}
+
 // Returns the place that each press of this back lost, if it lost one.
 fn lost_by(map: Atlas, arrows: graph.Graph, back: Leg) -> List<PlaceId> {
+  claim every place in result { missed(map, back, place) }
+
   presses = map.places[back.from].move(:back).history
     .filter(press => { press.outcome == :place(back.to) and not press.is_return() })
 

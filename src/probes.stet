@@ -19,10 +19,36 @@ pub fn missing(
   is_dead_end: [Bool],
   counts_idle: Bool,
 ) -> List<Probe> {
+  // A probe is only left out if that back was really pressed with that select on the trail.
+  claim every need in needs(map, is_suspect, is_dead_end) {
+    result.has(need.probe) or was_pressed(map, need.probe.place, need.probe.opener)
+  }
+
   needed = needs(map, is_suspect, is_dead_end)
-  places = Set.of(needed.map(need => need.probe.place))
-  made = Map.of(places.keys(), id => (id, openers_at(map, id, counts_idle)))
-  needed.filter(need => not made[need.probe.place].meets(need)).map(need => need.probe)
+  var made = Map<PlaceId, Openers>(), probes = List<Probe>()
+  for done, need in needed {
+    invariant every id, openers in made { were_pressed(map, id, openers) }
+    invariant every earlier in needed[..done] {
+      probes.has(earlier.probe) or was_pressed(map, earlier.probe.place, earlier.probe.opener)
+    }
+
+    place = need.probe.place
+    if not made.has(place) { made[place] = openers_at(map, place, counts_idle) }
+    if not made[place].meets(need) { probes.push(need.probe) }
+  }
+
+  probes
+}
+
+spec fn were_pressed(map: Atlas, id: PlaceId, openers: Openers) -> Bool {
+  (every opener in openers.all { was_pressed(map, id, opener) })
+    and every opener in openers.direct { was_pressed(map, id, opener) }
+}
+
+spec fn was_pressed(map: Atlas, id: PlaceId, opener: PlaceId) -> Bool {
+  id < map.places.size and any press in map.places[id].move(:back).history {
+    map.trails.has(press.trail, opener) or press.closed.has(opener)
+  }
 }
 
 fn Openers.meets(self, need: Need) -> Bool {
@@ -30,6 +56,8 @@ fn Openers.meets(self, need: Need) -> Bool {
 }
 
 fn openers_at(map: Atlas, id: PlaceId, counts_idle: Bool) -> Openers {
+  claim were_pressed(map, id, result)
+
   var openers = Openers { all: Set(), direct: Set() }
   for press in map.places[id].move(:back).history {
     if press.outcome == :place(id) and not counts_idle { continue }
@@ -45,7 +73,7 @@ fn needs(map: Atlas, is_suspect: [Bool], is_dead_end: [Bool]) -> List<Need> {
   if not is_suspect.has(true) { return [] }
   legs = routes.all_legs(map)
   arrows = routes.graph_of(map, legs.filter(leg => leg.button.is_arrow()))
-  onward = routes.graph_of(map, legs.filter(leg => not routes.is_return(map, leg)))
+  onward = routes.graph_of(map, routes.onward_legs(map))
   returns = map.places.map(place => place.move(:back).history.any(press => press.is_return()))
 
   var needed = List<Need>()

@@ -74,6 +74,20 @@ pub fn is_return(map: Atlas, leg: Leg) -> Bool {
     .all(press => { press.outcome != :place(leg.to) or press.is_return() })
 }
 
+// Returns the legs that don't depend on where the viewer came from.
+pub fn onward_legs(map: Atlas) -> List<Leg> {
+  claim every leg: Leg {
+    result.has(leg)
+      == (leg.from < map.places.size
+        and leg.to != leg.from
+        and any press in map.places[leg.from].move(leg.button).history {
+          press.outcome == :place(leg.to) and not press.is_return()
+        })
+  }
+
+  all_legs(map).filter(leg => not is_return(map, leg))
+}
+
 pub fn graph_of(map: Atlas, legs: [Leg]) -> graph.Graph {
   graph.Graph.from_edges(map.places.size, legs.map(leg => (Int(leg.from), Int(leg.to))))
     else panic("every leg joins two places on the map")

@@ -61,26 +61,70 @@ data Link { earlier: TrailId, place: PlaceId }
 
 // Every trail that was seen. Select on a switch adds to a trail for as long as the prototype runs,
 // so they share their beginnings.
-pub type Trails { links: List<Link> = [], ids: Map<Link, TrailId> = Map() }
+pub type Trails {
+  links: List<Link> = [],
+  ids: Map<Link, TrailId> = Map(),
+  lists: ProofOnly<List<List<PlaceId>>> = proof_only([[]]),
+}
+  claim @lists.size == @links.size + 1 and @lists[empty].is_empty()
+  claim every link, id in @ids { 0 < id <= @links.size and @links[id - 1] == link }
+  claim every at, link in @links {
+    link.earlier <= at
+      and @lists[at + 1] == @lists[link.earlier] + [link.place]
+      and @ids.get(link) == at + 1
+  }
+
+  // No trail has two numbers.
+  claim every a in 0..@lists.size {
+    every b in 0..a { @lists[a] != @lists[b] }
+  }
 
 pub fn Trails.new() -> Trails { Trails {} }
 
+pub spec fn Trails.is_number_of(self, id: TrailId, trail: [PlaceId]) -> Bool {
+  id < @lists.size and @lists[id] == trail
+}
+
+pub spec fn Trails.has(self, id: TrailId, place: PlaceId) -> Bool {
+  id < @lists.size and @lists[id].has(place)
+}
+
+// Whether each of some earlier trails still has its number.
+pub spec fn Trails.keeps(self, earlier: Trails) -> Bool { earlier.lists.is_prefix_of(@lists) }
+
 pub fn Trails.identify(edit self, trail: [PlaceId]) -> TrailId {
+  claim @is_number_of(result, trail) and @keeps(old self)
+
   var id = empty
-  for place in trail { id = @extended(Link { earlier: id, place }) }
+  for done, place in trail {
+    invariant @is_number_of(id, trail[..done]) and @keeps(old self)
+
+    id = @extended(Link { earlier: id, place })
+  }
+
   id
 }
 
 fn Trails.extended(edit self, link: Link) -> TrailId {
+  proved require link.earlier <= @links.size
+
+  claim @is_number_of(result, (old @lists)[link.earlier] + [link.place]) and @keeps(old self)
+
   if @ids.get(link) is some(known) { return known }
   @links.push(link)
   @ids[link] = @links.size
+  @lists = proof_only(@lists + [@lists[link.earlier] + [link.place]])
   @links.size
 }
 
 pub fn Trails.places(self, trail: TrailId) -> List<PlaceId> {
+  claim @is_number_of(trail, result)
+
   var places = List<PlaceId>(), id = trail
   while id != empty {
+    invariant (id < @lists.size) == (trail < @lists.size)
+    invariant if id < @lists.size { @lists[id] + places.reversed() == @lists[trail] }
+
     link = @links[id - 1]
     places.push(link.place)
     id = link.earlier

@@ -1,8 +1,9 @@
 // Finds the places that have no way home.
-import ./atlas { Atlas, Place, PlaceId }
+import ./atlas { Atlas, Outcome, Place, PlaceId, Try }
 import ./probes { Probe }
 import ./remote { Button }
 import ./routes { Leg }
+import ./trails
 
 // Returns whether each place is home: the start, and any screen that shows `home_text`.
 pub fn homes(places: [Place], home_text: Str?) -> List<Bool> {
@@ -24,14 +25,34 @@ pub fn homes(places: [Place], home_text: Str?) -> List<Bool> {
 pub fn find(map: Atlas, is_home: [Bool]) -> List<Bool> {
   require is_home.size == map.places.size
 
-  is_suspect = suspects(map, is_home)
-  var is_cleared = copy is_home
-  for probe in unsettled(map, is_home) {
-    if is_suspect[probe.opener] { is_cleared[probe.opener] = true }
-    if is_suspect[probe.place] { is_cleared[probe.place] = true }
+  claim holds_returns(map, result) and is_within(result, needs_return(map, is_home))
+
+  // No place is a trap while a back that could free it is still to be pressed.
+  claim every probe in unsettled(map, is_home) {
+    result.get(probe.opener) != true and result.get(probe.place) != true
   }
 
-  suspects(map, is_cleared)
+  // Once they've all been pressed, no trap is missed.
+  claim every other: List<Bool> {
+    if unsettled(map, is_home).is_empty()
+        and holds_returns(map, other)
+        and is_within(other, needs_return(map, is_home)) {
+      is_within(other, result)
+    }
+  }
+
+  is_suspect = suspects(map, needs_return(map, is_home))
+  waiting = unsettled(map, is_home)
+  involved = Set.of(waiting.map(probe => probe.opener) + waiting.map(probe => probe.place))
+  is_spared =
+    List.filled_by(is_home.size, id => { is_home[id] or (is_suspect[id] and involved.has(id)) })
+
+  is_stuck = needs_return(map, is_spared)
+  is_trap = suspects(map, is_stuck)
+  prove is_blind_alley(map, is_home, is_stuck)
+  prove is_within(is_trap, is_suspect)
+  prove if waiting.is_empty() { is_spared == is_home }
+  is_trap
 }
 
 // Returns the backs that still have to be pressed to tell which places are traps. A press that did
@@ -40,27 +61,119 @@ pub fn unsettled(map: Atlas, is_home: [Bool], counts_idle: Bool = true) -> List<
   require is_home.size == map.places.size
 
   is_dead_end = enclosed(routes.all_legs(map), may_lead_home(map, is_home))
-  probes.missing(map, suspects(map, is_home), is_dead_end, counts_idle)
+  probes.missing(map, suspects(map, needs_return(map, is_home)), is_dead_end, counts_idle)
 }
 
 // Returns whether each place would be a trap, if no back that's yet to be pressed led it home.
-fn suspects(map: Atlas, is_home: [Bool]) -> List<Bool> {
+// A place is stuck if it needs a return to get home.
+fn suspects(map: Atlas, is_stuck: [Bool]) -> List<Bool> {
+  require is_stuck.size == map.places.size
+
+  claim holds_returns(map, result) and is_within(result, is_stuck)
+  claim every other: List<Bool> {
+    if holds_returns(map, other) and is_within(other, is_stuck) { is_within(other, result) }
+  }
+
+  enclosed(ways_on(map), is_stuck.map(stuck => not stuck))
+}
+
+// Returns the presses that aren't selects, and the selects together with the returns that undid
+// them.
+fn ways_on(map: Atlas) -> List<Leg> {
+  claim every inside: List<Bool> {
+    if inside.size == map.places.size { holds_returns(map, inside) == holds_legs(result, inside) }
+  }
+
+  presses = routes.all_legs(map).filter(leg => leg.button is not :select)
+  prove every id, place in map.places {
+    every button: Button {
+      every outcome in place.move(button).outcomes {
+        if button is not :select and outcome is :place(to) and to != id {
+          presses.has(Leg { from: id, button, to })
+        }
+      }
+    }
+  }
+
+  presses + round_trips(map)
+}
+
+// A return leads on from where it was pressed, since the viewer may have come that way. But after a
+// select, it only leads where it was seen to when it undid that select.
+spec fn holds_returns(map: Atlas, inside: [Bool]) -> Bool {
+  inside.size == map.places.size and every id, place in map.places {
+    (every button: Button {
+      every outcome in place.move(button).outcomes {
+        if inside[id] and button is not :select { stays(outcome, inside) }
+      }
+    })
+      and every press in place.move(:back).history {
+        every opener in press.closed {
+          if opener < inside.size and inside[opener] { stays(press.outcome, inside) }
+        }
+      }
+  }
+}
+
+// Whether the places that are `inside` have no home among them, every button was tried in them, and
+// only returns led out. Nobody knows where a press that left the screen restless leads.
+spec fn is_blind_alley(map: Atlas, is_home: [Bool], inside: [Bool]) -> Bool {
+  inside.size == map.places.size and is_home.size == inside.size and every id, place in map.places {
+    if inside[id] {
+      not is_home[id] and every button: Button {
+        place.move(button).tries > 0 and every press in place.move(button).history {
+          press.outcome is not :restless and (press.is_return() or stays(press.outcome, inside))
+        }
+      }
+    }
+  }
+}
+
+spec fn stays(outcome: Outcome, inside: [Bool]) -> Bool {
+  if outcome is :place(next) { next < inside.size and inside[next] }
+}
+
+// Returns whether each place has no way home, unless by a return.
+fn needs_return(map: Atlas, is_home: [Bool]) -> List<Bool> {
   require is_home.size == map.places.size
 
-  legs = routes.all_legs(map)
-  needs_return =
-    enclosed(legs.filter(leg => not routes.is_return(map, leg)), may_lead_home(map, is_home))
+  claim is_blind_alley(map, is_home, result)
+  claim every other: List<Bool> {
+    if is_blind_alley(map, is_home, other) { is_within(other, result) }
+  }
 
-  // A return leads on from where it was pressed, since the viewer may have come that way. But after
-  // a select, it only leads where it was seen to with that select on the trail.
-  enclosed(
-    legs.filter(leg => leg.button is not :select) + round_trips(map),
-    needs_return.map(is_needed => not is_needed),
-  )
+  legs = routes.onward_legs(map)
+  prove every id, place in map.places {
+    every button: Button {
+      every press in place.move(button).history {
+        if not press.is_return() and press.outcome is :place(to) and to != id {
+          legs.has(Leg { from: id, button, to })
+        }
+      }
+    }
+  }
+
+  enclosed(legs, may_lead_home(map, is_home))
 }
 
 // Returns a leg from each select that a return has undone, to where that return led.
 fn round_trips(map: Atlas) -> List<Leg> {
+  claim every place in map.places {
+    every press in place.move(:back).history {
+      every from in press.closed {
+        if press.outcome is :place(to) { result.has(Leg { from, button: :select, to }) }
+      }
+    }
+  }
+
+  claim every leg in result {
+    any place in map.places {
+      any press in place.move(:back).history {
+        press.closed.has(leg.from) and press.outcome == :place(leg.to)
+      }
+    }
+  }
+
   var legs = List<Leg>()
   for place in map.places {
     for press in place.move(:back).history {
@@ -72,10 +185,21 @@ fn round_trips(map: Atlas) -> List<Leg> {
   legs
 }
 
-// Nobody knows where a button leads if it wasn't tried, or left the screen restless.
 fn may_lead_home(map: Atlas, is_home: [Bool]) -> List<Bool> {
+  require is_home.size == map.places.size
+
+  claim result.size == map.places.size and every id, place in map.places {
+    result[id]
+      == (is_home[id] or any button: Button {
+        place.move(button).tries == 0 or place.move(button).outcomes.has(:restless)
+      })
+  }
+
   List.filled_by(map.places.size, id => {
-    is_home[id] or map.places[id].moves.any(move => move.tries == 0 or move.outcomes.has(:restless))
+    is_home[id] or Button.all.any(button => {
+      move = map.places[id].move(button)
+      move.tries == 0 or move.outcomes.has(:restless)
+    })
   })
 }
 
@@ -114,13 +238,114 @@ spec fn is_sealed(legs: [Leg], is_open: [Bool], inside: [Bool]) -> Bool {
     and (every id in 0..inside.size {
       if inside[id] { not is_open[id] }
     })
-    and every leg in legs {
-      if leg.from < inside.size and inside[leg.from] { leg.to < inside.size and inside[leg.to] }
-    }
+    and holds_legs(legs, inside)
+}
+
+spec fn holds_legs(legs: [Leg], inside: [Bool]) -> Bool {
+  every leg in legs {
+    if leg.from < inside.size and inside[leg.from] { leg.to < inside.size and inside[leg.to] }
+  }
 }
 
 spec fn is_within(part: [Bool], whole: [Bool]) -> Bool {
   part.size == whole.size and every id in 0..part.size {
     if part[id] { whole[id] }
+  }
+}
+
+// Where a viewer is, how they came there, and what they press next.
+pub data Step { place: PlaceId, trail: List<PlaceId>, button: Button, press: Try }
+
+// Whether a press on the map leads from one step to the next, and removes the same entries from
+// this viewer's trail as it did when it was made.
+spec fn leads_to(map: Atlas, step: Step, next: Step) -> Bool {
+  step.place < map.places.size
+    and map.places[step.place].move(step.button).history.has(step.press)
+    and step.press.outcome == :place(next.place)
+    and trails.closes(step.press.closed, step.trail, step.place, step.button, step.press.outcome)
+    and trails.follows(next.trail, step.trail, step.place, step.button, step.press.outcome)
+}
+
+spec fn is_walk(map: Atlas, walk: [Step]) -> Bool {
+  every at in 1..walk.size { leads_to(map, walk[at - 1], walk[at]) }
+}
+
+// However a viewer wanders from a trap, they never come home, or to a button that wasn't tried.
+pub proof fn no_way_out(map: Atlas, is_home: [Bool], walk: [Step], at: Size) {
+  require is_home.size == map.places.size, is_walk(map, walk), at < walk.size
+  require find(map, is_home).get(walk[0].place) == true
+
+  claim is_home.get(walk[at].place) == false
+  claim every button: Button { map.places[walk[at].place].move(button).tries > 0 }
+
+  stays_held(map, is_home, find(map, is_home), needs_return(map, is_home), walk, at)
+}
+
+// Whether a viewer is in a trap, or has been stuck ever since a select in one that's on the trail.
+spec fn is_held(step: Step, is_trap: [Bool], is_stuck: [Bool]) -> Bool {
+  is_trap.get(step.place) == true
+    or any entry in 0..step.trail.size { is_held_by(step, entry, is_trap, is_stuck) }
+}
+
+spec fn is_held_by(step: Step, entry: Int, is_trap: [Bool], is_stuck: [Bool]) -> Bool {
+  0 <= entry < step.trail.size
+    and is_trap.get(step.trail[entry]) == true
+    and is_stuck.get(step.place) == true
+    and every later in entry..step.trail.size { is_stuck.get(step.trail[later]) == true }
+}
+
+proof fn stays_held(
+  map: Atlas,
+  is_home: [Bool],
+  is_trap: [Bool],
+  is_stuck: [Bool],
+  walk: [Step],
+  at: Size,
+) {
+  require is_blind_alley(map, is_home, is_stuck), holds_returns(map, is_trap)
+  require is_within(is_trap, is_stuck), is_walk(map, walk), at < walk.size
+  require is_trap.get(walk[0].place) == true
+
+  claim is_held(walk[at], is_trap, is_stuck)
+
+  if at > 0 {
+    stays_held(map, is_home, is_trap, is_stuck, walk, at - 1)
+    holds_next(map, is_home, is_trap, is_stuck, walk[at - 1], walk[at])
+  }
+}
+
+proof fn holds_next(
+  map: Atlas,
+  is_home: [Bool],
+  is_trap: [Bool],
+  is_stuck: [Bool],
+  step: Step,
+  next: Step,
+) {
+  require is_blind_alley(map, is_home, is_stuck), holds_returns(map, is_trap)
+  require is_within(is_trap, is_stuck), leads_to(map, step, next), is_held(step, is_trap, is_stuck)
+
+  claim is_held(next, is_trap, is_stuck)
+
+  prove if not step.press.is_return() { is_stuck.get(next.place) == true }
+  prove if is_trap.get(step.place) == true {
+    is_trap.get(next.place) == true or is_held_by(next, step.trail.size, is_trap, is_stuck)
+  }
+
+  prove every opener in step.press.closed {
+    if is_trap.get(opener) == true { is_trap.get(next.place) == true }
+  }
+
+  prove every entry in 0..step.trail.size {
+    if is_held_by(step, entry, is_trap, is_stuck) and entry >= next.trail.size {
+      step.press.closed[entry - next.trail.size] == step.trail[entry]
+        and is_trap.get(next.place) == true
+    }
+  }
+
+  prove every entry in 0..step.trail.size {
+    if is_held_by(step, entry, is_trap, is_stuck) and entry < next.trail.size {
+      is_held_by(next, entry, is_trap, is_stuck)
+    }
   }
 }
