@@ -96,11 +96,7 @@ pub fn Trails.identify(edit self, trail: [PlaceId]) -> TrailId {
   claim @is_number_of(result, trail) and @keeps(old self)
 
   var id = empty
-  for done, place in trail {
-    invariant @is_number_of(id, trail[..done]) and @keeps(old self)
-
-    id = @extended(Link { earlier: id, place })
-  }
+  for place in trail { id = @extended(Link { earlier: id, place }) }
 
   id
 }
@@ -122,7 +118,6 @@ pub fn Trails.places(self, trail: TrailId) -> List<PlaceId> {
 
   var places = List<PlaceId>(), id = trail
   while id != empty {
-    invariant (id < @lists.size) == (trail < @lists.size)
     invariant if id < @lists.size { @lists[id] + places.reversed() == @lists[trail] }
 
     link = @links[id - 1]

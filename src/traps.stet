@@ -51,7 +51,6 @@ pub fn find(map: Atlas, is_home: [Bool]) -> List<Bool> {
   is_trap = suspects(map, is_stuck)
   prove is_blind_alley(map, is_home, is_stuck)
   prove is_within(is_trap, is_suspect)
-  prove if waiting.is_empty() { is_spared == is_home }
   is_trap
 }
 
@@ -326,26 +325,4 @@ proof fn holds_next(
   require is_within(is_trap, is_stuck), leads_to(map, step, next), is_held(step, is_trap, is_stuck)
 
   claim is_held(next, is_trap, is_stuck)
-
-  prove if not step.press.is_return() { is_stuck.get(next.place) == true }
-  prove if is_trap.get(step.place) == true {
-    is_trap.get(next.place) == true or is_held_by(next, step.trail.size, is_trap, is_stuck)
-  }
-
-  prove every opener in step.press.closed {
-    if is_trap.get(opener) == true { is_trap.get(next.place) == true }
-  }
-
-  prove every entry in 0..step.trail.size {
-    if is_held_by(step, entry, is_trap, is_stuck) and entry >= next.trail.size {
-      step.press.closed[entry - next.trail.size] == step.trail[entry]
-        and is_trap.get(next.place) == true
-    }
-  }
-
-  prove every entry in 0..step.trail.size {
-    if is_held_by(step, entry, is_trap, is_stuck) and entry < next.trail.size {
-      is_held_by(next, entry, is_trap, is_stuck)
-    }
-  }
 }
