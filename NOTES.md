@@ -46,11 +46,12 @@ Rules 7 and 8 go by which tile is which, so they have the limit that README.md g
   Help was opened again from one of its own topics.
 - A page that only traps open is trapped with them. Traps that just share a page that isn't trapped are
   listed apart.
-- A lost place is a problem even if the report is incomplete. Its highlighted titles are compared as a
-  set, so a place with no highlight differs from one that has any.
+- For a lost place, highlighted titles are compared as a set, so a place with no highlight differs from
+  one that has any.
 - A route is only said to use an unreliable button if that button is listed as one.
 - To exit with 0 is to quit, and any other ending is a crash. Neither is a way home.
-- A way home counts even if it worked only once. A trap that has an unreliable button says so.
+- A way home counts even if it worked only once. A trap says so if one of its own places has an
+  unreliable button.
 - A press whose screen never settles leads nobody knows where, so it makes the report incomplete. The
   same goes if a text of `--busy` still shows, or the whole prototype is still in one sleep, when
   `--patience` runs out. Otherwise, a screen that has stopped changing by then is taken as its answer.

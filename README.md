@@ -2,8 +2,9 @@
 
 `get-there` explores a terminal prototype of a television menu. It runs the prototype on a
 pseudo-terminal and presses the four arrows, select and back in every place that it finds. Then it
-reports the tiles that were never reached, the places with no way home, surprising jumps, unreliable
-buttons, crashes, and the fewest presses that it found for each title. It runs on Linux.
+reports the tiles that were never reached, the places with no way home, surprising jumps, the places
+that back loses, unreliable buttons, crashes, and the fewest presses that it found for each title. It
+runs on Linux.
 
     stet build
     tmp/main --map demo/menu.py
@@ -60,8 +61,9 @@ still needs a `--settle` that outlasts it.
 
 The prototype runs with your rights, and is killed and restarted many times. Each start has to show
 the same screen, so if it saves anything, start it through a script that resets that. Two states that
-look the same are one place, and a button that tells them apart is reported as unreliable. In a plain
-list, with no brackets or boxes, the highlighted text is the title, and unreached tiles can't be seen.
+look the same are one place, and a button that tells them apart is reported as unreliable, unless
+it's a back that returns. In a plain list, with no brackets or boxes, the highlighted text is the
+title, and unreached tiles can't be seen.
 
 Brackets are tiles unless you pass `--tiles boxes`, so `Heat [HD]` gets the title `HD`. If an unbroken
 run of highlighted cells covers part of such a tile, and also a letter or digit outside every tile,
@@ -70,6 +72,36 @@ the summary warns that titles may be wrong. That doesn't change the exit code.
 A marker has to be drawn in front of a title, either before its tile or first thing inside it. Later
 in a tile's text, as in `[ More > ]`, the same character is just text. Anywhere else it's a marker, so
 in a plain list, ignore a row such as `Home > Films`.
+
+## Returns
+
+Back from a shared page, such as a player, should go to whichever page opened it. So the explorer keeps
+a *trail*, which is empty at each start. A select that leads to another place adds the place where it
+was pressed. A back that leads to another place that's on the trail is a *return*, and removes that
+place's latest entry and all after it. Replays count too.
+
+- **Unreliable buttons.** Two returns with different trails may have different results, and `--map`
+  then shows `return`. Any other two results make back unreliable, as when it sometimes skips a page.
+- **Lost places.** If a back isn't a return, the explorer takes the latest place on its trail that
+  arrows alone reach from where back went, but not from where it was pressed. If that highlights
+  another title, it's listed under "Back loses the viewer's place", which is a problem even in an
+  incomplete report. Follow the route, press select, go to the place that's named, and press back.
+- **Traps.** A return only takes viewers to where they came from. If a PIN page's only exit opens Help,
+  and back from Help returns to it, it's a trap, although that back leads home when Home opened Help.
+  Help isn't trapped. To be sure, the explorer presses those backs with that select on the trail, from
+  the budget. Until it has, the place is no trap, the report is incomplete, and those backs count as
+  never tried. The same goes before a page that a sound place opens is called trapped for its returns.
+
+There are limits.
+
+- **A back to a screen that has changed meanwhile isn't a return,** since that's another place. So if
+  `[ Play ]` has become `[ Resume ]`, a shared page's back may be listed as unreliable. Like any press
+  that isn't a return, it's then taken to work for every viewer, which can hide a trap or add a page to
+  one.
+- **Back is only judged after the ways in that exploring took.** A back that goes wrong after just one
+  of a page's many openers may be missed.
+- **A back that stays put isn't a return.** So if a tile opens its own page, or the first page again,
+  a sound back there may be listed as unreliable.
 
 ## Which tile is which
 
@@ -101,15 +133,23 @@ The proofs begin with the screens as they were read, and end with the findings a
 before those are written out as text. They're about runs that finish.
 
 - **The map.** Each press is recorded once, for its own button, in the place that the last press or
-  start showed, and with what followed it. Equal screens are one place, different ones are two, and a
-  place keeps its number. A survey has no other way to press a button.
-- **Traps.** The start and the screens that show `--home`'s text are home, and no other place is. A
-  place is in the list of traps exactly when every button was tried there and everywhere it leads, no
-  screen there failed to settle, and none of those places is home. How they're grouped, and their
+  start showed, and with its trail and what followed it. Equal screens are one place, different ones
+  are two, and a place keeps its number. A survey has no other way to press a button.
+- **The trail.** It's empty at each start, and each press changes it just as "Returns" says.
+- **Traps.** The start and the screens that show `--home`'s text are home, and no other place is. No
+  series of recorded presses leads from a trap to a home, or to a place with an untried button, if each
+  return in it removes the same entries from the trail as when it was made. Nor does a trap lead to a
+  screen that failed to settle, without a return. A place isn't listed while a back is waiting to be
+  pressed for it, and a back that's needed only counts if it was really pressed with that select on the
+  trail. Once none is waiting, no trap is missed, where a return counts as a way on both from its own
+  place and from each select that it undid. Which backs are needed, how traps are grouped, and their
   entrances, are only tested.
 - **Unreliable buttons and crashes.** A button is listed as unreliable in a place exactly when two of
-  its presses there gave different results. It's listed as a crash exactly when one ended the
-  prototype other than by exiting with 0.
+  its presses there gave different results, and they weren't returns with different trails. It's listed
+  as a crash exactly when one ended the prototype other than by exiting with 0.
+- **Lost places.** A place is only listed if it was on the trail of a back that wasn't a return, and
+  that led to another highlight. Which of the trail's places it is, and that none is missed, are only
+  tested.
 - **Routes.** A replay only succeeds after one restart and exactly the route's presses, each of which
   showed the screen that the route expects. Every route that a survey gives is such a replay or its
   beginning, ends in a place that was asked for, and is the shortest that was kept for those places.
@@ -118,7 +158,8 @@ before those are written out as text. They're about runs that finish.
 - **The budget.** Apart from replays, all the rounds of a survey together make no more presses than
   the budget, and its two counts add up to the presses that were made.
 - **Completeness and the verdict.** The findings are complete exactly when every button was tried
-  `--tries` times in every place found, and every screen settled. The verdict is exit code 0 exactly
+  `--tries` times in every place found, every screen settled, and no back is waiting to be pressed for a
+  trap. The verdict is exit code 0 exactly
   when they're complete and list no problem, there's more than one place, and a title was highlighted
   in one of them.
 - **Following tiles.** A tile is paired with one other at most, and only if their titles are equal,
@@ -146,6 +187,9 @@ before those are written out as text. They're about runs that finish.
   on generated menus.
 - That routes are shortest, whatever the budget, and that exploring finds every place. Both are
   compared with a simple model on generated menus.
+- That a back which always shows the screen from before is never at fault, within the limits above, and
+  that traps are the places with no way home. Both are tried on generated menus of pages. For traps,
+  those pages only open later ones.
 - Which tile is which when several fit, and which moves are surprising. They're tried on generated
   rows that move, and on titles that change with the highlight.
 - With real prototypes, in test/: slow answers, with or without work in the background, loading
