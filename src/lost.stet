@@ -47,11 +47,11 @@ fn lost_by(map: Atlas, arrows: graph.Graph, back: Leg) -> List<PlaceId> {
   claim every place in result { missed(map, back, place) }
 
   presses = map.places[back.from].move(:back).history
-    .filter(press => { press.outcome == :place(back.to) and not press.is_return() })
+    .filter(press => press.outcome == :place(back.to) and not press.is_return())
 
   if presses.is_empty() { return [] }
-  is_on_new_page = arrows.reached([back.to])
-  is_on_old_page = arrows.reached([back.from])
+  is_on_new_page = reached_from(arrows, back.to)
+  is_on_old_page = reached_from(arrows, back.from)
 
   var lost = List<PlaceId>()
   for press in presses {
@@ -63,6 +63,11 @@ fn lost_by(map: Atlas, arrows: graph.Graph, back: Leg) -> List<PlaceId> {
   }
 
   lost
+}
+
+fn reached_from(arrows: graph.Graph, place: PlaceId) -> List<Bool> {
+  // allow(slow-guard): there's only one start to check.
+  arrows.reached([place])
 }
 
 fn lit_titles(view: View) -> Set<Text> { Set.of(view.focus.map(tile => tile.title)) }

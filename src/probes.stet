@@ -79,7 +79,11 @@ fn needs(map: Atlas, is_suspect: [Bool], is_dead_end: [Bool]) -> List<Need> {
   var needed = List<Need>()
   for select in legs {
     if select.button is not :select or is_dead_end[select.from] { continue }
+
+    // allow(slow-guard): there's only one start to check.
     page = Set.of(arrows.reachable([select.to]))
+
+    // allow(slow-guard): the same goes here.
     opened = if is_suspect[select.from] { onward.reachable([select.to]) } else { page.keys() }
     for place in opened {
       // A back may lead the select's place home. And on the page that the select opens, it may
