@@ -1,12 +1,7 @@
 # Notes
 
 ## Open questions
-- **Should a sound back that sometimes stays put be unreliable?** Rules 3 and 11 clash on two kinds of
-  menu, and here 3 wins, since both look just like a lost press.
-  - A tile opens the first page again. Back returns from the copy, but on the original it does nothing,
-    or quits.
-  - A tile opens the page that it's on. Back from the copy can show the very same place, and a return
-    has to lead to another.
+None.
 
 ## Rules that must always hold
 1. Every route that I'm given was replayed from a fresh start, and ended where the report says.
@@ -28,7 +23,8 @@
 10. Exit code 0 means that a highlight and more than one place were seen, everything was tried, and no
     problem was found.
 11. In a menu where select opens pages, and back closes them and shows the screen from before, back is
-    never listed as unreliable or as losing a place. The open question has two exceptions.
+    never listed as unreliable or as losing a place. But a back that sometimes stays put is unreliable,
+    by rule 3, as it may be if a tile opens its own page or the first page again.
 
 Rules 7 and 8 go by which tile is which, so they have the limit that README.md gives for that.
 

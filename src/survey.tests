@@ -167,8 +167,7 @@ test "a back that always shows the screen from before is never at fault" (
 
   expect survey.findings.lost.is_empty()
 
-  // The exceptions are the open question in NOTES.md, where a sound back may leave the screen as it
-  // is.
+  // The exceptions are those of rule 11 in NOTES.md, where a sound back may stay put.
   for at in survey.findings.unreliable {
     number = spot_in(survey.map.places[at.place].view).page
     opens_itself = pages[number].tiles.has(number)
