@@ -1,7 +1,10 @@
 # Notes
 
 ## Open questions
-None.
+- **Should a place be a trap if its only possible way out is a skipped select?** The ticket says that
+  a skipped select doesn't count as never tried, but it may lead home, so here rule 2 wins. No place
+  that leads to one is a trap, and the report is still complete. So a dead end with a Buy tile can exit
+  with 0.
 
 ## Rules that must always hold
 1. Every route that I'm given was replayed from a fresh start, and ended where the report says.
@@ -20,11 +23,14 @@ None.
    that the arrows skip is still listed.
 9. A screen that shows a text of `--busy` is never a place, and no button is pressed after it's seen
    until it has gone or the prototype is restarted.
-10. Exit code 0 means that a highlight and more than one place were seen, everything was tried, and no
-    problem was found.
+10. Exit code 0 means that a highlight and more than one place were seen, everything that I allowed was
+    tried, and no problem was found.
 11. In a menu where select opens pages, and back closes them and shows the screen from before, back is
     never listed as unreliable or as losing a place. But a back that sometimes stays put is unreliable,
     by rule 3, as it may be if a tile opens its own page or the first page again.
+12. Select is never pressed while a title that contains a text of `--never-select` is highlighted, in
+    exploring or in a replay.
+13. With `--never-select`, a report always says in how many places select was skipped.
 
 Rules 7 and 8 go by which tile is which, so they have the limit that README.md gives for that.
 
@@ -33,6 +39,8 @@ Rules 7 and 8 go by which tile is which, so they have the limit that README.md g
   can't leave is a trap. `--home TEXT` adds other places.
 - Each button is tried twice in each place (`--tries`), and three times as often in a trap. Shallow
   places are explored first.
+- Select counts as skipped in every place found whose highlight matches, even if the budget ran out
+  before anything was tried there. The other buttons keep their order.
 - The backs that settle a trap are pressed after every button has had its tries, and before a trap's
   extra ones. One press of each is enough, but one that does nothing may have been lost, so it's
   pressed up to eight times. After eight failed tries to get there, a back is left untried.
