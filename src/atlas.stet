@@ -18,6 +18,7 @@ pub fn Try.is_return(self) -> Bool { not @closed.is_empty() }
 
 // All that's known about one button in one place.
 pub type Move {
+  pub readonly is_skipped: Bool = false,  // The user has said never to press it.
   pub readonly tries: Size = 0,
   pub readonly outcomes: List<Outcome> = [],
   pub readonly history: List<Try> = [],
@@ -75,14 +76,18 @@ pub type Place {
   pub readonly moves: List<Move>,
 } where moves.size == Button.all.size
 
-fn Place.new(view: View, depth: Size) -> Place {
-  Place { view, depth, moves: List.filled(Button.all.size, Move {}) }
+fn Place.new(view: View, depth: Size, never_select: [Text]) -> Place {
+  skips_select = never_select.any(text => view.has_in_focus(text))
+  moves = Button.all.map(button => Move { is_skipped: button is :select and skips_select })
+  Place { view, depth, moves }
 }
 
 pub fn Place.move(self, button: Button) -> read Move { @moves[Int(button)] }
 
 pub type Atlas {
   pub readonly places: List<Place>,
+  // Select is skipped on a title that contains one of these.
+  pub readonly never_select: List<Text>,
   pub readonly trails: Trails = Trails.new(),
   ids: Map<View, PlaceId>,
 } where places.size > 0
@@ -91,11 +96,15 @@ pub type Atlas {
   // No screen is two places.
   claim every id, place in @places { @ids.get(place.view) == id }
 
-pub fn Atlas.new(first: View) -> Atlas {
+pub fn Atlas.new(first: View, never_select: [Text] = []) -> Atlas {
   claim result.places.size == 1 and result.places[start].view == first
   claim every button: Button { result.places[start].move(button).tries == 0 }
 
-  Atlas { places: [Place.new(first, 0)], ids: Map.of_pairs([(first, start)]) }
+  Atlas {
+    places: [Place.new(first, 0, never_select)],
+    never_select,
+    ids: Map.of_pairs([(first, start)]),
+  }
 }
 
 pub spec fn Atlas.is_view_of(self, id: PlaceId, view: View) -> Bool {
@@ -184,7 +193,7 @@ pub fn Atlas.record(
 fn Atlas.identify(edit self, view: View, depth: Size) -> PlaceId {
   if @ids.get(view) is some(known) { return known }
   id = @places.size
-  @places.push(Place.new(view, depth))
+  @places.push(Place.new(view, depth, @never_select))
   @ids[view] = id
   id
 }

@@ -1,4 +1,4 @@
-import ./sketch { Press, room_view, sketch }
+import ./sketch { Press, drawn, room_view, sketch }
 
 test "a screen that was seen before is the same place" {
   var map = Atlas.new(room_view(0))
@@ -35,4 +35,21 @@ test "any other two results of back make it unreliable" {
   expect back_after([([0, 1], 1), ([2], 2), ([0, 1], 0)]).is_unreliable()  // It skips a page.
   expect back_after([([0], 0), ([1], 2)]).is_unreliable()  // Room 2 isn't on the trail.
   expect back_after([([0], 0), ([1, 3], 3)]).is_unreliable()  // To stay put is no return.
+}
+
+// Returns the buttons that are skipped on a screen, whether it's the first or a later one.
+fn skipped_on(drawing: Str, never_select: [Text]) -> List<Button> {
+  var map = Atlas.new(each(drawn(drawing), room_view(0)), never_select)
+  :place(id) = map.record(start, :up, :shows(drawn(drawing))) else panic("it showed a screen")
+  Button.all.filter(button => map.places[id].move(button).is_skipped)
+}
+
+test "select is skipped if any highlighted title contains any of the texts" {
+  drawing = each(">[Buy]", ">[Rent or Buy HD]", ">[Films] >[Buy]", ">Buy now", ">[Reset]")
+  expect skipped_on(drawing, ["Reset", "Buy"]) == [:select]
+}
+
+test "case matters for a skip, and other text on the screen doesn't count" {
+  drawing = each(">[buy]", ">[Bu]", ">[Play] [Buy]", "Buy or watch\n>[Play]", "[Buy]")
+  expect skipped_on(drawing, ["Reset", "Buy"]).is_empty()
 }

@@ -136,11 +136,12 @@ fn Explorer.choose_probe(edit self, session: Session, waiting: [Probe]) -> Erran
   Errand { ..approach, route: approach.route + opening, button: :back }
 }
 
-// Returns the places that have a button with fewer tries than this, and haven't been given up.
+// Returns the places that have an allowed button with fewer tries than this, and haven't been given
+// up.
 fn Explorer.lacking(self, places: [Place], tries: Int) -> List<PlaceId> {
   var ids = List<PlaceId>()
   for id, place in places {
-    if place.moves.all(move => move.tries >= tries) { continue }
+    if place.moves.all(move => move.tries >= tries or move.is_skipped) { continue }
     if (@failed_attempts.get(id) else 0) < max_attempts { ids.push(id) }
   }
 
@@ -159,8 +160,9 @@ fn Explorer.choose(self, session: Session, ids: [PlaceId]) -> Errand {
     }
 
     // The way back is often one press, which has to be tried at some point anyway.
-    if @undo is some(button) and places[here].move(button).tries == 0 {
-      return Errand { button, is_undo: true }
+    if @undo is some(button) {
+      move = places[here].move(button)
+      if move.tries == 0 and not move.is_skipped { return Errand { button, is_undo: true } }
     }
   }
 
@@ -170,5 +172,6 @@ fn Explorer.choose(self, session: Session, ids: [PlaceId]) -> Errand {
 }
 
 fn least_tried(place: Place) -> Button {
-  Button.all.min_by(button => place.move(button).tries) else panic("a remote has buttons")
+  allowed = Button.all.filter(button => not place.move(button).is_skipped)
+  allowed.min_by(button => place.move(button).tries) else panic("only select is ever skipped")
 }

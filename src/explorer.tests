@@ -86,3 +86,22 @@ test "two lost presses don't make a trap" {
   explorer.explore(edit session)
   expect session.map.places[1].move(:back).outcomes == [:place(1), :place(0)]
 }
+
+test "a skipped select isn't pressed to undo a back" {
+  // Back leads to room 8, where select is the first guess at the way back to the list.
+  var states = grid(8, 1)
+  states[1].next[:back] = 8
+  states.push(state(8, [(:select, 1)]))
+  Prototype.states = states
+  var session = Session.begin(["Room 8"]), explorer = Explorer.new(1000, 2, none)
+  explorer.explore(edit session)
+  expect is_mapped(session, 8) and not Prototype.selected_rooms.has(8)
+}
+
+test "the other buttons keep their order where select is skipped" {
+  Prototype.states = grid(1, 1)
+  var session = Session.begin(["Room"]), explorer = Explorer.new(1000, 2, none)
+  explorer.explore(edit session)
+  round: List<Button> = [:up, :down, :left, :right, :back]
+  expect Prototype.runs == [round + round]
+}

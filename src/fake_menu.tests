@@ -11,7 +11,8 @@ pub shared type FakeMenu {
   pub lost_presses: Set<Int> = Set(),        // These presses do nothing. They're counted from 0.
   pub rewiring: (Int, List<State>)? = none,  // After this many presses, these are the states.
   pub press_count: Int = 0,
-  pub runs: List<List<Button>> = [],  // What was pressed after each start.
+  pub runs: List<List<Button>> = [],     // What was pressed after each start.
+  pub selected_rooms: Set<Int> = Set(),  // The rooms that showed when select was pressed.
   pub current: Int? = none,
 }
 
@@ -25,6 +26,7 @@ pub FakeMenu is Prototype {
   fn press(edit self, button: Button) -> Prototype.press {
     from = @current else panic("a button was pressed while the prototype wasn't running")
     @runs[@runs.size - 1].push(button)
+    if button is :select { @selected_rooms.add(@states[from].room) }
     if @rewiring is some((at, states)) and at == @press_count { @states = states }
     if not @lost_presses.has(@press_count) { @current = step(@states, from, button) }
     @press_count += 1

@@ -20,6 +20,7 @@ pub shared type FakePages {
   lost_press: Int?,  // This press does nothing. They're counted from 0.
   press_count: Int = 0,
   open: List<Spot> = [],
+  pub selected: Set<Spot> = Set(),  // Where select was pressed.
 }
 
 pub fn FakePages.new(pages: [Page], lost_press: Int? = none) -> FakePages {
@@ -33,6 +34,7 @@ pub FakePages is Prototype {
   }
 
   fn press(edit self, button: Button) -> Prototype.press {
+    if button is :select { @selected.add(@open[@open.size - 1]) }
     if @lost_press != @press_count { @open = pressed(@pages, @open, button) }
     @press_count += 1
     :saw(:shows(spot_view(@open[@open.size - 1])))

@@ -29,7 +29,7 @@ pub data Findings {
   unreliable: List<ButtonAt>,
   crashes: List<Crash>,
   restless: List<ButtonAt>,
-  untried: Size,     // How many buttons were never tried, or not after a select that matters.
+  untried: Size,  // How many allowed buttons were never tried, or not after a select that matters.
   unrepeated: Size,  // How many were tried, but less often than the user asked.
 }
 
@@ -81,13 +81,15 @@ fn unsettled_backs(map: Atlas, home_text: Str?) -> Size {
   Set.of(probes.map(probe => probe.place)).size
 }
 
-// Counts the buttons that were tried at least `least` times, and fewer than `limit`.
+// Counts the allowed buttons that were tried at least `least` times, and fewer than `limit`.
 fn count_tried(map: Atlas, least: Int, limit: Int) -> Size {
   claim (result == 0) == every place in map.places {
-    every button: Button { not (least <= place.move(button).tries < limit) }
+    every button: Button {
+      place.move(button).is_skipped or not (least <= place.move(button).tries < limit)
+    }
   }
 
-  buttons_where(map, move => least <= move.tries < limit).size
+  buttons_where(map, move => not move.is_skipped and least <= move.tries < limit).size
 }
 
 fn crashes(map: Atlas) -> List<Crash> {
@@ -164,11 +166,13 @@ spec fn lists_crashes(listed: [Crash], map: Atlas) -> Bool {
     }
 }
 
-// Whether every button was tried often enough in every place, and it's known where each try led.
+// Whether every allowed button was tried often enough in every place, and it's known where each try
+// led.
 pub spec fn is_explored(map: Atlas, tries: Int) -> Bool {
   every place in map.places {
     every button: Button {
-      place.move(button).tries >= max(tries, 1) and not place.move(button).outcomes.has(:restless)
+      (place.move(button).is_skipped or place.move(button).tries >= max(tries, 1))
+        and not place.move(button).outcomes.has(:restless)
     }
   }
 }

@@ -27,7 +27,7 @@ pub type Session {
   // showed.
   claim every method { @map.keeps_places(old @map) }
 
-pub fn Session.begin() -> Session {
+pub fn Session.begin(never_select: [Text] = []) -> Session {
   claim if succeeds {
     last Prototype.restart returned :saw(:shows(view)) and result.map.is_view_of(atlas.start, view)
   }
@@ -35,7 +35,7 @@ pub fn Session.begin() -> Session {
   claim if succeeds { result.here == atlas.start and result.map.places.size == 1 }
   claim if succeeds { result.trail.is_empty() }
 
-  Session { map: Atlas.new(first_view()) }
+  Session { map: Atlas.new(first_view(), never_select) }
 }
 
 fn first_view() -> View {
@@ -91,6 +91,9 @@ pub fn Session.press(edit self, button: Button) -> Outcome {
   }
 
   from = @here else panic("a press follows a start, or a press that led to a place")
+
+  // Routes only have presses that were made before, and stop as soon as they go astray.
+  if @map.places[from].move(button).is_skipped { panic("no route or try has a skipped select") }
   @presses += 1
   sight = match Prototype.press(button) {
     :saw(sight) => sight

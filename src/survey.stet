@@ -5,7 +5,12 @@ import ./findings { Findings }
 import ./remote { Prototype }
 import ./session { Replayed, Session }
 
-pub data Plan { budget: Size = 5000, tries: Tries = 2, home_text: Text? = none }
+pub data Plan {
+  budget: Size = 5000,
+  tries: Tries = 2,
+  home_text: Text? = none,
+  never_select: List<Text> = [],
+}
 
 // A replay can turn up something new, which is explored in another round. A menu that's random may
 // do that forever.
@@ -41,7 +46,7 @@ pub fn run(plan: Plan) -> Survey {
     identical(result.findings, findings.of(result.map, plan.home_text, plan.tries))
   }
 
-  var session = Session.begin(), replays = Replays { shortest: Map() }
+  var session = Session.begin(plan.never_select), replays = Replays { shortest: Map() }
   var searcher = Explorer.new(plan.budget, plan.tries, plan.home_text)
 
   // If the first screen varies, it's better to find that out before a long exploration.

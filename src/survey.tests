@@ -294,3 +294,71 @@ test "a trap is a place that has no way home, however the viewer came there" (
     if is_complete and has_only_returns { expect is_listed == not free.has(spot) }
   }
 }
+
+fn titles_of(rooms: [Room]) -> List<Text> { rooms.map(room => "Room {room}") }
+
+test "with selects skipped, all that's allowed is explored, and no trap leads to a skip" (
+  wires: List<Wire>,
+  named: List<Room>,
+) {
+  survey = surveyed(wired(wires, index => index), Plan { never_select: titles_of(named) })
+  expect survey.findings.is_complete()
+
+  allowed = wired(
+    wires.filter(wire => not (wire.button is :select and named.has(wire.from))),
+    index => index,
+  )
+  expect survey.findings.titles.size == distances(allowed, 0).size
+  for room, distance in distances(allowed, 0) {
+    expect Prototype.selected_rooms.has(room) == not named.has(room)
+    expect survey.buttons_to(room)?.size == distance
+
+    onward = distances(allowed, room)
+    expect survey.is_trap(room) == not (onward.has(0) or named.any(skip => onward.has(skip)))
+  }
+}
+
+test "a named tile is never selected, even if routes go astray or the menu changes" (
+  wires: List<Wire>,
+  later_wires: List<Wire>,
+  changes_at: u8,
+  lost: List<u8>,
+  named: Room,
+) {
+  rooms = each(3, 5)
+  Prototype.lost_presses = Set.of(lost.map(press => Int(press)))
+  Prototype.rewiring = (changes_at, wired(later_wires, index => index % rooms))
+  _ = surveyed(wired(wires, index => index % rooms), Plan { never_select: titles_of([named]) })
+  expect not Prototype.selected_rooms.has(named)
+}
+
+test "a lost press, whenever it comes, doesn't bring a route's select onto a named tile" {
+  Prototype.lost_presses.add(each(0..70))
+  survey = surveyed(
+    [state(0, [(:right, 1)]), state(1, [(:left, 0), (:select, 2)]), state(2, [(:back, 1)])],
+    Plan { never_select: ["Room 0"] },
+  )
+
+  expect survey.buttons_to(2) == [:right, :select] and not Prototype.selected_rooms.has(0)
+}
+
+test "a named tile is never selected on the way to a back that settles a trap" (
+  drafts: Drafts,
+  page: Room,
+  tile: Room,
+  lost_press: u8,
+) {
+  named = Spot { page, tile: tile % 3 }
+  with Prototype = FakePages.new(drafted(drafts), lost_press) {
+    _ = run(Plan { never_select: ["Tile {named.page}.{named.tile}"] })
+    expect not Prototype.selected.has(named)
+  }
+}
+
+test "a skip beside a trap doesn't hide it, but one on a page that it opens does" {
+  beside = surveyed_pages(two_pins(:closes), Plan { never_select: ["Tile 0.2"] })
+  expect beside.findings.is_complete() and beside.trapped_pages() == [[1]]
+
+  behind = surveyed_pages(two_pins(:closes), Plan { never_select: ["Tile 3.2"] })
+  expect behind.findings.is_complete() and behind.trapped_pages().is_empty()
+}

@@ -184,6 +184,7 @@ fn round_trips(map: Atlas) -> List<Leg> {
   legs
 }
 
+// A skipped select has no tries, so like any untried button, it may be a way home.
 fn may_lead_home(map: Atlas, is_home: [Bool]) -> List<Bool> {
   require is_home.size == map.places.size
 
