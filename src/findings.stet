@@ -19,6 +19,9 @@ pub data ButtonAt { place: PlaceId, button: Button }
 
 pub data Crash { at: ButtonAt, ending: Ending }
 
+// A text that's never to be selected, and in how many places it's part of a highlighted title.
+pub data Skip { text: Text, place_count: Size }
+
 pub data Findings {
   place_count: Size,
   titles: List<Title>,
@@ -29,6 +32,7 @@ pub data Findings {
   unreliable: List<ButtonAt>,
   crashes: List<Crash>,
   restless: List<ButtonAt>,
+  skips: List<Skip>,
   untried: Size,  // How many allowed buttons were never tried, or not after a select that matters.
   unrepeated: Size,  // How many were tried, but less often than the user asked.
 }
@@ -57,6 +61,7 @@ pub fn of(map: Atlas, home_text: Str?, tries: Int) -> Findings {
     unreliable: unreliable(map),
     crashes: crashes(map),
     restless: restless(map),
+    skips: skips(map),
     untried: count_tried(map, 0, 1) + unsettled_backs(map, home_text),
     unrepeated: count_tried(map, 1, tries),
   }
@@ -74,6 +79,13 @@ fn restless(map: Atlas) -> List<ButtonAt> {
   }
 
   buttons_where(map, move => move.outcomes.has(:restless))
+}
+
+fn skips(map: Atlas) -> List<Skip> {
+  Set.of(map.never_select).map(text => Skip {
+    text,
+    place_count: map.places.count(place => place.view.has_in_focus(text)),
+  })
 }
 
 fn unsettled_backs(map: Atlas, home_text: Str?) -> Size {
@@ -266,6 +278,8 @@ fn grouped_traps(map: Atlas, home_text: Str?) -> List<Trap> {
 }
 
 pub fn Findings.saw_highlight(self) -> Bool { not @titles.is_empty() }
+
+pub fn Findings.has_skipped(self) -> Bool { @skips.any(skip => skip.place_count > 0) }
 
 pub fn Findings.is_complete(self) -> Bool {
   @untried == 0 and @unrepeated == 0 and @restless.is_empty()

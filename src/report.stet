@@ -29,17 +29,22 @@ pub fn text(survey: Survey) -> Text {
 }
 
 fn summary(survey: Survey) -> Text {
-  var lines = "Found {survey.map.places.size.with_noun("place", "places")} with "
+  var lines = "Found {places(survey.map.places.size)} with "
     + "{presses(survey.exploring_presses)} of a budget of {survey.plan.budget.with_commas()}. "
     + "Replaying the routes took {presses(survey.replaying_presses)}.\n"
 
   found = survey.findings
   if found.is_complete() {
-    lines.add("Every button was tried at least {survey.plan.tries} times in every place.\n")
+    button = if found.has_skipped() { "allowed button" } else { "button" }
+    lines.add("Every {button} was tried at least {survey.plan.tries} times in every place.\n")
   } else {
     lines.add("INCOMPLETE: there may be more places, more problems and shorter routes. Buttons ")
     lines.add("never tried: {found.untried}. Tried too few times: {found.unrepeated}. ")
     lines.add("Never settled: {found.restless.size}.\n")
+  }
+
+  for skip in found.skips {
+    lines.add("Select was skipped for \"{skip.text}\" in {places(skip.place_count)}.\n")
   }
 
   if not found.saw_highlight() {
@@ -197,10 +202,12 @@ pub fn map_table(survey: Survey) -> Text {
     rows.push(row)
   }
 
-  titled_table("Where each button leads (. stays put, ? was never tried)", rows, [])
+  skipped = if survey.findings.has_skipped() { ", - was skipped" } else { "" }
+  titled_table("Where each button leads (. stays put, ? was never tried{skipped})", rows, [])
 }
 
 fn move_cell(from: PlaceId, move: Move) -> Text {
+  if move.is_skipped { return "-" }
   if move.tries == 0 { return "?" }
   if move.has_several_results() and not move.is_unreliable() { return "return" }
   names: List<Text> = move.outcomes.map(outcome => match outcome {
@@ -269,5 +276,7 @@ fn buttons_text(buttons: [Button]) -> Text {
 
   words.join(", ")
 }
+
+fn places(count: Int) -> Text { count.with_noun("place", "places") }
 
 fn presses(count: Int) -> Text { count.with_noun("press", "presses") }

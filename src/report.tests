@@ -3,7 +3,7 @@ import ./cells { TileShape }
 import ./fake_menu { FakeMenu, State, Wire, grid, state, step, wired }
 import ./remote { Prototype }
 import ./screen { Look }
-import ./sketch { drawn }
+import ./sketch { Room, drawn }
 import ./survey { Plan }
 
 with Prototype = FakeMenu {}
@@ -74,6 +74,45 @@ test "the map shows moves, dead buttons, crashes and what wasn't tried" {
     `  crash  #1    ?     ?      ?       ?     #0 [Room 0] on "[ Room 0 ]"`,
     `  .      ?     ?     ?      ?       ?     #1 [Room 1] on "[ Room 1 ]"`,
   ]
+}
+
+test "each different text gets a line before the other notes, and a place counts for all it matches" {
+  report = report_on(grid(1, 3), Plan { never_select: ["m 2", "Buy", "Room", "m 2"] })
+  expect report.lines()[1..7] == [
+    "Every allowed button was tried at least 2 times in every place.",
+    `Select was skipped for "m 2" in 1 place.`,
+    `Select was skipped for "Buy" in 0 places.`,
+    `Select was skipped for "Room" in 3 places.`,
+    "Only highlighted tiles were seen, so unreached ones can't be listed. See --tiles.",
+    "No problems were found.",
+  ]
+}
+
+test "a skipped select isn't counted or shown as never tried, even with no budget" {
+  Prototype.states = grid(1, 2)
+  result = survey.run(Plan { budget: 0, never_select: ["Room"] })
+  expect text(result).contains("never tried: 5. Tried too few times: 0.")
+  expect map_table(result).lines() == [
+    "Where each button leads (. stays put, ? was never tried, - was skipped)",
+    `  up  down  left  right  select  back  from`,
+    `  ?   ?     ?     ?      -       ?     #0 [Room 0] on "[ Room 0 ]"`,
+  ]
+}
+
+test "whatever the budget, a report says in how many places select was skipped" (
+  wires: List<Wire>,
+  budget: u8,
+  named: Room,
+) {
+  Prototype.states = wired(wires, index => index)
+  result = survey.run(Plan { budget, never_select: ["Room {named}"] })
+  lines = text(result).lines()
+  was_found = lines.any(line => line.contains("  Room {named}  "))
+  count = if was_found { "1 place" } else { "0 places" }
+  expect lines[2] == "Select was skipped for \"Room {named}\" in {count}."
+  expect lines[1].starts_with("INCOMPLETE") or lines[1].starts_with("Every allowed") == was_found
+  expect map_table(result).contains(", - was skipped)") == was_found
+  expect map_table(result).count("  -  ") == if was_found { 1 } else { 0 }
 }
 
 // Reads a route as it's printed.
