@@ -15,7 +15,7 @@ import ./survey { Plan, Survey }
 import ./terminal { Setup, Terminal }
 import ./view { View }
 
-// Every screen shows the empty text, so every screen would be home, or busy.
+// Every screen and title has the empty text, so all would be home, or busy, or skipped.
 type ScreenText = Text where not it.is_blank(), "can't be blank"
 
 type HighlightName = Text
@@ -30,6 +30,7 @@ data Options {
   home: ScreenText?,    // count any screen that shows this text as home
   // wait while a screen shows this text. A delay with no text of its own needs --settle
   busy: List<ScreenText>,
+  never_select: List<ScreenText>,  // skip select where a highlighted title contains this text
   // reverse, bold, underline, color:C, background:C or marker:M
   highlight: HighlightName = "reverse",
   tiles: TileShape = :brackets,  // how tiles are drawn
@@ -50,6 +51,7 @@ data Options {
 Options is cli.Cli {
   home as "--home TEXT"
   busy as "--busy TEXT"
+  never_select as "--never-select TEXT"
   highlight as "--highlight STYLE"
   tiles as "--tiles"
   select as "--select KEY"
@@ -110,7 +112,13 @@ fn Options.setup(self) -> Setup {
 
 fn run_survey(options: Options) -> Survey {
   var prototype = Terminal.new(options.setup())
-  plan = Plan { budget: options.budget, tries: options.tries, home_text: options.home }
+  plan = Plan {
+    budget: options.budget,
+    tries: options.tries,
+    home_text: options.home,
+    never_select: options.never_select.map(text => Text(text)),
+  }
+
   result = with Prototype = edit prototype { survey.run(plan) }
   prototype.stop()
   result

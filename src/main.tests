@@ -62,6 +62,8 @@ test "a bad option is refused before anything starts" with scenarios {
     "--home=",
     "--busy=",
     "--busy Loading --busy ' '",
+    "--never-select=",
+    "--never-select Buy --never-select ' '",
     "--budget=-1",
     "--highlight red",
     "--settle 0s",
@@ -84,6 +86,23 @@ test "a trap exits with 1, unless --home names its screen" with scenarios {
     expect trapped.exit_code == 1 and trapped.stdout.contains("No way home (1)")
     expect run_command("--home Splash menu").exit_code == 1
     expect run_command("--home Lobby menu").exit_code == 0
+  })
+}
+
+test "the texts of --never-select keep the select key from the prototype" with scenarios {
+  with_tool(() => {
+    Exec.register("menu", Script {
+      steps: [:stdout("\u{1b}[7m[ Buy ]"), :read_until("\r")],
+      code: 9,
+    })
+
+    expect run_command("menu").stdout.contains("Crashes (1)")
+
+    // It's still a menu of one place.
+    result = run_command("--never-select Rent --never-select Buy menu")
+    expect result.exit_code == 3 and result.stdout.contains("with 10 presses")
+    expect result.stdout.contains(`Select was skipped for "Buy" in 1 place.`)
+    expect run_command("--help").stdout.contains("--never-select TEXT")
   })
 }
 
