@@ -96,7 +96,23 @@ pub type Atlas {
   // No screen is two places.
   claim every id, place in @places { @ids.get(place.view) == id }
 
+  // Just select is skipped, and just where a highlighted title contains one of the texts.
+  claim every place in @places {
+    every button: Button {
+      place.move(button).is_skipped == (button is :select and is_named(place.view, @never_select))
+    }
+  }
+
+  claim every method { @never_select == old @never_select }
+
+spec fn is_named(view: View, texts: [Text]) -> Bool {
+  any text in texts {
+    any tile in view.focus { tile.title.contains(text) }
+  }
+}
+
 pub fn Atlas.new(first: View, never_select: [Text] = []) -> Atlas {
+  claim result.never_select == never_select
   claim result.places.size == 1 and result.places[start].view == first
   claim every button: Button { result.places[start].move(button).tries == 0 }
 

@@ -42,6 +42,8 @@ pub fn of(map: Atlas, home_text: Str?, tries: Int) -> Findings {
   claim lists_unreliable(result.unreliable, map)
   claim lists_crashes(result.crashes, map)
   claim lists_titles(result.titles, map)
+  claim lists_skips(result.skips, map)
+  claim result.has_skipped() == any place in map.places { place.move(:select).is_skipped }
   claim identical(result.jumps, jumps.find(map))
     and identical(result.lost, lost.find(map))
     and identical(result.unreached, unreached.find(map))
@@ -82,10 +84,25 @@ fn restless(map: Atlas) -> List<ButtonAt> {
 }
 
 fn skips(map: Atlas) -> List<Skip> {
+  claim lists_skips(result, map)
+  claim (any skip in result { skip.place_count > 0 })
+    == any place in map.places { place.move(:select).is_skipped }
+
   Set.of(map.never_select).map(text => Skip {
     text,
     place_count: map.places.count(place => place.view.has_in_focus(text)),
   })
+}
+
+// Whether each of the texts is listed, and no other, with the number of places that it matches.
+spec fn lists_skips(listed: [Skip], map: Atlas) -> Bool {
+  (every text in map.never_select {
+    any skip in listed { skip.text == text }
+  })
+    and every skip in listed {
+      map.never_select.has(skip.text)
+        and skip.place_count == map.places.count(place => place.view.has_in_focus(skip.text))
+    }
 }
 
 fn unsettled_backs(map: Atlas, home_text: Str?) -> Size {

@@ -26,6 +26,7 @@ pub type Session {
   // A place keeps its number, so a route that was replayed goes on naming the screens that it
   // showed.
   claim every method { @map.keeps_places(old @map) }
+  claim every method { @map.never_select == old @map.never_select }
 
 pub fn Session.begin(never_select: [Text] = []) -> Session {
   claim if succeeds {
@@ -33,7 +34,9 @@ pub fn Session.begin(never_select: [Text] = []) -> Session {
   }
 
   claim if succeeds { result.here == atlas.start and result.map.places.size == 1 }
-  claim if succeeds { result.trail.is_empty() }
+  claim if succeeds {
+    result.trail.is_empty() and result.map.never_select == never_select
+  }
 
   Session { map: Atlas.new(first_view(), never_select) }
 }
@@ -83,6 +86,15 @@ pub fn Session.press(edit self, button: Button) -> Outcome {
     old @here is some(from)
       and @map.records(old @map, from, button, old @trail, result)
       and trails.follows(@trail, old @trail, from, button, result)
+  }
+
+  // Select is never sent while a highlighted title contains a text that the user named.
+  claim before Prototype.press(sent) {
+    old @here is some(from)
+      and from < old @map.places.size
+      and every tile in (old @map).places[from].view.focus {
+        every text in old @map.never_select { not (sent is :select and tile.title.contains(text)) }
+      }
   }
 
   // The next press is recorded in the place that this one showed.

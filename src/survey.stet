@@ -30,6 +30,10 @@ pub fn run(plan: Plan) -> Survey {
   // Nothing presses or restarts behind the session's back, which would put the map out of step.
   claim never uses Prototype except [Session.begin, Session.restart, Session.press]
 
+  // Every press is made by a session that knows which tiles must never be selected.
+  claim before Session.press(session, _) { session.map.never_select == plan.never_select }
+  claim if succeeds { result.map.never_select == plan.never_select }
+
   // All the rounds share one budget, and only replays come on top of it.
   claim if succeeds {
     Prototype.press.calls.size == result.exploring_presses + result.replaying_presses

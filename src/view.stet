@@ -45,4 +45,8 @@ pub fn View.is_blank(self) -> Bool { @lines.is_empty() }
 
 pub fn View.shows(self, text: Str) -> Bool { @lines.any(line => line.contains(text)) }
 
-pub fn View.has_in_focus(self, text: Str) -> Bool { @focus.any(tile => tile.title.contains(text)) }
+pub fn View.has_in_focus(self, text: Str) -> Bool {
+  claim result == any tile in @focus { tile.title.contains(text) }
+
+  @focus.any(tile => tile.title.contains(text))
+}
