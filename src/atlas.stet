@@ -34,7 +34,11 @@ pub type Move {
     every j in 0..i { @outcomes[i] != @outcomes[j] }
   }
 
+  claim if @is_skipped { @tries == 0 }
+
 fn Move.record(edit self, press: Try) {
+  proved require not @is_skipped
+
   claim @history == old @history + [press]
 
   @tries += 1
@@ -190,6 +194,7 @@ pub fn Atlas.record(
   trail: [PlaceId] = [],
 ) -> Outcome {
   require from < @places.size
+  proved require not @places[from].move(button).is_skipped
 
   claim @is_outcome_of(sight, result)
   claim @records(old self, from, button, trail, result)

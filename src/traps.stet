@@ -270,13 +270,15 @@ spec fn is_walk(map: Atlas, walk: [Step]) -> Bool {
   every at in 1..walk.size { leads_to(map, walk[at - 1], walk[at]) }
 }
 
-// However a viewer wanders from a trap, they never come home, or to a button that wasn't tried.
+// However a viewer wanders from a trap, they never come home, or to a button that wasn't tried
+// or was skipped.
 pub proof fn no_way_out(map: Atlas, is_home: [Bool], walk: [Step], at: Size) {
   require is_home.size == map.places.size, is_walk(map, walk), at < walk.size
   require find(map, is_home).get(walk[0].place) == true
 
   claim is_home.get(walk[at].place) == false
   claim every button: Button { map.places[walk[at].place].move(button).tries > 0 }
+  claim not map.places[walk[at].place].move(:select).is_skipped
 
   stays_held(map, is_home, find(map, is_home), needs_return(map, is_home), walk, at)
 }
