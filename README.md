@@ -20,9 +20,9 @@ The demo is a curses menu with one fault of each kind. Exploring it takes about 
 A route leads from a fresh start to the place that's named above it. For a faulty button, follow the
 route and then press that button.
 
-The exit code is 0 if a highlight was seen, everything was tried and nothing is wrong, 1 if there are
-problems, and 2 if no report could be made. It's 3 if no problem was found, but the exploration is
-incomplete, nothing was ever highlighted, or only one place was found.
+The exit code is 0 if a highlight was seen, everything that you allowed was tried and nothing is wrong,
+1 if there are problems, and 2 if no report could be made. It's 3 if no problem was found, but the
+exploration is incomplete, nothing was ever highlighted, or only one place was found.
 
 ## Exploring your own prototype
 
@@ -38,6 +38,7 @@ screen's text together with its highlight.
 | a row has a clock, a spinner or hints such as `[Esc] back` | `--ignore-row 1` |
 | it's a plain list, with a title bar that's drawn like the highlight | `--ignore-row 1` |
 | it starts on a splash screen, or the home page's text changes with use | `--home 'Text that only home shows'` |
+| a tile does something real, or opens a keyboard that takes the whole budget | `--never-select Buy --never-select Search` |
 | it has more than about 300 places | `--budget 40000`. A place takes about 15 presses |
 | it shows a loading screen, on a timer or while it waits for the network | `--busy Loading` |
 | it draws late, and shows no text of its own meanwhile | `--settle 500ms` |
@@ -72,6 +73,31 @@ the summary warns that titles may be wrong. That doesn't change the exit code.
 A marker has to be drawn in front of a title, either before its tile or first thing inside it. Later
 in a tile's text, as in `[ More > ]`, the same character is just text. Anywhere else it's a marker, so
 in a plain list, ignore a row such as `Home > Films`.
+
+## Tiles that are never selected
+
+With `--never-select TEXT`, select is *skipped* in each place where a highlighted title contains the
+text, in exploring and in replays. Case matters, and other text on the screen doesn't count. Repeat the
+option for more texts. The tile still gets its route, and the other five buttons are tried there.
+
+A skipped select doesn't make the report incomplete, and `--map` shows it as `-`. The summary has a
+line for each text, where `0 places` may be a typo:
+
+    Every allowed button was tried at least 2 times in every place.
+    Select was skipped for "Buy" in 2 places.
+
+There are limits.
+
+- **A skip can hide a trap.** That select might lead home, so no place that leads to it is called a
+  trap, even in a complete report.
+- **What's behind a skip isn't seen.** A tile that only that select would highlight is listed as never
+  reached, and a title whose shortest way is through it gets a longer route.
+- **It goes by titles as they're read,** which is how the report prints them. So it misses a tile that's
+  in an ignored row, a highlight that `--highlight` doesn't match, and `Buy [HD]` in a plain list
+  without `--tiles boxes`. A tab that stays lit is a title too, and can skip select on its whole page.
+- **It goes by the last screen that settled.** If the highlight moves later, on a timer, select may
+  land on another tile. Cover such delays with `--busy` or `--settle`.
+- **Only select is held back.** If right also opens a tile, it's still pressed.
 
 ## Returns
 
@@ -137,12 +163,12 @@ before those are written out as text. They're about runs that finish.
   are two, and a place keeps its number. A survey has no other way to press a button.
 - **The trail.** It's empty at each start, and each press changes it just as "Returns" says.
 - **Traps.** The start and the screens that show `--home`'s text are home, and no other place is. No
-  series of recorded presses leads from a trap to a home, or to a place with an untried button, if each
-  return in it removes the same entries from the trail as when it was made. Nor does a trap lead to a
-  screen that failed to settle, without a return. A place isn't listed while a back is waiting to be
+  series of recorded presses leads from a trap to a home, or to a place with an untried or skipped button,
+  if each return in it removes the same entries from the trail as when it was made. Nor does a trap lead
+  to a screen that failed to settle, without a return. A place isn't listed while a back is waiting to be
   pressed for it, and a back that's needed only counts if it was really pressed with that select on the
-  trail. Once none is waiting, no trap is missed, where a return counts as a way on both from its own
-  place and from each select that it undid. Which backs are needed, how traps are grouped, and their
+  trail. Once none is waiting, no such place is missed, where a return counts as a way on both from its
+  own place and from each select that it undid. Which backs are needed, how traps are grouped, and their
   entrances, are only tested.
 - **Unreliable buttons and crashes.** A button is listed as unreliable in a place exactly when two of
   its presses there gave different results, and they weren't returns with different trails. It's listed
@@ -157,11 +183,13 @@ before those are written out as text. They're about runs that finish.
   the shortest on the map is only tested.
 - **The budget.** Apart from replays, all the rounds of a survey together make no more presses than
   the budget, and its two counts add up to the presses that were made.
-- **Completeness and the verdict.** The findings are complete exactly when every button was tried
-  `--tries` times in every place found, every screen settled, and no back is waiting to be pressed for a
-  trap. The verdict is exit code 0 exactly
-  when they're complete and list no problem, there's more than one place, and a title was highlighted
-  in one of them.
+- **Completeness and the verdict.** The findings are complete exactly when every button that isn't
+  skipped was tried `--tries` times in every place found, every screen settled, and no back is waiting to
+  be pressed for a trap. The verdict is exit code 0 exactly when they're complete and list no problem,
+  there's more than one place, and a title was highlighted in one of them.
+- **Skipped selects.** A button is skipped exactly when it's select, and a highlighted title in its place
+  contains one of the survey's texts. The findings have each text, with the number of places found that
+  it matches. That such a select is never sent is checked on every press, as said below.
 - **Following tiles.** A tile is paired with one other at most, and only if their titles are equal,
   or an arrow moved the highlight and the unhighlighted title is part of the highlighted one. A title
   that's on each screen once is always paired, and two tiles that could be paired by a partial title
@@ -183,13 +211,15 @@ before those are written out as text. They're about runs that finish.
 - Reading tiles and highlights, the warning that titles may be wrong, and deciding that a screen has
   settled.
 - That the options reach the survey, that the report prints just what was found and replayed, and
-  that it says when it's incomplete or saw no highlight. The printed routes are read back and played
-  on generated menus.
+  that it says when it's incomplete or saw no highlight, and where select was skipped. The printed routes
+  are read back and played on generated menus.
 - That routes are shortest, whatever the budget, and that exploring finds every place. Both are
   compared with a simple model on generated menus.
 - That a back which always shows the screen from before is never at fault, within the limits above, and
   that traps are the places with no way home. Both are tried on generated menus of pages. For traps,
   those pages only open later ones.
+- That exploring and replays never ask for a skipped select, and still try everything else. The first
+  is tried on generated menus that lose presses, have states that look alike, or change partway.
 - Which tile is which when several fit, and which moves are surprising. They're tried on generated
   rows that move, and on titles that change with the highlight.
 - With real prototypes, in test/: slow answers, with or without work in the background, loading
@@ -200,5 +230,9 @@ before those are written out as text. They're about runs that finish.
 
 Each restart is compared with the first screen, and each press of a replay with its route. So the
 proofs say that a route which is given was replayed, and not that a replay ever succeeds.
+
+Each press is checked before it's sent. It's proved that no select gets past that check while the last
+screen has one of the survey's texts in a highlighted title. If a bug asked for one, the explorer would
+stop with a panic, and not press it.
 
 slow/large.py explores 1,000 titles, with 20,000 presses in about four minutes at `--settle 5ms`.
