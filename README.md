@@ -155,54 +155,56 @@ The screen can't always settle which tile is which, so the rule has a limit in e
 
 ## What's proved
 
-The proofs begin with the screens as they were read, and end with the findings and their routes,
-before those are written out as text. They're about runs that finish.
+The proofs are about runs that finish. They begin with the screens as they were read, and end with the
+findings and their routes, before those are printed. So a tile or a title that's misread can make any
+finding wrong, and can get past `--never-select`. They also count a press as tried once it's sent, even
+if the prototype has frozen. [REVIEWS.md](REVIEWS.md) has cases of both.
 
-- **The map.** Each press is recorded once, for its own button, in the place that the last press or
-  start showed, and with its trail and what followed it. Equal screens are one place, different ones
-  are two, and a place keeps its number. A survey has no other way to press a button.
+- **The map.** Each press is recorded once, with its button, the place where it was pressed, its trail
+  and its result. Screens with the same text and highlight are one place, any others are two, and a
+  place keeps its number.
 - **The trail.** It's empty at each start, and each press changes it just as "Returns" says.
-- **Traps.** The start and the screens that show `--home`'s text are home, and no other place is. No
-  series of recorded presses leads from a trap to a home, or to a place with an untried or skipped button,
-  if each return in it removes the same entries from the trail as when it was made. Nor does a trap lead
-  to a screen that failed to settle, without a return. A place isn't listed while a back is waiting to be
-  pressed for it, and a back that's needed only counts if it was really pressed with that select on the
-  trail. Once none is waiting, no such place is missed, where a return counts as a way on both from its
-  own place and from each select that it undid. Which backs are needed, how traps are grouped, and their
-  entrances, are only tested.
+- **Home.** The start and the screens that show `--home`'s text are home, and no other place is.
+- **Traps.** No series of recorded presses leads from a trap to home, or to a place with an untried or
+  skipped button. In such a series, a return has to undo the same selects as when it was recorded. Only
+  by a return can a trap lead to a screen that never settled.
+- **Backs that settle a trap.** A place isn't listed as a trap until each back that it needs was really
+  pressed, with the right select on the trail. Once all those backs are pressed, no trap on the map is
+  missed. For this, a return counts as a way out both of its own place and of each place whose select it
+  undid. Which backs are needed, how traps are grouped, and their entrances, are only tested.
 - **Unreliable buttons and crashes.** A button is listed as unreliable in a place exactly when two of
   its presses there gave different results, and they weren't returns with different trails. It's listed
   as a crash exactly when one ended the prototype other than by exiting with 0.
 - **Lost places.** A place is only listed if it was on the trail of a back that wasn't a return, and
   that led to another highlight. Which of the trail's places it is, and that none is missed, are only
   tested.
-- **Routes.** A replay only succeeds after one restart and exactly the route's presses, each of which
-  showed the screen that the route expects. Every route that a survey gives is such a replay or its
-  beginning, ends in a place that was asked for, and is the shortest that was kept for those places.
-  A title's places are exactly those where it's highlighted. That the route which gets replayed is
-  the shortest on the map is only tested.
-- **The budget.** Apart from replays, all the rounds of a survey together make no more presses than
-  the budget, and its two counts add up to the presses that were made.
-- **Completeness and the verdict.** The findings are complete exactly when every button that isn't
-  skipped was tried `--tries` times in every place found, every screen settled, and no back is waiting to
-  be pressed for a trap. The verdict is exit code 0 exactly when they're complete and list no problem,
-  there's more than one place, and a title was highlighted in one of them.
+- **Routes.** Every route was replayed from a fresh start, perhaps as the beginning of a longer one, and
+  each press showed the screen that the route expects. A title's route ends where that title is
+  highlighted. That it's the shortest on the map is only tested. It isn't proved that every title gets
+  a route, and one may have none even in a sound menu.
+- **The budget.** Apart from replays, a run makes no more presses than the budget. The summary's two
+  counts add up to the presses that were made.
+- **Completeness.** A report is complete exactly when every button that isn't skipped was tried
+  `--tries` times in every place found, every screen settled, and no back is waiting to be pressed for
+  a trap.
+- **The exit code.** It's 0 exactly when the report is complete and lists no problem, there's more than
+  one place, and a title was highlighted in one of them.
 - **Skipped selects.** A button is skipped exactly when it's select, and a highlighted title in its place
-  contains one of the survey's texts. The findings have each text, with the number of places found that
-  it matches. That such a select is never sent is checked on every press, as said below.
-- **Following tiles.** A tile is paired with one other at most, and only if their titles are equal,
-  or an arrow moved the highlight and the unhighlighted title is part of the highlighted one. A title
+  contains a text of `--never-select`. Each text's count is the number of places found that it matches.
+  That a skipped select is never sent is checked on every press, as said below.
+- **Following tiles.** Across a press, a tile is paired with one other at most. Either their titles are
+  equal, or the press was an arrow and the unhighlighted title is part of the highlighted one. A title
   that's on each screen once is always paired, and two tiles that could be paired by a partial title
   are never both left over. What counts as part of a title, and that the nearest is taken, are only
   tested.
 - **Jumps.** An arrow isn't listed if it moves the highlight to a tile that was next straight ahead
-  before the press, as those pairs follow it. A move that's judged surprising is listed, or one
-  between the same two tiles is. Judging the other moves is only tested.
-- **Unreached tiles.** Two sightings are one tile exactly when a chain of those pairs joins them. A
-  tile is listed exactly when none of its sightings was highlighted.
+  before the press. A move that's judged surprising is listed, or one between the same two tiles is.
+  Judging which moves are surprising is only tested.
+- **Unreached tiles.** A tile is listed exactly when neither it nor any tile that it's paired with,
+  directly or through others, was ever highlighted. Select and back pair equal titles too, so a tile
+  that the arrows skip isn't listed if its namesake on the page before or after was reached.
 - **Busy screens.** A start or a press never gives the explorer a screen that has a text of `--busy` in
-  one of its rows. That the option's texts get there, how long it waits, and that it presses nothing
-  meanwhile are only tested.
+  one of its rows. How long it waits, and that it presses nothing meanwhile, are only tested.
 - **The prototype's start.** It's always started on a terminal of its own, with the option that kills
   its descendants along with it. What Linux then does is only tested.
 
@@ -210,9 +212,9 @@ before those are written out as text. They're about runs that finish.
 
 - Reading tiles and highlights, the warning that titles may be wrong, and deciding that a screen has
   settled.
-- That the options reach the survey, that the report prints just what was found and replayed, and
-  that it says when it's incomplete or saw no highlight, and where select was skipped. The printed routes
-  are read back and played on generated menus.
+- That your options take effect as given, that the report prints just what was found and replayed,
+  and that it says when it's incomplete or saw no highlight, and where select was skipped. The printed
+  routes are read back and played on generated menus.
 - That routes are shortest, whatever the budget, and that exploring finds every place. Both are
   compared with a simple model on generated menus.
 - That a back which always shows the screen from before is never at fault, within the limits above, and
@@ -232,7 +234,7 @@ Each restart is compared with the first screen, and each press of a replay with 
 proofs say that a route which is given was replayed, and not that a replay ever succeeds.
 
 Each press is checked before it's sent. It's proved that no select gets past that check while the last
-screen has one of the survey's texts in a highlighted title. If a bug asked for one, the explorer would
+screen has a text of `--never-select` in a highlighted title. If a bug asked for one, the explorer would
 stop with a panic, and not press it.
 
 slow/large.py explores 1,000 titles, with 20,000 presses in about four minutes at `--settle 5ms`.
