@@ -121,3 +121,125 @@ I saw each of these. They follow the rules in README.md or NOTES.md, but could h
 - **Play becoming Resume is a problem.** The select that opens that page is listed as unreliable, with
   exit code 1.
 - **A loading screen on a timer is taken for a page** without `--busy`, and gives a false unreliable back.
+
+## 2027-01-07, at 9e043f7
+
+This looks where the review above didn't. The code is the same, so its bugs are still open.
+
+I ran the built program on 700 random menus with Close and Home tiles, dead backs, backs that reset the
+highlight, and a "Leave the app?" question, and compared its traps, lost places and routes with a model.
+Every title got its shortest route. I also tried curses with scrolling, boxes, Hindi, Tamil, Thai and
+emoji; 19 ways to write a color or a style; other keys for select and back; budgets from 0 up; terminals
+from 1 by 1 to 8,000 by 8,000; grids of up to 400 tiles; and Ctrl-Z. No run panicked or hung.
+
+### Bugs, worst first
+
+For 1 to 3, run `tmp/main python3 menu.py MODE` with this menu.py. Close closes a page, and Home goes home.
+
+    import os, sys, tty
+    tty.setraw(0); stack = [["Home", 0]]; asks = False; mode = sys.argv[1]
+    pages = {"Home": ["Live", "Films"], "Films": ["Close", "New", "Heat"], "Heat": ["Home"]}
+    if mode == "pin":
+        pages = {"Home": ["PIN", "Help", "PIN"], "PIN": ["Help"], "Help": ["Close"]}
+    while True:
+        name, at = top = stack[-1]; tiles = pages[name]
+        row = " ".join(f"\033[{7 * (i == at)}m[{t}]\033[m" for i, t in enumerate(tiles))
+        os.write(1, f"\033[H\033[2J{name}\r\n{row}\r\n{'Leave the app?' * asks}".encode())
+        key = os.read(0, 9)
+        if asks: asks = key != b"\033"; continue
+        top[1] = max(0, min(len(tiles) - 1, at + (key == b"\033[C") - (key == b"\033[D")))
+        if key == b"\r":
+            if tiles[at] == "Home": stack = [["Home", 0]]
+            elif tiles[at] == "Close": stack.pop()
+            elif tiles[at] in pages: stack.append([tiles[at], 0])
+        if key == b"\033" and mode != "pin":
+            if name == "Home": asks = mode == "ask"
+            else: stack.pop()
+            if name == "Heat" and mode == "reset": stack[-1][1] = 0
+
+**1. A back that loses the viewer's place every time passes.** The mode is `reset`. After
+`right, select, right x2, select`, back goes to Close on Films, and not to Heat, where the viewer was.
+
+- Right: Heat is listed under "Back loses the viewer's place", with exit code 1. That's the answer if
+  Close is renamed to Old, so that it does nothing. This back is pressed after its page's only opener,
+  so README.md's limit about many openers doesn't cover it.
+- Seen: `No problems were found.`, and exit code 0, even with `--tries 10`. Four of the random menus
+  passed with such a back.
+
+**2. A page is called a trap, although it leads home for a viewer who came from there.** The mode is
+`pin`. Home and a PIN page both open Help, whose Close returns to whichever opened it. Back does nothing.
+
+- Right: Help isn't trapped, and select on Home's Help tile is no way into a trap, since
+  `right, select, select, left` ends at the start every time (rule 2). Only PIN has no way home.
+- Seen: `also trapped: #3 [Close] on "Help"` and `entered by select at #1 [Help] on "Home"`, in a complete
+  report with no unreliable button, even with `--tries 10`. Seven of the random menus had a false trap.
+
+**3. A sound back is said to lose the viewer's place.** The mode is `ask`. Back on Home asks "Leave the
+app?", and another back puts the question away, with the highlight where it was.
+
+- Right: no problems, and exit code 0. Every back that closes something shows the screen from before.
+- Seen: `select at #1 [Films] on "Home": back at #2 [Live] on "Home" goes to #0 [Live] on "Home"`, under
+  "Back loses the viewer's place", with exit code 1. That back goes from Live to Live, and has nothing to
+  do with Films. 62 of the 100 random menus with that question got a false lost place.
+
+The answers in 1 and 3 fit the letter of "Returns" in README.md, but they're wrong about the menu.
+
+**4. An emoji such as ❤️ or ⚙️ makes a trap of a sound curses row.** In a UTF-8 locale, run
+`tmp/main python3 row.py '⚙️ Settings'`. That emoji is U+2699 and U+FE0F.
+
+    import curses, sys
+    def main(s):
+        at = 0
+        while True:
+            s.move(0, 0)
+            for i, t in enumerate([sys.argv[1], "Heat", "Up"]):
+                s.addstr(f"[ {t} ]", curses.A_REVERSE * (i == at)); s.addstr(" ")
+            key = s.getch()
+            at = max(0, min(2, at + (key == curses.KEY_RIGHT) - (key == curses.KEY_LEFT)))
+    curses.wrapper(main)
+
+- Right: three places, no problems, and exit code 0. With `❤️ Liked` in tmux, `right x2, left x2` shows
+  exactly the first screen again, and `❤ Liked`, without U+FE0F, passes.
+- Seen, with either emoji: seven places, five of them under "No way home", and exit code 1. The report
+  shows the row as `[ ⚙️ Settings ][ Heat ] [ Up ]]`.
+
+**5. With `--tiles boxes`, a plain list in a frame is all one title.** Up and down move a bar in reverse
+video over these rows. Without the option, the report warns about `[HD]` and says `See --tiles`.
+
+    ┌───────────┐
+    │ Heat [HD] │
+    │ Up        │
+    │ Buy       │
+    └───────────┘
+
+- Right: three titles, at 0, 1 and 2 presses, or a warning that titles may be wrong. README.md gives
+  `--tiles boxes` for a plain list whose titles have brackets.
+- Seen: one title, `0  Heat [HD] Up Buy  (the start)`, with no such warning, and exit code 0. Adding
+  `--never-select Buy` skips select on all three rows, and still exits with 0.
+
+**6. Pausing the explorer makes a sound button unreliable.** Explore a row of four tiles that sleeps for
+0.2 seconds before each answer. Send the explorer SIGTSTP, as Ctrl-Z does, and SIGCONT 7 seconds later.
+
+- Right: no problems, and exit code 0, as without the pause. The prototype always answered in time.
+- Seen, in 2 runs of 8: an arrow is listed as unreliable, with `sometimes the screen never settles`. The
+  report is incomplete, and the exit code is 1. With a prototype that answers at once, 22 runs were right.
+
+### For the owner to decide
+
+I saw each of these too.
+
+- **A shared page's Close is unreliable, and hides a trap.** Take the second PIN tile out of mode `pin`.
+  Close is then listed as unreliable, and the PIN page isn't listed at all. Only back can be a return.
+- **A prototype that paints from a thread gets a wrong report.** One thread reads keys, and another
+  draws and sleeps for 0.1 or 0.2 seconds. Sound buttons are listed as unreliable, and at 0.2 a tile is
+  "never reached" in a complete report. A longer `--settle` cures it, but nothing in the report says so,
+  and README.md's "two kinds of delay" leave it out.
+- **A place can take far more than README.md's 15 presses.** The default budget is said to last for about
+  300 places. It ran out on a list of 70 whose back quits, and on a grid of 169 tiles that all open one
+  shared page. A grid of 400, with one trap as well, took 20,124 presses. The two that ran out said that
+  they were incomplete.
+- **A second `--home` replaces the first without a word,** though `--busy` and `--never-select` add up.
+  The page that the first one names can then be listed as a trap.
+- **A plain list's skipping arrow passes.** If down goes from the first row to the third, and up then
+  reaches the second, the exit code is 0. The summary says that unreached tiles can't be listed, but not
+  that such jumps can't.
