@@ -53,3 +53,8 @@ test "case matters for a skip, and other text on the screen doesn't count" {
   drawing = each(">[buy]", ">[Bu]", ">[Play] [Buy]", "Buy or watch\n>[Play]", "[Buy]")
   expect skipped_on(drawing, ["Reset", "Buy"]).is_empty()
 }
+
+test "select is skipped on highlighted text that's no title, and several spaces count as one" {
+  expect skipped_on(each(">[Shop]\n\n>Buy", ">Buy [HD]"), ["Buy"]) == [:select]
+  expect skipped_on(each(">[Buy HD]", ">[Buy   HD]"), ["Buy  HD"]) == [:select]
+}
