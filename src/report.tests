@@ -255,3 +255,52 @@ test "the summary names the first tile whose highlight runs on into other words,
 
   expect report.lines().filter(line => line.starts_with("Highlighted")).join("\n") == expected
 }
+
+// Screens and the user's texts are spelled with these.
+table Sign | text: Str {
+  letter   | "a"
+  wide     | "侍"
+  space    | " "
+  gap      | "  "
+  open     | "["
+  close    | "]"
+}
+
+type Stroke = Int where 0 <= it < 8
+
+fn without_gaps(spelling: Str) -> Text {
+  if spelling.contains("  ") { without_gaps(spelling.replace("  ", " ")) } else { spelling }
+}
+
+test "select is skipped and counted just where highlighted text or its title has the user's text" (
+  rows: [[(Sign, Bool); 8]; 2],
+  from: Stroke,
+  size: Stroke,
+  widens_gaps: Bool,
+) {
+  var pane = tui.Pane.new(40, 3, 0), lit = ""
+  for row in rows {
+    for (sign, is_lit) in row {
+      _ = pane.push("\u{1b}[{if is_lit { 7 } else { 0 }}m{sign.text}")
+      lit.add(if is_lit { sign.text } else { "\n" })
+    }
+
+    _ = pane.push("\u{1b}[m.\r\n")
+    lit.add("\n")
+  }
+
+  // The user copies a part of the screen, which may or may not be highlighted.
+  copied = rows[0][from..].first_items(1 + size / 2).map(((sign, _)) => sign.text).join("")
+  named = copied.replace(" ", if widens_gaps { "   " } else { " " })
+  if named.is_blank() { return }
+
+  view = screen.read(pane.frame(0), Look { tiles: each(TileShape.all) })
+  for tile in view.focus { lit.add("{tile.title}\n") }
+  is_named = without_gaps(lit).contains(without_gaps(named))
+  with Prototype = Slides { views: [view] } {
+    report = text(survey.run(Plan { never_select: [named] }))
+    expect Prototype.press.calls.any(call => call.args.button is :select) == not is_named
+    count = if is_named { "1 place" } else { "0 places" }
+    expect report.lines()[2] == "Select was skipped for \"{named}\" in {count}."
+  }
+}
