@@ -28,8 +28,8 @@
 11. In a menu where select opens pages, and back closes them and shows the screen from before, back is
     never listed as unreliable or as losing a place. But a back that sometimes stays put is unreliable,
     by rule 3, as it may be if a tile opens its own page or the first page again.
-12. Select is never pressed while a title that contains a text of `--never-select` is highlighted, in
-    exploring or in a replay.
+12. Select is never pressed while highlighted text contains a text of `--never-select`, in exploring or
+    in a replay.
 13. With `--never-select`, a report always says in how many places select was skipped.
 
 Rules 7 and 8 go by which tile is which, so they have the limit that README.md gives for that.
@@ -41,6 +41,7 @@ Rules 7 and 8 go by which tile is which, so they have the limit that README.md g
   places are explored first.
 - Select counts as skipped in every place found whose highlight matches, even if the budget ran out
   before anything was tried there. The other buttons keep their order.
+- A space at either end of a text of `--never-select` has to be highlighted too.
 - The backs that settle a trap are pressed after every button has had its tries, and before a trap's
   extra ones. One press of each is enough, but one that does nothing may have been lost, so it's
   pressed up to eight times. After eight failed tries to get there, a back is left untried.

@@ -76,9 +76,10 @@ in a plain list, ignore a row such as `Home > Films`.
 
 ## Tiles that are never selected
 
-With `--never-select TEXT`, select is *skipped* in each place where a highlighted title contains the
-text, in exploring and in replays. Case matters, and other text on the screen doesn't count. Repeat the
-option for more texts. The tile still gets its route, and the other five buttons are tried there.
+With `--never-select TEXT`, select is *skipped* in each place where the text is in a highlighted title,
+or in any run of highlighted cells in one row, in exploring and in replays. Several spaces count as
+one, on the screen and in your text. Case matters, and other text on the screen doesn't count. Repeat
+the option for more texts. The tile still gets its route, and the other five buttons are tried there.
 
 A skipped select doesn't make the report incomplete, and `--map` shows it as `-`. The summary has a
 line for each text, where `0 places` may be a typo:
@@ -92,9 +93,9 @@ There are limits.
   trap, even in a complete report.
 - **What's behind a skip isn't seen.** A tile that only that select would highlight is listed as never
   reached, and a title whose shortest way is through it gets a longer route.
-- **It goes by titles as they're read,** which is how the report prints them. So it misses a tile that's
-  in an ignored row, a highlight that `--highlight` doesn't match, and `Buy [HD]` in a plain list
-  without `--tiles boxes`. A tab that stays lit is a title too, and can skip select on its whole page.
+- **It goes by the highlight as it's read.** So it misses a tile that's in an ignored row, and a
+  highlight that `--highlight` doesn't match. A tab or a bar that stays lit counts too, and can skip
+  select on its whole page.
 - **It goes by the last screen that settled.** If the highlight moves later, on a timer, select may
   land on another tile. Cover such delays with `--busy` or `--settle`.
 - **Only select is held back.** If right also opens a tile, it's still pressed.

@@ -81,7 +81,7 @@ pub type Place {
 } where moves.size == Button.all.size
 
 fn Place.new(view: View, depth: Size, never_select: [Text]) -> Place {
-  skips_select = never_select.any(text => view.has_in_focus(text))
+  skips_select = never_select.any(text => view.has_lit(text))
   moves = Button.all.map(button => Move { is_skipped: button is :select and skips_select })
   Place { view, depth, moves }
 }
@@ -90,7 +90,7 @@ pub fn Place.move(self, button: Button) -> read Move { @moves[Int(button)] }
 
 pub type Atlas {
   pub readonly places: List<Place>,
-  // Select is skipped on a title that contains one of these.
+  // Select is skipped where highlighted text contains one of these.
   pub readonly never_select: List<Text>,
   pub readonly trails: Trails = Trails.new(),
   ids: Map<View, PlaceId>,
@@ -100,7 +100,7 @@ pub type Atlas {
   // No screen is two places.
   claim every id, place in @places { @ids.get(place.view) == id }
 
-  // Just select is skipped, and just where a highlighted title contains one of the texts.
+  // Just select is skipped, and just where highlighted text contains one of the texts.
   claim every place in @places {
     every button: Button {
       place.move(button).is_skipped == (button is :select and is_named(place.view, @never_select))
@@ -110,9 +110,7 @@ pub type Atlas {
   claim every method { @never_select == old @never_select }
 
 spec fn is_named(view: View, texts: [Text]) -> Bool {
-  any text in texts {
-    any tile in view.focus { tile.title.contains(text) }
-  }
+  any text in texts { view.has_lit(text) }
 }
 
 pub fn Atlas.new(first: View, never_select: [Text] = []) -> Atlas {

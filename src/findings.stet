@@ -19,7 +19,7 @@ pub data ButtonAt { place: PlaceId, button: Button }
 
 pub data Crash { at: ButtonAt, ending: Ending }
 
-// A text that's never to be selected, and in how many places it's part of a highlighted title.
+// A text that's never to be selected, and in how many places it's highlighted.
 pub data Skip { text: Text, place_count: Size }
 
 pub data Findings {
@@ -88,10 +88,8 @@ fn skips(map: Atlas) -> List<Skip> {
   claim (any skip in result { skip.place_count > 0 })
     == any place in map.places { place.move(:select).is_skipped }
 
-  Set.of(map.never_select).map(text => Skip {
-    text,
-    place_count: map.places.count(place => place.view.has_in_focus(text)),
-  })
+  Set.of(map.never_select)
+    .map(text => Skip { text, place_count: map.places.count(place => place.view.has_lit(text)) })
 }
 
 // Whether each of the texts is listed, and no other, with the number of places that it matches.
@@ -101,7 +99,7 @@ spec fn lists_skips(listed: [Skip], map: Atlas) -> Bool {
   })
     and every skip in listed {
       map.never_select.has(skip.text)
-        and skip.place_count == map.places.count(place => place.view.has_in_focus(skip.text))
+        and skip.place_count == map.places.count(place => place.view.has_lit(skip.text))
     }
 }
 

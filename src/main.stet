@@ -30,7 +30,7 @@ data Options {
   home: ScreenText?,    // count any screen that shows this text as home
   // wait while a screen shows this text. A delay with no text of its own needs --settle
   busy: List<ScreenText>,
-  never_select: List<ScreenText>,  // skip select where a highlighted title contains this text
+  never_select: List<ScreenText>,  // skip select where this text is highlighted
   // reverse, bold, underline, color:C, background:C or marker:M
   highlight: HighlightName = "reverse",
   tiles: TileShape = :brackets,  // how tiles are drawn

@@ -5,7 +5,7 @@ import extra/tui
 import ./cells { Cell, Outline, Row, TileShape }
 import ./highlight { Highlight }
 import ./marker
-import ./view { Area, Tile, View }
+import ./view { Area, Tile, View, single_spaced }
 
 // How the prototype draws its menu. Rows are counted from 1, as the user counts them.
 pub data Look {
@@ -31,6 +31,8 @@ pub fn read(frame: tui.Frame, look: Look) -> View {
   while lines.last() is some("") { _ = lines.pop() }
 
   highlights = lit_spans(rows)
+  lit_texts = highlights.map(span => single_spaced(text_of(rows[span.top][span.left..span.right])))
+
   var tiles = List<Tile>(), focus = List<Tile>()
   for outline in outlines {
     tile = tile_at(rows, outline.area, [outline.inside]) else continue
@@ -46,7 +48,7 @@ pub fn read(frame: tui.Frame, look: Look) -> View {
     tiles.extend(focus)
   }
 
-  View { lines, highlights, tiles, focus, badge }
+  View { lines, highlights, lit_texts, tiles, focus, badge }
 }
 
 fn cells_of(runs: [tui.Run], highlight: Highlight) -> Row {

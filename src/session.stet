@@ -88,12 +88,12 @@ pub fn Session.press(edit self, button: Button) -> Outcome {
       and trails.follows(@trail, old @trail, from, button, result)
   }
 
-  // Select is never sent while a highlighted title contains a text that the user named.
+  // Select is never sent while highlighted text contains a text that the user named.
   claim before Prototype.press(sent) {
     old @here is some(from)
       and from < old @map.places.size
-      and every tile in (old @map).places[from].view.focus {
-        every text in old @map.never_select { not (sent is :select and tile.title.contains(text)) }
+      and every text in old @map.never_select {
+        not (sent is :select and (old @map).places[from].view.has_lit(text))
       }
   }
 

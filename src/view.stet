@@ -35,7 +35,8 @@ pub data Tile { title: Text, area: Area }
 // Two screens are the same place if their views are equal. Colors and the cursor are left out.
 pub data View {
   lines: List<Text>,
-  highlights: List<Area>,  // Each is a run of highlighted cells in one row.
+  highlights: List<Area>,      // Each is a run of highlighted cells in one row.
+  lit_texts: List<Text> = [],  // What each of those runs says, with single spaces.
   tiles: List<Tile>,
   focus: List<Tile>,    // The tiles that are highlighted. It's usually just one.
   badge: Tile? = none,  // The first tile that may only be part of a title, as in Heat [HD].
@@ -45,8 +46,22 @@ pub fn View.is_blank(self) -> Bool { @lines.is_empty() }
 
 pub fn View.shows(self, text: Str) -> Bool { @lines.any(line => line.contains(text)) }
 
-pub fn View.has_in_focus(self, text: Str) -> Bool {
-  claim result == any tile in @focus { tile.title.contains(text) }
+// Whether a highlighted title has this text, or a run of highlighted cells that may be no title.
+pub fn View.has_lit(self, text: Str) -> Bool {
+  claim result
+    == ((any tile in @focus { tile.title.contains(single_spaced(text)) })
+      or any run in @lit_texts { run.contains(single_spaced(text)) })
 
-  @focus.any(tile => tile.title.contains(text))
+  wanted = single_spaced(text)
+  @focus.any(tile => tile.title.contains(wanted)) or @lit_texts.any(run => run.contains(wanted))
+}
+
+// Makes one space of several. It keeps one at either end, which tells "Buy " from "Buyer".
+pub fn single_spaced(text: Str) -> Text {
+  var spaced = ""
+  for c in text.chars {
+    if c != ' ' or not spaced.ends_with(" ") { spaced.push_char(c) }
+  }
+
+  spaced
 }
