@@ -214,8 +214,8 @@ fn page_view(number: Int, page: Page, tiles: TileShape) -> View {
   screen.read(pane.frame(0), Look { tiles })
 }
 
-// Select goes on to the next page, so a page's number is its place's.
-type Slides { views: List<View>, at: Int = 0 }
+// One button goes on to the next page, so a page's number is its place's.
+type Slides { views: List<View>, next: Button = :select, at: Int = 0 }
 
 Slides is Prototype {
   fn restart(edit self) -> Prototype.restart {
@@ -224,7 +224,7 @@ Slides is Prototype {
   }
 
   fn press(edit self, button: Button) -> Prototype.press {
-    if button is :select and @at + 1 < @views.size { @at += 1 }
+    if button == @next and @at + 1 < @views.size { @at += 1 }
     :saw(:shows(@views[@at]))
   }
 }
@@ -303,4 +303,20 @@ test "select is skipped and counted just where highlighted text or its title has
     count = if is_named { "1 place" } else { "0 places" }
     expect report.lines()[2] == "Select was skipped for \"{named}\" in {count}."
   }
+}
+
+const loose_warning =
+  "An arrow moved a highlight that's in no tile, so titles may be wrong. See --tiles."
+
+test "the warning about a highlight in no tile comes after the other notes" {
+  views = [drawn(">[Shop]\n\n>Play\n Buy"), drawn(">[Shop]\n\n Play\n>Buy")]
+  report = with Prototype = Slides { views, next: :down } {
+    text(survey.run(Plan { home_text: "Shop" }))
+  }
+
+  expect report.lines()[2..5] == [
+    "Only highlighted tiles were seen, so unreached ones can't be listed. See --tiles.",
+    loose_warning,
+    "No problems were found.",
+  ]
 }

@@ -22,6 +22,17 @@ while True:
 
 # Each case is the options, the prototype's arguments, the exit code and the report.
 CASES = [
+    (["--never-select", "Buy"], ["tab"], 0, """\
+Found 2 places with 23 presses of a budget of 5,000. Replaying the routes took 0 presses.
+Every allowed button was tried at least 2 times in every place.
+Select was skipped for "Buy" in 1 place.
+Only highlighted tiles were seen, so unreached ones can't be listed. See --tiles.
+An arrow moved a highlight that's in no tile, so titles may be wrong. See --tiles.
+No problems were found.
+
+Fewest presses found for each title (1)
+  0  Shop  (the start)
+"""),
     (["--never-select", "Buy  HD"], ["bar"], 0, """\
 Found 2 places with 23 presses of a budget of 5,000. Replaying the routes took 1 press.
 Every allowed button was tried at least 2 times in every place.
