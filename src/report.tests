@@ -320,3 +320,46 @@ test "the warning about a highlight in no tile comes after the other notes" {
     "No problems were found.",
   ]
 }
+
+// Returns which of a page's pieces are lit tiles, and which are lit text outside them.
+fn lit_pieces(page: Page) -> (List<Bool>, List<Bool>) {
+  pieces = page.flat_map(row => row.list())
+  (
+    pieces.map(piece => piece is :tile(_, lit_parts) and lit_parts.has(true)),
+    pieces.map(piece => piece is :filler(filler, true) and filler is not :space),
+  )
+}
+
+// Spaces keep each highlight from running on into the next piece, as a badge's does.
+fn spaced_view(page: Page, gap: Str) -> View {
+  var pane = tui.Pane.new(40, 3, 0)
+  for row in page {
+    _ = pane.push(row.map(piece => "{drawing_of([piece])}\u{1b}[m{gap}").join("") + "\r\n")
+  }
+
+  screen.read(pane.frame(0), Look {})
+}
+
+test "the summary warns just if an arrow changes the lit text beside the same lit tiles" (
+  page: Page,
+  row: Bool,
+  column: Room,
+  lit_parts: [Bool; 3],
+) {
+  var later = page
+  edit changed = later[if row { 1 } else { 0 }][column]
+  changed = match changed {
+    :filler(filler, _) => :filler(filler, lit_parts[0])
+    :tile(title, _) => :tile(title, lit_parts)
+  }
+
+  (gap, next) = (each(" ", ""), each(Button.down, :select))
+  views = [spaced_view(page, gap), spaced_view(later, gap)]
+  report = with Prototype = Slides { views, next } { text(survey.run(Plan {})) }
+
+  (tiles, loose) = lit_pieces(page)
+  (later_tiles, later_loose) = lit_pieces(later)
+  has_moved = next is :down and tiles.has(true) and tiles == later_tiles and loose != later_loose
+  has_badge = report.contains("Highlighted text goes on outside")
+  expect report.contains(loose_warning) == (has_moved and not has_badge)
+}
