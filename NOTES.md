@@ -71,6 +71,8 @@ Rules 7 and 8 go by which tile is which, so they have the limit that README.md g
 - The warning that titles may be wrong comes once, as the summary's last note. It names the first such
   tile on the screen, in the lowest-numbered place that has one, by its title alone. Letters and digits
   of any script count, and empty brackets are no tile.
+- For the warning about a highlight in no tile, any character but a space is text, and the same word in
+  another spot is other text. Tiles are the same if their titles and positions are.
 - Tiles are followed only from one press to the next, by the rule in README.md. So "Play" can be
   reached on one page and unreached on another.
 - A tile that has just gained the highlight is never matched by a partial title with the one that had

@@ -68,7 +68,9 @@ title, and unreached tiles can't be seen.
 
 Brackets are tiles unless you pass `--tiles boxes`, so `Heat [HD]` gets the title `HD`. If an unbroken
 run of highlighted cells covers part of such a tile, and also a letter or digit outside every tile,
-the summary warns that titles may be wrong. That doesn't change the exit code.
+the summary warns that titles may be wrong. Failing that, it warns if an arrow leaves the same tiles
+highlighted and changes what other text is, as in a plain list under a `[ Shop ]` that stays lit.
+Neither warning changes the exit code.
 
 A marker has to be drawn in front of a title, either before its tile or first thing inside it. Later
 in a tile's text, as in `[ More > ]`, the same character is just text. Anywhere else it's a marker, so
@@ -211,7 +213,7 @@ if the prototype has frozen. [REVIEWS.md](REVIEWS.md) has cases of both.
 
 ## What's only tested
 
-- Reading tiles and highlights, the warning that titles may be wrong, and deciding that a screen has
+- Reading tiles and highlights, the warnings that titles may be wrong, and deciding that a screen has
   settled.
 - That your options take effect as given, that the report prints just what was found and replayed,
   and that it says when it's incomplete or saw no highlight, and where select was skipped. The printed

@@ -1,8 +1,9 @@
 // Writes a survey as text for people.
 import unicode
-import ./atlas { Move, Outcome, PlaceId }
+import ./atlas { Atlas, Move, Outcome, PlaceId }
 import ./findings { ButtonAt }
 import ./remote { Button, Ending }
+import ./routes
 import ./survey { Survey }
 import ./view { Tile, View }
 
@@ -64,6 +65,9 @@ fn summary(survey: Survey) -> Text {
   if survey.map.places.filter_map(place => copy place.view.badge).first() is some(badge) {
     lines.add("Highlighted text goes on outside [{badge.title}], so titles may be wrong. ")
     lines.add("See --tiles.\n")
+  } else if moves_stray_highlight(survey.map) {
+    lines.add("An arrow moved a highlight that's in no tile, so titles may be wrong. ")
+    lines.add("See --tiles.\n")
   }
 
   if found.is_one_place() {
@@ -73,6 +77,15 @@ fn summary(survey: Survey) -> Text {
   }
 
   lines
+}
+
+// Whether an arrow left the same tiles highlighted, and changed which other words are.
+fn moves_stray_highlight(map: Atlas) -> Bool {
+  routes.all_legs(map).any(leg => {
+    before = map.places[leg.from].view
+    after = map.places[leg.to].view
+    leg.button.is_arrow() and before.focus == after.focus and before.strays != after.strays
+  })
 }
 
 // An entry is a headline and its details, one to a line.

@@ -43,12 +43,15 @@ pub fn read(frame: tui.Frame, look: Look) -> View {
   badge = if look.tiles is :brackets { first_badge(rows, focus, highlights) } else { none }
 
   // In a plain list, nothing but the highlight shows where a tile is.
+  var strays = List<Tile>()
   if focus.is_empty() {
     focus = blocks(highlights).filter_map(block => tile_at(rows, bounds(block), block))
     tiles.extend(focus)
+  } else {
+    strays = highlights.flat_map(span => stray_words(rows, focus, span))
   }
 
-  View { lines, highlights, lit_texts, tiles, focus, badge }
+  View { lines, highlights, lit_texts, tiles, focus, badge, strays }
 }
 
 fn cells_of(runs: [tui.Run], highlight: Highlight) -> Row {
@@ -108,6 +111,18 @@ fn first_badge(rows: [Row], focus: [Tile], spans: [Area]) -> Tile? {
   }))
 
   copy focus.first_where(tile => straying.any(span => span.overlaps(tile.area)))
+}
+
+// Returns the words of a highlighted run that are outside the tiles, each with its own area.
+fn stray_words(rows: [Row], focus: [Tile], span: Area) -> List<Tile> {
+  near = focus.filter(tile => tile.area.overlaps(span))
+  words = span.cells().split_where(cell => {
+    rows[cell.top][cell.left].text == " " or near.any(tile => tile.area.contains(cell))
+  })
+
+  words
+    .filter(word => not word.is_empty())
+    .filter_map(word => tile_at(rows, bounds(word), [bounds(word)]))
 }
 
 // Groups the spans that touch from one row to the next.

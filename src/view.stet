@@ -38,8 +38,9 @@ pub data View {
   highlights: List<Area>,      // Each is a run of highlighted cells in one row.
   lit_texts: List<Text> = [],  // What each of those runs says, with single spaces.
   tiles: List<Tile>,
-  focus: List<Tile>,    // The tiles that are highlighted. It's usually just one.
-  badge: Tile? = none,  // The first tile that may only be part of a title, as in Heat [HD].
+  focus: List<Tile>,        // The tiles that are highlighted. It's usually just one.
+  badge: Tile? = none,      // The first tile that may only be part of a title, as in Heat [HD].
+  strays: List<Tile> = [],  // The highlighted words that are in no tile.
 }
 
 pub fn View.is_blank(self) -> Bool { @lines.is_empty() }
