@@ -70,6 +70,12 @@ test "the highlight may be a marker" {
   expect titles(shown("[ Up ] >[ Fall ] [ Heat ]", look).focus) == ["Fall"]
 }
 
+test "where tiles are boxes, a marked title goes on past a bracket, up to a gap" {
+  look = Look { highlight: :marker(">"), tiles: :boxes }
+  expect titles(shown("  [HD] Play\n> [HD] Buy", look).focus) == ["[HD] Buy"]
+  expect titles(shown("> [x] Subtitles  On", look).focus) == ["[x] Subtitles"]
+}
+
 test "a marker in a box doesn't highlight the next box" {
   look = Look { highlight: :marker(">"), tiles: :boxes }
   view = shown("+------+ +------+\n|>Heat | | Lost |\n+------+ +------+", look)

@@ -54,6 +54,17 @@ Fewest presses found for each title (2)
   0  Play  (the start)
   1  HD    down
 """),
+    (["--highlight", "marker:>", "--tiles", "boxes", "--never-select", "Buy"], ["marker"], 0, """\
+Found 2 places with 23 presses of a budget of 5,000. Replaying the routes took 1 press.
+Every allowed button was tried at least 2 times in every place.
+Select was skipped for "Buy" in 1 place.
+Only highlighted tiles were seen, so unreached ones can't be listed. See --tiles.
+No problems were found.
+
+Fewest presses found for each title (2)
+  0  [HD] Play  (the start)
+  1  [HD] Buy   down
+"""),
 ]
 
 
