@@ -245,3 +245,22 @@ test "a marker highlights just its own tile, and changes no title" (
   expect titles(view.focus) == [row.title(marked)]
   expect titles(view.tiles) == List.filled_by(3, at => row.title(at))
 }
+
+// Any text that a plain list may show, apart from braces, which `shown` takes for a highlight.
+type Glyph = Int where '!' <= it <= 'z'
+type Word = List<Glyph> where 1 <= it.size <= 4
+type Words = List<Word> where 1 <= it.size <= 5
+
+test "where tiles are boxes, a marker gives a plain list the title that reverse video does" (
+  words: Words,
+  badge_at: Position,
+) {
+  var parts: List<Text> = words.map(word => word.map(glyph => "{Char(u8(glyph))}").join(""))
+  parts.insert(min(badge_at, parts.size), each("[HD]", "]", "[ ]", "(4K)", "侍"))
+  title = parts.join(" ")
+
+  look = Look { tiles: :boxes }
+  expect titles(shown("  Up\n  \{{title}}  1h57", look).focus) == [title]
+  expect titles(shown("  Up\n▶ {title}  1h57", Look { ..look, highlight: :marker("▶") }).focus)
+    == [title]
+}
