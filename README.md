@@ -76,6 +76,10 @@ A marker has to be drawn in front of a title, either before its tile or first th
 in a tile's text, as in `[ More > ]`, the same character is just text. Anywhere else it's a marker, so
 in a plain list, ignore a row such as `Home > Films`.
 
+In a plain list, a gap of two spaces ends a marked title, so `> 2.  Buy` has the title `2.`. A closing
+bracket ends it too, unless you pass `--tiles boxes`, which makes brackets just text. What follows isn't
+highlighted, so `--never-select` doesn't see it.
+
 ## Tiles that are never selected
 
 With `--never-select TEXT`, select is *skipped* in each place where the text is in a highlighted title,
@@ -95,9 +99,9 @@ There are limits.
   trap, even in a complete report.
 - **What's behind a skip isn't seen.** A tile that only that select would highlight is listed as never
   reached, and a title whose shortest way is through it gets a longer route.
-- **It goes by the highlight as it's read.** So it misses a tile that's in an ignored row, and a
-  highlight that `--highlight` doesn't match. A tab or a bar that stays lit counts too, and can skip
-  select on its whole page.
+- **It goes by the highlight as it's read.** So it misses a tile that's in an ignored row, a highlight
+  that `--highlight` doesn't match, and whatever follows the end of a marked title. A tab or a bar that
+  stays lit counts too, and can skip select on its whole page.
 - **It goes by the last screen that settled.** If the highlight moves later, on a timer, select may
   land on another tile. Cover such delays with `--busy` or `--settle`.
 - **Only select is held back.** If right also opens a tile, it's still pressed.

@@ -23,7 +23,8 @@ pub fn read(frame: tui.Frame, look: Look) -> View {
   outlines = cells.outlines(rows, look.tiles)
   if look.highlight is :marker(character) {
     for top in 0..rows.size {
-      marker.light(edit rows[top], character, outlines.filter(drawn => drawn.inside.has_row(top)))
+      in_row = outlines.filter(drawn => drawn.inside.has_row(top))
+      marker.light(edit rows[top], character, look.tiles, in_row)
     }
   }
 
