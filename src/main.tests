@@ -69,6 +69,8 @@ test "a bad option is refused before anything starts" with scenarios {
     "--settle 0s",
     "--settle 5s",
     "--back x+y",
+    "--columns 1001",
+    "--rows 1001",
   )
   with_tool(() => {
     Exec.register("menu", one_tile)

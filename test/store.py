@@ -68,12 +68,20 @@ Fewest presses found for each title (2)
 ]
 
 
-def check(options, arguments, code, report):
+def explore(options, arguments):
     command = [os.environ["PROGRAM"], *options, sys.executable, "-c", STORE, *arguments]
-    run = subprocess.run(command, capture_output=True, text=True, timeout=100)
+    return subprocess.run(command, capture_output=True, text=True, timeout=100)
+
+
+def check(options, arguments, code, report):
+    run = explore(options, arguments)
     assert (run.returncode, run.stdout) == (code, report), (
         f"{options} {arguments} exited with {run.returncode}\n{run.stdout}{run.stderr}")
 
 
 with ThreadPoolExecutor(3) as pool:
     list(pool.map(lambda case: check(*case), CASES))
+
+for option in "--columns", "--rows":
+    large = explore([option, "1001"], ["bar"])
+    assert (large.returncode, large.stdout) == (2, "") and option in large.stderr, large
