@@ -8,11 +8,14 @@ import ./remote { Button, Ending, Prototype, Sight }
 import ./screen { Look }
 import ./view { View }
 
+// A terminal's width or height. Each of its cells takes memory.
+pub type Side = Int where 1 <= it <= 1000
+
 pub data Setup {
   program: Text,
   arguments: List<Text>,
-  columns: tui.Dimension,
-  rows: tui.Dimension,
+  columns: Side,
+  rows: Side,
   select: tui.Keystroke,
   back: tui.Keystroke,
   look: Look,
