@@ -39,6 +39,7 @@ screen's text together with its highlight.
 | it's a plain list, with a title bar that's drawn like the highlight | `--ignore-row 1` |
 | it starts on a splash screen, or the home page's text changes with use | `--home 'Text that only home shows'` |
 | a tile does something real, or opens a keyboard that takes the whole budget | `--never-select Buy --never-select Search` |
+| it needs a terminal that isn't 80 by 24 | `--columns 120 --rows 40`. Each can be up to 1,000 |
 | it has more than about 300 places | `--budget 40000`. A place takes about 15 presses |
 | it shows a loading screen, on a timer or while it waits for the network | `--busy Loading` |
 | it draws late, and shows no text of its own meanwhile | `--settle 500ms` |

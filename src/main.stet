@@ -12,7 +12,7 @@ import ./report
 import ./screen { Look }
 import ./session { Failure }
 import ./survey { Plan, Survey }
-import ./terminal { Setup, Terminal }
+import ./terminal { Setup, Side, Terminal }
 import ./view { View }
 
 // Every screen and title has the empty text, so all would be home, or busy, or skipped.
@@ -37,8 +37,8 @@ data Options {
   ignore_row: List<tui.Dimension>,  // ignore this row, such as a clock's. The top one is 1
   select: tui.Keystroke = tui.Keystroke { key: :enter },  // the key for select
   back: tui.Keystroke = tui.Keystroke { key: :escape },  // the key for back
-  columns: tui.Dimension = 80,  // the terminal's width
-  rows: tui.Dimension = 24,  // the terminal's height
+  columns: Side = 80,  // the terminal's width
+  rows: Side = 24,  // the terminal's height
   settle: Duration = 50ms,  // how long a screen has to stay the same
   escape_wait: Duration = 150ms,  // the same, after the escape key
   patience: Duration = 5s,  // the longest wait for one screen

@@ -85,3 +85,6 @@ with ThreadPoolExecutor(3) as pool:
 for option in "--columns", "--rows":
     large = explore([option, "1001"], ["bar"])
     assert (large.returncode, large.stdout) == (2, "") and option in large.stderr, large
+
+largest = explore(["--columns", "1000", "--rows", "1000", "--never-select", "Buy"], ["bar"])
+assert largest.returncode == 0 and "  1  Buy HD  down\n" in largest.stdout, largest
