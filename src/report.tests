@@ -42,6 +42,32 @@ test "a trap is shown with its way in, and a crash with its signal" {
     """)
 }
 
+test "a dead end with a skipped select is listed after the traps, in the same form" {
+  states = [
+    state(0, [(:down, 1), (:select, 2), (:back, none)]),
+    state(1, []),
+    state(2, [(:up, 3)]),
+    state(3, []),
+  ]
+
+  expect report_on(states, Plan { never_select: ["Room 3"] }).contains("""
+    No way home (1)
+      #1 [Room 1] on "[ Room 1 ]"
+        route: down
+        entered by down at #0 [Room 0] on "[ Room 0 ]"
+        | [ Room 1 ]
+
+    No way home without a skipped select (1)
+      #2 [Room 2] on "[ Room 2 ]"
+        route: select
+        entered by select at #0 [Room 0] on "[ Room 0 ]"
+        also trapped: #3 [Room 3] on "[ Room 3 ]"
+        | [ Room 2 ]
+
+    Crashes (1)
+    """)
+}
+
 test "an unreliable button is listed with its results, and marks the routes that use it" {
   Prototype.lost_presses.add(3)
   report = report_on(grid(1, 2))
