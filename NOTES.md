@@ -1,11 +1,5 @@
 # Notes
 
-## Open questions
-- **Should a place be a trap if its only possible way out is a skipped select?** The ticket says that
-  a skipped select doesn't count as never tried, but it may lead home, so here rule 2 wins. No place
-  that leads to one is a trap, and the report is still complete. So a dead end with a Buy tile can exit
-  with 0.
-
 ## Rules that must always hold
 1. Every route that I'm given was replayed from a fresh start, and ended where the report says.
 2. A place is called a trap only if every button was tried there and everywhere it leads, and presses
@@ -31,6 +25,7 @@
 12. Select is never pressed while highlighted text contains a text of `--never-select`, in exploring or
     in a replay.
 13. With `--never-select`, a report always says in how many places select was skipped.
+14. Skipping a select never hides a dead end that was fully explored.
 
 Rules 7 and 8 go by which tile is which, so they have the limit that README.md gives for that.
 
@@ -45,6 +40,9 @@ Rules 7 and 8 go by which tile is which, so they have the limit that README.md g
 - The backs that settle a trap are pressed after every button has had its tries, and before a trap's
   extra ones. One press of each is enough, but one that does nothing may have been lost, so it's
   pressed up to eight times. After eight failed tries to get there, a back is left untried.
+- Real traps get those backs before the places that have no way home without a skipped select. Both
+  then get their extra tries together. The two lists are grouped apart, so a press from one into the
+  other is an entrance.
 - Those backs only count as never tried once every button has been tried everywhere that the place
   leads. Each counts once, however many selects it's waiting for.
 - A back on the very page that a select opens isn't settled by a return to a later select, as when

@@ -94,10 +94,13 @@ line for each text, where `0 places` may be a typo:
     Every allowed button was tried at least 2 times in every place.
     Select was skipped for "Buy" in 2 places.
 
+A skipped select might lead home, so no place that leads to one is called a trap. But a viewer there may
+have to pay or stay. So the places that aren't traps, and would be if every skipped select did nothing,
+are listed under "No way home without a skipped select". They're a problem. They get a trap's extra
+tries and the backs that settle one, and the report is incomplete until those backs are pressed.
+
 There are limits.
 
-- **A skip can hide a trap.** That select might lead home, so no place that leads to it is called a
-  trap, even in a complete report.
 - **What's behind a skip isn't seen.** A tile that only that select would highlight is listed as never
   reached, and a title whose shortest way is through it gets a longer route.
 - **It goes by the highlight as it's read.** So it misses a tile that's in an ignored row, a highlight

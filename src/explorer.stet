@@ -4,7 +4,7 @@ import ./probes { Probe }
 import ./remote { Button, Prototype }
 import ./routes { Leg }
 import ./session { Session }
-import ./traps
+import ./traps { Skips }
 
 // How often each button is tried in each place. One try couldn't show that it's unreliable.
 pub type Tries = Int where 2 <= it <= 1000
@@ -89,7 +89,7 @@ fn Explorer.travel(edit self, edit session: Session, errand: Errand) -> Bool {
 }
 
 // First every button is tried once, and then again. Next the probes settle which places are traps,
-// and then those get a closer look.
+// or would be if skipped selects did nothing, and then those get a closer look.
 fn Explorer.next_errand(edit self, session: Session) -> Errand? {
   claim @budget_left == old @budget_left
 
@@ -103,12 +103,16 @@ fn Explorer.next_errand(edit self, session: Session) -> Errand? {
   if not unrepeated.is_empty() { return @choose(session, unrepeated) }
 
   is_home = traps.homes(places, @home_text)
-  waiting = traps.unsettled(session.map, is_home, counts_idle: false)
-    .filter(probe => (@probe_attempts.get(probe) else 0) < max_attempts)
-  if not waiting.is_empty() { return @choose_probe(session, waiting) }
+  has_skipped = places.any(place => place.move(:select).is_skipped)
+  readings = Skips.all.filter(skips => has_skipped or skips is :may_lead_home)
+  for skips in readings {
+    waiting = traps.unsettled(session.map, is_home, skips, counts_idle: false)
+      .filter(probe => (@probe_attempts.get(probe) else 0) < max_attempts)
+    if not waiting.is_empty() { return @choose_probe(session, waiting) }
+  }
 
-  is_trap = traps.find(session.map, is_home)
-  doubted = @lacking(places, @tries * trap_scrutiny).filter(id => is_trap[id])
+  found = readings.map(skips => traps.find(session.map, is_home, skips))
+  doubted = @lacking(places, @tries * trap_scrutiny).filter(id => found.any(is_trap => is_trap[id]))
   if doubted.is_empty() { none } else { @choose(session, doubted) }
 }
 

@@ -27,6 +27,7 @@ pub data Findings {
   titles: List<Title>,
   unreached: List<Unreached>,
   traps: List<Trap>,
+  skip_traps: List<Trap>,  // These aren't traps, but would be if skipped selects did nothing.
   jumps: List<Jump>,
   lost: List<Lost>,
   unreliable: List<ButtonAt>,
@@ -50,21 +51,28 @@ pub fn of(map: Atlas, home_text: Str?, tries: Int) -> Findings {
   claim result.saw_highlight() == any place in map.places { not place.view.focus.is_empty() }
   claim result.is_complete()
     == (is_explored(map, tries)
-      and traps.unsettled(map, traps.homes(map.places, home_text)).is_empty())
-  claim lists_traps(result.traps, traps.find(map, traps.homes(map.places, home_text)))
+      and traps.unsettled(map, traps.homes(map.places, home_text), :may_lead_home).is_empty()
+      and traps.unsettled(map, traps.homes(map.places, home_text), :do_nothing).is_empty())
+  claim lists_traps(
+    result.traps,
+    traps.find(map, traps.homes(map.places, home_text), :may_lead_home),
+  )
+  claim lists_traps(result.skip_traps, traps.behind_skips(map, traps.homes(map.places, home_text)))
 
+  is_home = traps.homes(map.places, home_text)
   Findings {
     place_count: map.places.size,
     titles: titles(map),
     unreached: unreached.find(map),
-    traps: grouped_traps(map, home_text),
+    traps: grouped_traps(map, traps.find(map, is_home, :may_lead_home)),
+    skip_traps: grouped_traps(map, traps.behind_skips(map, is_home)),
     jumps: jumps.find(map),
     lost: lost.find(map),
     unreliable: unreliable(map),
     crashes: crashes(map),
     restless: restless(map),
     skips: skips(map),
-    untried: count_tried(map, 0, 1) + unsettled_backs(map, home_text),
+    untried: count_tried(map, 0, 1) + unsettled_backs(map, is_home),
     unrepeated: count_tried(map, 1, tries),
   }
 }
@@ -103,8 +111,9 @@ spec fn lists_skips(listed: [Skip], map: Atlas) -> Bool {
     }
 }
 
-fn unsettled_backs(map: Atlas, home_text: Str?) -> Size {
-  probes = traps.unsettled(map, traps.homes(map.places, home_text))
+fn unsettled_backs(map: Atlas, is_home: [Bool]) -> Size {
+  probes =
+    traps.unsettled(map, is_home, :may_lead_home) + traps.unsettled(map, is_home, :do_nothing)
   Set.of(probes.map(probe => probe.place)).size
 }
 
@@ -264,10 +273,11 @@ spec fn has_titles(places: Map<Text, List<PlaceId>>, id: PlaceId, focus: [Tile])
   every tile in focus { places.get(tile.title) is some(ids) and ids.has(id) }
 }
 
-fn grouped_traps(map: Atlas, home_text: Str?) -> List<Trap> {
-  claim lists_traps(result, traps.find(map, traps.homes(map.places, home_text)))
+fn grouped_traps(map: Atlas, is_trap: [Bool]) -> List<Trap> {
+  require is_trap.size == map.places.size
 
-  is_trap = traps.find(map, traps.homes(map.places, home_text))
+  claim lists_traps(result, is_trap)
+
   legs = routes.all_legs(map)
   var groups = graph.UnionFind.new()
   for leg in legs {
@@ -308,21 +318,21 @@ pub fn Findings.is_one_place(self) -> Bool {
 pub fn Findings.has_problems(self) -> Bool {
   // Until the map is complete, a tile that wasn't reached may just be beyond the budget.
   if @is_complete() and not @unreached.is_empty() { return true }
-  if not @lost.is_empty() { return true }
+  if not (@lost.is_empty() and @skip_traps.is_empty()) { return true }
   not (@traps.is_empty() and @jumps.is_empty() and @unreliable.is_empty() and @crashes.is_empty())
 }
 
 // Returns what the report needs routes to. A route to any one place of a goal will do.
 pub fn Findings.goals(self) -> List<List<PlaceId>> {
   claim every title in @titles { result.has(title.places) }
-  claim every trap in @traps { result.has(trap.places) }
+  claim every trap in @traps + @skip_traps { result.has(trap.places) }
   claim every found in @unreached { result.has(found.places) }
   claim every jump in @jumps { result.has([jump.leg.from]) }
   claim every found in @lost { result.has([found.place]) }
   claim every at in @unreliable + @restless { result.has([at.place]) }
   claim every crash in @crashes { result.has([crash.at.place]) }
 
-  var goals = @titles.map(title => title.places) + @traps.map(trap => trap.places)
+  var goals = @titles.map(title => title.places) + (@traps + @skip_traps).map(trap => trap.places)
   goals.extend(@unreached.map(found => found.places))
   for jump in @jumps { goals.push([jump.leg.from]) }
   for found in @lost { goals.push([found.place]) }

@@ -87,7 +87,12 @@ fn verdict_on(found: Findings) -> Verdict {
 
 // These are problems even if the exploration is incomplete.
 spec fn fault_count(found: Findings) -> Int {
-  found.traps.size + found.jumps.size + found.lost.size + found.unreliable.size + found.crashes.size
+  found.traps.size
+    + found.skip_traps.size
+    + found.jumps.size
+    + found.lost.size
+    + found.unreliable.size
+    + found.crashes.size
 }
 
 fn Options.setup(self) -> Setup {

@@ -1,7 +1,7 @@
 // Writes a survey as text for people.
 import unicode
 import ./atlas { Atlas, Move, Outcome, PlaceId }
-import ./findings { ButtonAt }
+import ./findings { ButtonAt, Trap }
 import ./remote { Button, Ending }
 import ./routes
 import ./survey { Survey }
@@ -17,7 +17,11 @@ pub fn text(survey: Survey) -> Text {
   sections = [
     summary(survey),
     section(unreached_heading, unreached_entries(survey)),
-    section("No way home", trap_entries(survey)),
+    section("No way home", trap_entries(survey, survey.findings.traps)),
+    section(
+      "No way home without a skipped select",
+      trap_entries(survey, survey.findings.skip_traps),
+    ),
     section("Surprising jumps", jump_entries(survey)),
     section("Back loses the viewer's place", lost_entries(survey)),
     section("Unreliable buttons", unreliable_entries(survey)),
@@ -116,8 +120,8 @@ fn nearest(survey: Survey, goal: [PlaceId]) -> PlaceId {
   survey.route_to(goal)?.destination() else goal[0]
 }
 
-fn trap_entries(survey: Survey) -> List<Entry> {
-  survey.findings.traps.map(trap => {
+fn trap_entries(survey: Survey, traps: [Trap]) -> List<Entry> {
+  traps.map(trap => {
     first = nearest(survey, trap.places)
     var entry: Entry = [place_name(survey, first), route_line(survey, trap.places)]
     for leg in trap.entrances {

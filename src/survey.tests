@@ -261,18 +261,22 @@ fn stacks_after(pages: [Page], open: List<Spot>) -> Set<List<Spot>> {
   })
 }
 
-test "a trap is a place that has no way home, however the viewer came there" (
-  drafts: Drafts,
-  budget: u8,
-) {
-  // Pages only open later ones, so there are few stacks.
-  var pages = drafted(drafts)
+// These pages only open later ones, so there are few stacks.
+fn only_onward(take pages: List<Page>) -> List<Page> {
   for number in 0..pages.size {
     for edit next in pages[number].tiles {
       if next is some(page) and page <= number { next = none }
     }
   }
 
+  pages
+}
+
+test "a trap is a place that has no way home, however the viewer came there" (
+  drafts: Drafts,
+  budget: u8,
+) {
+  pages = only_onward(drafted(drafts))
   survey = surveyed_pages(pages, Plan { budget: each(Size(budget), 5000) })
   first = Spot { page: 0, tile: 0 }
   var free = Set<Spot>(), stuck = Set<Spot>()
@@ -355,10 +359,54 @@ test "a named tile is never selected on the way to a back that settles a trap" (
   }
 }
 
-test "a skip beside a trap doesn't hide it, but one on a page that it opens does" {
+fn Survey.skip_trapped_pages(self) -> List<List<Int>> {
+  @findings.skip_traps.map(trap => trap.places.map(id => spot_in(@map.places[id].view).page))
+}
+
+test "a trap stays one beside a skip, and is listed apart if a page that it opens has one" {
   beside = surveyed_pages(two_pins(:closes), Plan { never_select: ["Tile 0.2"] })
   expect beside.findings.is_complete() and beside.trapped_pages() == [[1]]
 
   behind = surveyed_pages(two_pins(:closes), Plan { never_select: ["Tile 3.2"] })
   expect behind.findings.is_complete() and behind.trapped_pages().is_empty()
+  expect behind.skip_trapped_pages() == [[1], [2]] and beside.skip_trapped_pages().is_empty()
+}
+
+test "whatever the budget, a report is only complete once the places behind a skip are settled" {
+  plan = Plan { budget: each(0..220), never_select: ["Tile 3.2"] }
+  survey = surveyed_pages(two_pins(:closes), plan)
+  expect not survey.findings.is_complete() or survey.skip_trapped_pages() == [[1], [2]]
+  expect surveyed_pages(two_pins(:skips_traps), plan).findings.skip_traps.is_empty()
+}
+
+test "the places listed for a skip or as traps are the traps of a menu where that tile is dead" (
+  drafts: Drafts,
+  page: Room,
+  tile: Room,
+) {
+  // A back that forgets can leave a trap unsettled.
+  var pages = only_onward(drafted(drafts)).map(drawn => Page {
+    ..drawn,
+    back: if drawn.back is :forgets { :is_dead } else { drawn.back },
+  })
+
+  named = Spot { page, tile: tile % pages[page].tiles.size }
+  survey = surveyed_pages(pages, Plan { never_select: ["Tile {named.page}.{named.tile}"] })
+  expect survey.findings.is_complete()
+
+  pages[page].tiles[named.tile] = none
+  first = [Spot { page: 0, tile: 0 }].list()
+  free = Set.of(
+    stacks_after(pages, first)
+      .keys()
+      .filter(open => stacks_after(pages, open).has(first))
+      .map(open => open[open.size - 1])
+  )
+
+  listed = survey.findings.traps + survey.findings.skip_traps
+  for id, place in survey.map.places {
+    is_free = free.has(spot_in(place.view))
+    expect listed.count(trap => trap.places.has(id)) == if is_free { 0 } else { 1 }
+    expect is_free or place.moves.all(move => move.tries >= 6 or move.is_skipped)
+  }
 }

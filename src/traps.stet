@@ -1,5 +1,5 @@
 // Finds the places that have no way home.
-import ./atlas { Atlas, Outcome, Place, PlaceId, Try }
+import ./atlas { Atlas, Move, Outcome, Place, PlaceId, Try }
 import ./probes { Probe }
 import ./remote { Button }
 import ./routes { Leg }
@@ -21,46 +21,63 @@ pub fn homes(places: [Place], home_text: Str?) -> List<Bool> {
   })
 }
 
-// Returns whether each place is a trap.
-pub fn find(map: Atlas, is_home: [Bool]) -> List<Bool> {
+// What skipped selects are taken to do. Nobody knows, so for a real trap they may lead home.
+pub type Skips = may_lead_home | do_nothing
+
+// Returns whether each place is a trap, if skipped selects do that.
+pub fn find(map: Atlas, is_home: [Bool], skips: Skips) -> List<Bool> {
   require is_home.size == map.places.size
 
-  claim holds_returns(map, result) and is_within(result, needs_return(map, is_home))
+  claim holds_returns(map, result) and is_within(result, needs_return(map, is_home, skips))
 
   // No place is a trap while a back that could free it is still to be pressed.
-  claim every probe in unsettled(map, is_home) {
+  claim every probe in unsettled(map, is_home, skips) {
     result.get(probe.opener) != true and result.get(probe.place) != true
   }
 
   // Once they've all been pressed, no trap is missed.
   claim every other: List<Bool> {
-    if unsettled(map, is_home).is_empty()
+    if unsettled(map, is_home, skips).is_empty()
         and holds_returns(map, other)
-        and is_within(other, needs_return(map, is_home)) {
+        and is_within(other, needs_return(map, is_home, skips)) {
       is_within(other, result)
     }
   }
 
-  is_suspect = suspects(map, needs_return(map, is_home))
-  waiting = unsettled(map, is_home)
+  is_suspect = suspects(map, needs_return(map, is_home, skips))
+  waiting = unsettled(map, is_home, skips)
   involved = Set.of(waiting.map(probe => probe.opener) + waiting.map(probe => probe.place))
   is_spared =
     List.filled_by(is_home.size, id => { is_home[id] or (is_suspect[id] and involved.has(id)) })
 
-  is_stuck = needs_return(map, is_spared)
+  is_stuck = needs_return(map, is_spared, skips)
   is_trap = suspects(map, is_stuck)
-  prove is_blind_alley(map, is_home, is_stuck)
+  prove is_blind_alley(map, is_home, skips, is_stuck)
   prove is_within(is_trap, is_suspect)
   is_trap
 }
 
-// Returns the backs that still have to be pressed to tell which places are traps. A press that did
-// nothing may have been lost, so it can be left out of the count.
-pub fn unsettled(map: Atlas, is_home: [Bool], counts_idle: Bool = true) -> List<Probe> {
+// Returns whether each place isn't a trap, but would be if skipped selects did nothing.
+pub fn behind_skips(map: Atlas, is_home: [Bool]) -> List<Bool> {
   require is_home.size == map.places.size
 
-  is_dead_end = enclosed(routes.all_legs(map), may_lead_home(map, is_home))
-  probes.missing(map, suspects(map, needs_return(map, is_home)), is_dead_end, counts_idle)
+  is_trap = find(map, is_home, :may_lead_home)
+  would_be = find(map, is_home, :do_nothing)
+  List.filled_by(is_home.size, id => { would_be[id] and not is_trap[id] })
+}
+
+// Returns the backs that still have to be pressed to tell which places are traps. A press that did
+// nothing may have been lost, so it can be left out of the count.
+pub fn unsettled(
+  map: Atlas,
+  is_home: [Bool],
+  skips: Skips,
+  counts_idle: Bool = true,
+) -> List<Probe> {
+  require is_home.size == map.places.size
+
+  is_dead_end = enclosed(routes.all_legs(map), may_lead_home(map, is_home, skips))
+  probes.missing(map, suspects(map, needs_return(map, is_home, skips)), is_dead_end, counts_idle)
 }
 
 // Returns whether each place would be a trap, if no back that's yet to be pressed led it home.
@@ -114,13 +131,13 @@ spec fn holds_returns(map: Atlas, inside: [Bool]) -> Bool {
   }
 }
 
-// Whether the places that are `inside` have no home among them, every button was tried in them, and
+// Whether the places that are `inside` have no home among them, no button is unknown in them, and
 // only returns led out. Nobody knows where a press that left the screen restless leads.
-spec fn is_blind_alley(map: Atlas, is_home: [Bool], inside: [Bool]) -> Bool {
+spec fn is_blind_alley(map: Atlas, is_home: [Bool], skips: Skips, inside: [Bool]) -> Bool {
   inside.size == map.places.size and is_home.size == inside.size and every id, place in map.places {
     if inside[id] {
       not is_home[id] and every button: Button {
-        place.move(button).tries > 0 and every press in place.move(button).history {
+        is_known(place.move(button), skips) and every press in place.move(button).history {
           press.outcome is not :restless and (press.is_return() or stays(press.outcome, inside))
         }
       }
@@ -133,12 +150,12 @@ spec fn stays(outcome: Outcome, inside: [Bool]) -> Bool {
 }
 
 // Returns whether each place has no way home, unless by a return.
-fn needs_return(map: Atlas, is_home: [Bool]) -> List<Bool> {
+fn needs_return(map: Atlas, is_home: [Bool], skips: Skips) -> List<Bool> {
   require is_home.size == map.places.size
 
-  claim is_blind_alley(map, is_home, result)
+  claim is_blind_alley(map, is_home, skips, result)
   claim every other: List<Bool> {
-    if is_blind_alley(map, is_home, other) { is_within(other, result) }
+    if is_blind_alley(map, is_home, skips, other) { is_within(other, result) }
   }
 
   legs = routes.onward_legs(map)
@@ -152,7 +169,7 @@ fn needs_return(map: Atlas, is_home: [Bool]) -> List<Bool> {
     }
   }
 
-  enclosed(legs, may_lead_home(map, is_home))
+  enclosed(legs, may_lead_home(map, is_home, skips))
 }
 
 // Returns a leg from each select that a return has undone, to where that return led.
@@ -184,21 +201,25 @@ fn round_trips(map: Atlas) -> List<Leg> {
   legs
 }
 
-// A skipped select has no tries, so like any untried button, it may be a way home.
-fn may_lead_home(map: Atlas, is_home: [Bool]) -> List<Bool> {
+// Whether a button was tried, or is taken to do nothing. Any other may be a way home.
+fn is_known(move: Move, skips: Skips) -> Bool {
+  move.tries > 0 or (move.is_skipped and skips is :do_nothing)
+}
+
+fn may_lead_home(map: Atlas, is_home: [Bool], skips: Skips) -> List<Bool> {
   require is_home.size == map.places.size
 
   claim result.size == map.places.size and every id, place in map.places {
     result[id]
       == (is_home[id] or any button: Button {
-        place.move(button).tries == 0 or place.move(button).outcomes.has(:restless)
+        not is_known(place.move(button), skips) or place.move(button).outcomes.has(:restless)
       })
   }
 
   List.filled_by(map.places.size, id => {
     is_home[id] or Button.all.any(button => {
       move = map.places[id].move(button)
-      move.tries == 0 or move.outcomes.has(:restless)
+      not is_known(move, skips) or move.outcomes.has(:restless)
     })
   })
 }
@@ -271,16 +292,28 @@ spec fn is_walk(map: Atlas, walk: [Step]) -> Bool {
 }
 
 // However a viewer wanders from a trap, they never come home, or to a button that wasn't tried
-// or was skipped.
-pub proof fn no_way_out(map: Atlas, is_home: [Bool], walk: [Step], at: Size) {
+// but allowed. From a real trap, they don't come to a skipped one either.
+pub proof fn no_way_out(map: Atlas, is_home: [Bool], skips: Skips, walk: [Step], at: Size) {
   require is_home.size == map.places.size, is_walk(map, walk), at < walk.size
-  require find(map, is_home).get(walk[0].place) == true
+  require find(map, is_home, skips).get(walk[0].place) == true
 
   claim is_home.get(walk[at].place) == false
-  claim every button: Button { map.places[walk[at].place].move(button).tries > 0 }
-  claim not map.places[walk[at].place].move(:select).is_skipped
+  claim every button: Button {
+    map.places[walk[at].place].move(button).tries > 0
+      or map.places[walk[at].place].move(button).is_skipped
+  }
 
-  stays_held(map, is_home, find(map, is_home), needs_return(map, is_home), walk, at)
+  claim if skips is :may_lead_home { not map.places[walk[at].place].move(:select).is_skipped }
+
+  stays_held(
+    map,
+    is_home,
+    skips,
+    find(map, is_home, skips),
+    needs_return(map, is_home, skips),
+    walk,
+    at,
+  )
 }
 
 // Whether a viewer is in a trap, or has been stuck ever since a select in one that's on the trail.
@@ -299,32 +332,34 @@ spec fn is_held_by(step: Step, entry: Int, is_trap: [Bool], is_stuck: [Bool]) ->
 proof fn stays_held(
   map: Atlas,
   is_home: [Bool],
+  skips: Skips,
   is_trap: [Bool],
   is_stuck: [Bool],
   walk: [Step],
   at: Size,
 ) {
-  require is_blind_alley(map, is_home, is_stuck), holds_returns(map, is_trap)
+  require is_blind_alley(map, is_home, skips, is_stuck), holds_returns(map, is_trap)
   require is_within(is_trap, is_stuck), is_walk(map, walk), at < walk.size
   require is_trap.get(walk[0].place) == true
 
   claim is_held(walk[at], is_trap, is_stuck)
 
   if at > 0 {
-    stays_held(map, is_home, is_trap, is_stuck, walk, at - 1)
-    holds_next(map, is_home, is_trap, is_stuck, walk[at - 1], walk[at])
+    stays_held(map, is_home, skips, is_trap, is_stuck, walk, at - 1)
+    holds_next(map, is_home, skips, is_trap, is_stuck, walk[at - 1], walk[at])
   }
 }
 
 proof fn holds_next(
   map: Atlas,
   is_home: [Bool],
+  skips: Skips,
   is_trap: [Bool],
   is_stuck: [Bool],
   step: Step,
   next: Step,
 ) {
-  require is_blind_alley(map, is_home, is_stuck), holds_returns(map, is_trap)
+  require is_blind_alley(map, is_home, skips, is_stuck), holds_returns(map, is_trap)
   require is_within(is_trap, is_stuck), leads_to(map, step, next), is_held(step, is_trap, is_stuck)
 
   claim is_held(next, is_trap, is_stuck)

@@ -14,7 +14,7 @@ fn stuck(rooms: [Room], last: Room) -> List<Press> {
 }
 
 fn traps_among_three(presses: [Press]) -> List<Bool> {
-  find(sketch(2, presses), [true, false, false])
+  find(sketch(2, presses), [true, false, false], :may_lead_home)
 }
 
 test "a dead end is a trap, and so is a place that only leads to it" {
@@ -83,10 +83,10 @@ fn shared_help(backs: [Back]) -> Atlas {
 fn judged(backs: [Back]) -> (List<Int>, List<(Int, Int)>) {
   map = shared_help(backs)
   is_home = homes(map.places, none)
-  is_trap = find(map, is_home)
+  is_trap = find(map, is_home, :may_lead_home)
   (
     List.filled_by(is_trap.size, id => id).filter(id => is_trap[id]),
-    unsettled(map, is_home).map(probe => (Int(probe.opener), Int(probe.place))),
+    unsettled(map, is_home, :may_lead_home).map(probe => (Int(probe.opener), Int(probe.place))),
   )
 }
 
