@@ -10,10 +10,25 @@ pub type Back =
   | goes_home    // It closes every page.
   | skips_traps  // It closes the page, and then those where back is dead.
 
-// A page is a row of tiles, which may each open a page.
-pub data Page { tiles: List<Int?>, back: Back = :closes }
+// What select closes, before it opens the tile's page if there is one.
+pub type Exit =
+  | close
+  | close_two  // This is a question's Yes.
+  | home
+  | restart    // It goes home, and puts the highlight on the first tile.
 
-pub data Spot { page: Int, tile: Int }
+// A page where back opens something. A notice keeps the page's highlight, and only back works in it.
+pub type Question = notice | page(Int)
+
+// A page is a row of tiles, which may each open a page.
+pub data Page {
+  tiles: List<Int?>,
+  back: Back = :closes,
+  exits: Map<Int, Exit> = Map(),
+  question: Question? = none,
+}
+
+pub data Spot { page: Int, tile: Int, has_notice: Bool = false }
 
 pub shared type FakePages {
   pages: List<Page>,
@@ -46,6 +61,24 @@ pub fn pressed(pages: [Page], take open: List<Spot>, button: Button) -> List<Spo
   top = open.size - 1
   spot = open[top]
   page = pages[spot.page]
+  if spot.has_notice { return if button is :back { open[..top] } else { open } }
+  if button is :back and page.question is some(question) {
+    return open + [match question {
+      :notice => Spot { ..spot, has_notice: true }
+      :page(number) => Spot { page: number, tile: 0 }
+    }]
+  }
+
+  if button is :select and page.exits.get(spot.tile) is some(exit) {
+    open.truncate(match exit {
+      :close => max(top, 1)
+      :close_two => max(top - 1, 1)
+      :home | :restart => 1
+    })
+
+    if exit is :restart { open[0].tile = 0 }
+  }
+
   match button {
     :up | :down => {}
     :left => open[top].tile = max(spot.tile - 1, 0)
@@ -68,7 +101,8 @@ pub fn pressed(pages: [Page], take open: List<Spot>, button: Button) -> List<Spo
 pub fn spot_view(spot: Spot) -> View {
   area = Area { top: 1, left: 10 * spot.tile, bottom: 2, right: 10 * spot.tile + 9 }
   tile = Tile { title: "Tile {spot.page}.{spot.tile}", area }
-  View { lines: ["Page {spot.page}"], highlights: [area], tiles: [tile], focus: [tile] }
+  lines: List<Text> = ["Page {spot.page}", if spot.has_notice { "Leave?" } else { "" }]
+  View { lines, highlights: [area], tiles: [tile], focus: [tile] }
 }
 
 // A generated menu is five pages of up to three tiles.

@@ -1,6 +1,6 @@
 import graph
 import ./fake_menu { FakeMenu, State, Wire, distances, grid, state, step, wired }
-import ./fake_pages { Back, Drafts, FakePages, Page, Spot, drafted, pressed, spot_in }
+import ./fake_pages { Back, Drafts, Exit, FakePages, Page, Spot, drafted, pressed, spot_in }
 import ./findings { ButtonAt, Crash }
 import ./remote { Button, Prototype }
 import ./sketch { Room, room_view }
@@ -409,4 +409,33 @@ test "the places listed for a skip or as traps are the traps of a menu where tha
     expect listed.count(trap => trap.places.has(id)) == if is_free { 0 } else { 1 }
     expect is_free or place.moves.all(move => move.tries >= 6 or move.is_skipped)
   }
+}
+
+// Returns each lost place, and where back went.
+fn Survey.lost_spots(self) -> List<(Spot, Spot)> {
+  @findings.lost.map(lost => {
+    (spot_in(@map.places[lost.place].view), spot_in(@map.places[lost.back.to].view))
+  })
+}
+
+// Home has Live and Films, Films has Close, New and Heat, and Heat has Home.
+fn films() -> List<Page> {
+  [
+    Page { tiles: [none, 1] },
+    Page { tiles: [none, none, 2], exits: Map.of_pairs([(0, Exit.close)]) },
+    Page { tiles: [none], exits: Map.of_pairs([(0, Exit.restart)]) },
+  ]
+}
+
+test "a back that always goes to a Close tile loses the viewer's place" {
+  var pages = films()
+  pages[2].back = :forgets
+  expect surveyed_pages(pages).lost_spots()
+    == [(Spot { page: 1, tile: 2 }, Spot { page: 1, tile: 0 })]
+}
+
+test "a back that puts a question away doesn't lose a page that a tile has closed" {
+  var pages = films()
+  pages[0].question = :notice
+  expect not surveyed_pages(pages).findings.has_problems()
 }

@@ -59,6 +59,35 @@ Where each button leads (. stays put, ? was never tried, - was skipped)
   .   .     .     #2     -       .     #1 [Buy] on "Heat"
   .   .     #1    .      .       .     #2 [Cancel] on "Heat"
 """),
+    ([], ["reset"], 1, """\
+Found 6 places with 100 presses of a budget of 5,000. Replaying the routes took 5 presses.
+Every button was tried at least 2 times in every place.
+
+Back loses the viewer's place (1)
+  select at #4 [Heat] on "Films": back at #5 [Home] on "Heat" goes to #2 [Close] on "Films"
+    route: right, select, right x2
+
+Fewest presses found for each title (6)
+  0  Live   (the start)
+  1  Films  right
+  2  Close  right, select
+  3  New    right, select, right
+  4  Heat   right, select, right x2
+  5  Home   right, select, right x2, select
+"""),
+    ([], ["ask"], 0, """\
+Found 8 places with 122 presses of a budget of 5,000. Replaying the routes took 5 presses.
+Every button was tried at least 2 times in every place.
+No problems were found.
+
+Fewest presses found for each title (6)
+  0  Live   (the start)
+  1  Films  right
+  2  Close  right, select
+  3  New    right, select, right
+  4  Heat   right, select, right x2
+  5  Home   right, select, right x2, select
+"""),
 ]
 
 
