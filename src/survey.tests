@@ -1,6 +1,8 @@
 import graph
 import ./fake_menu { FakeMenu, State, Wire, distances, grid, state, step, wired }
-import ./fake_pages { Back, Drafts, Exit, FakePages, Page, Spot, drafted, pressed, spot_in }
+import ./fake_pages {
+  Back, Drafts, Exit, FakePages, Page, Question, Spot, drafted, pressed, spot_in,
+}
 import ./findings { ButtonAt, Crash }
 import ./remote { Button, Prototype }
 import ./sketch { Room, room_view }
@@ -438,4 +440,63 @@ test "a back that puts a question away doesn't lose a page that a tile has close
   var pages = films()
   pages[0].question = :notice
   expect not surveyed_pages(pages).findings.has_problems()
+}
+
+// A page's tiles that close something, and what its back opens.
+data Extras { exits: [Exit?; 3], question: Asking }
+type Asking = nothing | notice | last_page
+
+test "a back that shows the screen from before loses no place, whatever else closes pages" (
+  drafts: Drafts,
+  extras: [Extras; 5],
+  budget: u8,
+) {
+  var pages = drafted(drafts)
+  for number in 0..pages.size {
+    edit page = pages[number]
+    page.back = :closes
+    page.question = match extras[number].question {
+      :notice => Question.notice
+      :last_page if number < 4 => Question.page(4)
+      else => none
+    }
+
+    for tile in 0..page.tiles.size {
+      page.exits[tile] = extras[number].exits[tile] else continue
+      page.tiles[tile] = none
+    }
+  }
+
+  expect surveyed_pages(pages, Plan { budget: each(Size(budget), 1000) }).findings.lost.is_empty()
+}
+
+// A page that one tile opens. It begins with a tile for each of its exits, or with a dead one.
+data Branch { parent: Room, exits: [Exit?; 2], forgets: Bool }
+
+test "just the tiles whose page forgets them are lost, whatever else closes pages" (
+  branches: [Branch; 4],
+  asks: Bool,
+) {
+  var pages: List<Page> = [Page { tiles: [], question: if asks { :notice } else { none } }]
+  var forgotten = Set<Spot>()
+  for branch in branches {
+    opener = Spot {
+      page: branch.parent % pages.size,
+      tile: pages[branch.parent % pages.size].tiles.size,
+    }
+
+    pages[opener.page].tiles.push(pages.size)
+    if branch.forgets and opener.tile > 0 { forgotten.add(opener) }
+
+    var page = Page { tiles: [], back: if branch.forgets { :forgets } else { :closes } }
+    for exit in branch.exits.filter_map(exit => exit) {
+      page.exits[page.tiles.size] = exit
+      page.tiles.push(none)
+    }
+
+    if page.tiles.is_empty() { page.tiles.push(none) }
+    pages.push(page)
+  }
+
+  expect Set.of(surveyed_pages(pages).lost_spots().map(((lost, _)) => lost)) == forgotten
 }
