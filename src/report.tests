@@ -384,13 +384,14 @@ fn lit_pieces(page: Page) -> (List<Bool>, List<Bool>) {
   )
 }
 
-// Spaces keep each highlight from running on into the next piece, as a badge's does.
+// A gap keeps each highlight from running on into the next piece, as a badge's does.
 fn spaced_view(page: Page, gap: Str) -> View {
   var pane = tui.Pane.new(40, 3, 0)
   for row in page {
     _ = pane.push(row.map(piece => "{drawing_of([piece])}\u{1b}[m{gap}").join("") + "\r\n")
   }
 
+  _ = pane.push("A screen can't be blank.")
   screen.read(pane.frame(0), Look {})
 }
 
