@@ -1,5 +1,10 @@
 # Notes
 
+## Open questions
+- **Should a question's back be excused in a menu with no Close or Home tile too?** The ticket keeps lost
+  places as they were where no select leads to an earlier page. So if another back there really loses a
+  place, the entry may name the back that puts "Leave the app?" away, and not the one at fault.
+
 ## Rules that must always hold
 1. Every route that I'm given was replayed from a fresh start, and ended where the report says.
 2. A place is called a trap only if every button was tried there and everywhere it leads, and presses
@@ -26,8 +31,11 @@
     in a replay.
 13. With `--never-select`, a report always says in how many places select was skipped.
 14. Skipping a select never hides a dead end that was fully explored.
+15. Where back always shows the screen from before a page or a question opened, it's never said to lose
+    my place, with or without Close and Home tiles.
 
-Rules 7 and 8 go by which tile is which, so they have the limit that README.md gives for that.
+Rules 7 and 8 go by which tile is which, and rule 15 by which pages are open, so they have the limits
+that README.md gives for those.
 
 ## Other rules
 - Home is the first screen with its first highlight, so a row of the home page that the highlight
@@ -51,6 +59,10 @@ Rules 7 and 8 go by which tile is which, so they have the limit that README.md g
   listed apart.
 - For a lost place, highlighted titles are compared as a set, so a place with no highlight differs from
   one that has any.
+- For lost places, a page is the places that arrows join, apart from an arrow that changes the text and
+  does just what select or back does there. A select with several results is taken to have led to the
+  latest that's open. A page that no select opened is over the one before, unless back does nothing
+  there or quits.
 - A route is only said to use an unreliable button if that button is listed as one.
 - To exit with 0 is to quit, and any other ending is a crash. Neither is a way home.
 - A way home counts even if it worked only once. A trap says so if one of its own places has an

@@ -123,6 +123,10 @@ place's latest entry and all after it. Replays count too.
   arrows alone reach from where back went, but not from where it was pressed. If that highlights
   another title, it's listed under "Back loses the viewer's place", which is a problem even in an
   incomplete report. Follow the route, press select, go to the place that's named, and press back.
+- **Lost places, with Close and Home tiles.** Once any select has led to its own page or an earlier one,
+  lost places are judged as if no page is ever open twice. To come to an earlier page closes all after
+  it, and only a select whose page is still open can be lost, even by a return. When in doubt, nothing
+  is listed, as the limits below say.
 - **Traps.** A return only takes viewers to where they came from. If a PIN page's only exit opens Help,
   and back from Help returns to it, it's a trap, although that back leads home when Home opened Help.
   Help isn't trapped. To be sure, the explorer presses those backs with that select on the trail, from
@@ -137,6 +141,14 @@ There are limits.
   one.
 - **Back is only judged after the ways in that exploring took.** A back that goes wrong after just one
   of a page's many openers may be missed.
+- **Screens don't show whether a select closed a page or opened a copy.** So once a select has led to
+  an earlier page, these lost places are missed:
+  - that select's own, as when related films open each other
+  - any on a page that back has led to when it wasn't open, which is taken for a question
+  - one whose back goes to a tile that may have opened the same page, as when two tiles share a player
+
+  A sound back can still be blamed if a select swaps its page for another, or if a question's tile
+  seems to open a page whose back asks that question afresh.
 - **A back that stays put isn't a return.** So if a tile opens its own page, or the first page again,
   a sound back there may be listed as unreliable.
 

@@ -15,9 +15,10 @@ pub type Exit =
   | close
   | close_two  // This is a question's Yes.
   | home
-  | restart    // It goes home, and puts the highlight on the first tile.
+  | restart  // It goes home, and puts the highlight on the first tile.
 
-// A page where back opens something. A notice keeps the page's highlight, and only back works in it.
+// A page where back opens something. A notice keeps the page's highlight, and only back works in
+// it.
 pub type Question = notice | page(Int)
 
 // A page is a row of tiles, which may each open a page.
@@ -61,12 +62,17 @@ pub fn pressed(pages: [Page], take open: List<Spot>, button: Button) -> List<Spo
   top = open.size - 1
   spot = open[top]
   page = pages[spot.page]
-  if spot.has_notice { return if button is :back { open[..top] } else { open } }
+  if spot.has_notice {
+    return if button is :back { open[..top] } else { open }
+  }
+
   if button is :back and page.question is some(question) {
-    return open + [match question {
-      :notice => Spot { ..spot, has_notice: true }
-      :page(number) => Spot { page: number, tile: 0 }
-    }]
+    return open + [
+      match question {
+        :notice => Spot { ..spot, has_notice: true }
+        :page(number) => Spot { page: number, tile: 0 }
+      },
+    ]
   }
 
   if button is :select and page.exits.get(spot.tile) is some(exit) {
@@ -116,6 +122,17 @@ pub fn drafted(drafts: Drafts) -> List<Page> {
     tiles: List<Int?> = draft.opens[..draft.width].map(next => next.map(page => Int(page)))
     Page { tiles, back: draft.back }
   })
+}
+
+// These pages only open later ones, so there are few stacks.
+pub fn only_onward(take pages: List<Page>) -> List<Page> {
+  for number in 0..pages.size {
+    for edit next in pages[number].tiles {
+      if next is some(page) and page <= number { next = none }
+    }
+  }
+
+  pages
 }
 
 pub fn spot_in(view: View) -> Spot {

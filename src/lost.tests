@@ -1,5 +1,7 @@
-import ./remote { Button }
+import ./fake_pages { Drafts, FakePages, drafted, only_onward }
+import ./remote { Button, Prototype }
 import ./sketch { Room, room_view }
+import ./survey { Plan }
 
 data Arrow { from: Room, to: Room }
 data Back { trail: List<Room>, from: Room, to: Room }
@@ -22,8 +24,9 @@ fn map_of(arrows: [Arrow], backs: [Back], has_namesake: Bool = false) -> Atlas {
   map
 }
 
+// Returns what's listed where no select leads to an earlier page.
 fn listed(map: Atlas) -> List<(Int, Int, Int)> {
-  find(map).map(lost => (Int(lost.place), Int(lost.back.from), Int(lost.back.to)))
+  find_with(map, none).map(lost => (Int(lost.place), Int(lost.back.from), Int(lost.back.to)))
 }
 
 const row = [Arrow { from: 0, to: 1 }, Arrow { from: 1, to: 4 }]
@@ -66,4 +69,19 @@ test "the list is what the rule says of each back" (
   losses.sort()
   losses.dedup_by(loss => loss.0)
   expect listed(map_of(arrows, backs, has_namesake)) == losses
+}
+
+test "that rule is the whole of it where no select leads to an earlier page" (
+  drafts: Drafts,
+  asks: [Bool; 5],
+  budget: u8,
+) {
+  var pages = only_onward(drafted(drafts))
+  for number in 0..pages.size {
+    if asks[number] { pages[number].question = :notice }
+  }
+
+  plan = Plan { budget: each(Size(budget), 1000) }
+  result = with Prototype = FakePages.new(pages) { survey.run(plan) }
+  expect result.findings.lost == find_with(result.map, none)
 }

@@ -1,7 +1,7 @@
 import graph
 import ./fake_menu { FakeMenu, State, Wire, distances, grid, state, step, wired }
 import ./fake_pages {
-  Back, Drafts, Exit, FakePages, Page, Question, Spot, drafted, pressed, spot_in,
+  Back, Drafts, Exit, FakePages, Page, Question, Spot, drafted, only_onward, pressed, spot_in,
 }
 import ./findings { ButtonAt, Crash }
 import ./remote { Button, Prototype }
@@ -263,17 +263,6 @@ fn stacks_after(pages: [Page], open: List<Spot>) -> Set<List<Spot>> {
   })
 }
 
-// These pages only open later ones, so there are few stacks.
-fn only_onward(take pages: List<Page>) -> List<Page> {
-  for number in 0..pages.size {
-    for edit next in pages[number].tiles {
-      if next is some(page) and page <= number { next = none }
-    }
-  }
-
-  pages
-}
-
 test "a trap is a place that has no way home, however the viewer came there" (
   drafts: Drafts,
   budget: u8,
@@ -442,6 +431,69 @@ test "a back that puts a question away doesn't lose a page that a tile has close
   expect not surveyed_pages(pages).findings.has_problems()
 }
 
+test "a shared page's back that forgets is listed, although the page has a Close tile" {
+  player = Page { tiles: [none, none], back: :forgets, exits: Map.of_pairs([(1, Exit.close)]) }
+  lost = surveyed_pages([Page { tiles: [1, 1, 1] }, player]).lost_spots()
+
+  // Exploring happens never to press back after the middle tile.
+  expect lost.map(((spot, _)) => spot.tile) == [2]
+}
+
+test "a home page that has changed with use is no question, so a place on it can be lost" {
+  // Rooms 3 and 4 are what rooms 0 and 1 become.
+  survey = surveyed([
+    state(0, [(:right, 1)]),
+    state(1, [(:left, 0), (:select, 2)]),
+    state(2, [(:back, 3)]),
+    state(3, [(:right, 4)]),
+    state(4, [(:left, 3), (:select, 2)]),
+  ])
+
+  expect survey.findings.lost.map(lost => lost.place) == [survey.id_of(4)]
+}
+
+// A page whose back opens the last of three as a question.
+fn asking(tiles: [Int?], exits: [(Int, Exit)] = []) -> Page {
+  Page { tiles, exits: Map.of_pairs(copy exits), question: :page(2) }
+}
+
+fn answers(exits: [Exit?]) -> Page {
+  var page = Page { tiles: exits.map(_ => none) }
+  for tile, exit in exits { page.exits[tile] = exit else continue }
+  page
+}
+
+test "a question with tiles loses no place, even if it's shared or a page is open twice" {
+  closable_home = asking([none, 1, none], [(2, :close)])
+  menus: List<List<Page>> = [
+    [asking([none, none, 1]), asking([none, none]), answers([:close_two, :close_two])],
+    [asking([1, none]), asking([none], [(0, :restart)]), answers([none, :close, :close])],
+    [asking([1, 1]), asking([none, 0, 0]), answers([:restart, :close_two, none])],
+    [asking([1]), asking([1]), Page { ..answers([:close, :close_two]), question: :notice }],
+    [closable_home, Page { tiles: [0] }, answers([none])],
+    [closable_home, Page { tiles: [0] }, answers([:close])],
+  ]
+
+  expect surveyed_pages(menus[each(0..6)], Plan { budget: 1000 }).findings.lost.is_empty()
+}
+
+test "a sound back loses no place in a half-explored menu whose pages are hard to tell apart" {
+  home = Page { tiles: [3, none, 1], exits: Map.of_pairs([(1, Exit.close)]), question: :notice }
+  opens_itself = Page { tiles: [none, 1, 0], exits: Map.of_pairs([(0, Exit.close)]) }
+  arrows_do_the_same = [home, opens_itself, answers([:home, none]), Page { tiles: [2] }]
+
+  tile_opens_question = [
+    Page { tiles: [2, 3, none], exits: Map.of_pairs([(2, Exit.restart)]) },
+    asking([none], [(0, :close)]),
+    answers([:home, none, :close_two]),
+    Page { tiles: [none, 1], exits: Map.of_pairs([(0, Exit.close)]) },
+  ]
+
+  plan = Plan { budget: each(60..150) }
+  expect surveyed_pages(arrows_do_the_same, plan).findings.lost.is_empty()
+  expect surveyed_pages(tile_opens_question, plan).findings.lost.is_empty()
+}
+
 // A page's tiles that close something, and what its back opens.
 data Extras { exits: [Exit?; 3], question: Asking }
 type Asking = nothing | notice | last_page
@@ -465,6 +517,13 @@ test "a back that shows the screen from before loses no place, whatever else clo
       page.exits[tile] = extras[number].exits[tile] else continue
       page.tiles[tile] = none
     }
+  }
+
+  // These are README.md's limits. A viewer would leave the question by one tile, and back would
+  // show it with the highlight on another, which no explorer could tell from a lost place.
+  if pages[1..].any(page => page.question is some(:page(_))) {
+    pages[4].tiles.fill(none)
+    if pages.any(page => page.tiles.has(4)) { pages[4].question = none }
   }
 
   expect surveyed_pages(pages, Plan { budget: each(Size(budget), 1000) }).findings.lost.is_empty()
