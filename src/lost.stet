@@ -52,6 +52,8 @@ spec fn missed(map: Atlas, in_doubt: Bool, back: Leg, place: PlaceId) -> Bool {
 
 // Returns the place that each press of this back lost, if it lost one.
 fn lost_by(map: Atlas, arrows: graph.Graph, doubt: Doubt?, back: Leg) -> List<PlaceId> {
+  require back.from != back.to
+
   claim every place in result { missed(map, doubt is not none, back, place) }
 
   stakes = map.places[back.from].move(:back).history
@@ -108,6 +110,13 @@ fn doubt_about(map: Atlas) -> Doubt? {
 
 // Returns the selects on its trail that a press of back may have lost.
 fn at_stake(map: Atlas, doubt: Doubt?, back: Leg, press: Try) -> List<PlaceId> {
+  claim every place in result { map.trails.has(press.trail, place) }
+  claim if press.is_return() and not result.is_empty() {
+    doubt is not none
+      and (back.from == back.to
+        or not map.places[back.to].move(:select).outcomes.has(:place(back.from)))
+  }
+
   some(Doubt { pages, questions, dropped }) = doubt else {
     return if press.is_return() { [] } else { map.trails.places(press.trail) }
   }

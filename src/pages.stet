@@ -34,6 +34,8 @@ fn Pages.after(self, map: Atlas, from: PlaceId, button: Button) -> List<PageId> 
 
 // Whether a button has led from one place to another's page.
 pub fn Pages.leads_to(self, map: Atlas, from: PlaceId, button: Button, other: PlaceId) -> Bool {
+  claim if other != from and map.places[from].move(button).outcomes.has(:place(other)) { result }
+
   @after(map, from, button).has(@of(other))
 }
 
@@ -50,6 +52,10 @@ pub fn Stack.selects(self) -> List<PlaceId> { @openers.filter_map(opener => open
 
 // Returns what's open for a viewer who has come here with this trail.
 pub fn Pages.stack(self, map: Atlas, trail: [PlaceId], here: PlaceId) -> Stack {
+  claim every opener in result.openers {
+    if opener is some(place) { trail.has(place) }
+  }
+
   var stack = Stack { depths: Map.of_pairs([(@of(atlas.start), Size(0))]) }
   for place in trail {
     @visit(map, edit stack, place)

@@ -61,6 +61,22 @@ pub fn find(map: Atlas, is_home: [Bool], skips: Skips) -> List<Bool> {
 pub fn behind_skips(map: Atlas, is_home: [Bool]) -> List<Bool> {
   require is_home.size == map.places.size
 
+  claim result.size == is_home.size and every id in 0..result.size {
+    result[id]
+      == (find(map, is_home, :do_nothing)[id] and not find(map, is_home, :may_lead_home)[id])
+  }
+
+  // A skip hides no dead end that was fully explored.
+  claim every inside: List<Bool> {
+    if is_blind_alley(map, is_home, :do_nothing, inside)
+        and holds_returns(map, inside)
+        and unsettled(map, is_home, :do_nothing).is_empty() {
+      every id in 0..inside.size {
+        if inside[id] { result[id] or find(map, is_home, :may_lead_home)[id] }
+      }
+    }
+  }
+
   is_trap = find(map, is_home, :may_lead_home)
   would_be = find(map, is_home, :do_nothing)
   List.filled_by(is_home.size, id => { would_be[id] and not is_trap[id] })
