@@ -142,7 +142,7 @@ There are limits.
 - **Back is only judged after the ways in that exploring took.** A back that goes wrong after just one
   of a page's many openers may be missed.
 - **Screens don't show whether a select closed a page or opened a copy.** So once a select has led to
-  an earlier page, these lost places are missed:
+  an earlier page, or seems to because back went to a changed screen, these lost places can be missed:
   - that select's own, as when related films open each other
   - any on a page that back has led to when it wasn't open, which is taken for a question
   - one whose back goes to a tile that may have opened the same page, as when two tiles share a player
@@ -195,12 +195,16 @@ if the prototype has frozen. [REVIEWS.md](REVIEWS.md) has cases of both.
   pressed, with the right select on the trail. Once all those backs are pressed, no trap on the map is
   missed. For this, a return counts as a way out both of its own place and of each place whose select it
   undid. Which backs are needed, how traps are grouped, and their entrances, are only tested.
+- **No way home without a skipped select.** The two points above hold of these places too, except that
+  they may lead to a skipped select. None of them is also listed as a trap. Once those backs are
+  pressed, a dead end where every allowed button was tried and every screen settled is in one list or
+  the other.
 - **Unreliable buttons and crashes.** A button is listed as unreliable in a place exactly when two of
   its presses there gave different results, and they weren't returns with different trails. It's listed
   as a crash exactly when one ended the prototype other than by exiting with 0.
-- **Lost places.** A place is only listed if it was on the trail of a back that wasn't a return, and
-  that led to another highlight. Which of the trail's places it is, and that none is missed, are only
-  tested.
+- **Lost places.** A place is only listed if it was on the trail of a back that led to another
+  highlight. That back was no return to a place whose select has led to where it was pressed. Which
+  pages are open, which of the trail's places is lost, and that none is missed, are only tested.
 - **Routes.** Every route was replayed from a fresh start, perhaps as the beginning of a longer one, and
   each press showed the screen that the route expects. A title's route ends where that title is
   highlighted. That it's the shortest on the map is only tested. It isn't proved that every title gets
@@ -209,12 +213,13 @@ if the prototype has frozen. [REVIEWS.md](REVIEWS.md) has cases of both.
   counts add up to the presses that were made.
 - **Completeness.** A report is complete exactly when every button that isn't skipped was tried
   `--tries` times in every place found, every screen settled, and no back is waiting to be pressed for
-  a trap.
+  a trap, or for a place that would be one if skipped selects did nothing.
 - **The exit code.** It's 0 exactly when the report is complete and lists no problem, there's more than
   one place, and a title was highlighted in one of them.
-- **Skipped selects.** A button is skipped exactly when it's select, and a highlighted title in its place
-  contains a text of `--never-select`. Each text's count is the number of places found that it matches.
-  That a skipped select is never sent is checked on every press, as said below.
+- **Skipped selects.** A button is skipped exactly when it's select, and a highlighted title or run of
+  cells in its place contains a text of `--never-select`. Each text's count is the number of places
+  found that it matches. Reading those runs, and taking several spaces as one, are only tested. That a
+  skipped select is never sent is checked on every press, as said below.
 - **Following tiles.** Across a press, a tile is paired with one other at most. Either their titles are
   equal, or the press was an arrow and the unhighlighted title is part of the highlighted one. A title
   that's on each screen once is always paired, and two tiles that could be paired by a partial title
@@ -243,6 +248,8 @@ if the prototype has frozen. [REVIEWS.md](REVIEWS.md) has cases of both.
 - That a back which always shows the screen from before is never at fault, within the limits above, and
   that traps are the places with no way home. Both are tried on generated menus of pages. For traps,
   those pages only open later ones.
+- That such a back loses no place in generated menus with Close and Home tiles, questions, and pages
+  that open each other. That a back which forgets is listed is tried where each page has one opener.
 - That exploring and replays never ask for a skipped select, and still try everything else. The first
   is tried on generated menus that lose presses, have states that look alike, or change partway.
 - Which tile is which when several fit, and which moves are surprising. They're tried on generated
@@ -257,7 +264,7 @@ Each restart is compared with the first screen, and each press of a replay with 
 proofs say that a route which is given was replayed, and not that a replay ever succeeds.
 
 Each press is checked before it's sent. It's proved that no select gets past that check while the last
-screen has a text of `--never-select` in a highlighted title. If a bug asked for one, the explorer would
-stop with a panic, and not press it.
+screen has a text of `--never-select` in a highlighted title or run of cells. If a bug asked for one, the
+explorer would stop with a panic, and not press it.
 
 slow/large.py explores 1,000 titles, with 20,000 presses in about four minutes at `--settle 5ms`.

@@ -1,5 +1,9 @@
 # Reviews
 
+Mended since: bugs 1 and 2 of the first review, and bugs 1 and 3 of the second. A gap of two spaces still
+ends a marked title. Of the gaps, a skip no longer hides a dead end, and `--never-select` now matches
+`[ Buy  HD ]` and `Buy [HD]`. The rest are open.
+
 ## 2027-01-07, at b80c45c
 
 I ran the built program on 200 random menus of pages (shared, circular, with and without a dead back),
