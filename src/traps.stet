@@ -147,15 +147,17 @@ spec fn holds_returns(map: Atlas, inside: [Bool]) -> Bool {
   }
 }
 
-// Whether the places that are `inside` have no home among them, no button is unknown in them, and
-// only returns led out. Nobody knows where a press that left the screen restless leads.
+// Whether the places that are `inside` have no home among them, every button was tried in them or
+// is taken to do nothing, and only returns led out. Nobody knows where a press that left the screen
+// restless leads.
 spec fn is_blind_alley(map: Atlas, is_home: [Bool], skips: Skips, inside: [Bool]) -> Bool {
   inside.size == map.places.size and is_home.size == inside.size and every id, place in map.places {
     if inside[id] {
       not is_home[id] and every button: Button {
-        is_known(place.move(button), skips) and every press in place.move(button).history {
-          press.outcome is not :restless and (press.is_return() or stays(press.outcome, inside))
-        }
+        (place.move(button).tries > 0 or (skips is :do_nothing and place.move(button).is_skipped))
+          and every press in place.move(button).history {
+            press.outcome is not :restless and (press.is_return() or stays(press.outcome, inside))
+          }
       }
     }
   }
