@@ -149,12 +149,15 @@ There are limits.
 
   A sound back can still be blamed if a select swaps its page for another, or if a question's tile
   seems to open a page whose back asks that question afresh.
+- **A real loss may be pinned on the wrong back.** In a menu with no Close or Home tile, the entry may
+  name the back that puts a question such as "Leave the app?" away, and not the one at fault.
 - **A back that stays put isn't a return.** So if a tile opens its own page, or the first page again,
   a sound back there may be listed as unreliable.
 
 ## Which tile is which
 
-Unreached tiles and surprising jumps both follow tiles from one press to the next, by one rule.
+Unreached tiles and surprising jumps both follow tiles from one press to the next, by one rule. So "Play"
+can be reached on one page and unreached on another.
 
 1. Tiles with equal titles are matched first, the nearest if there are several.
 2. After an arrow, a tile that has just gained the highlight and has no match is the same tile as an
