@@ -4,10 +4,10 @@ import os
 import pty
 import signal
 import subprocess
-import sys
 import termios
 import time
-from concurrent.futures import ThreadPoolExecutor
+
+from harness import TIME_LIMIT, check_each, command, describe, explore, python
 
 PROTOTYPE = r"""
 import os, select, signal, subprocess, sys, time, tty
@@ -36,15 +36,14 @@ while True:
 """
 
 
-def command(options=(), **parts):
-    source = PROTOTYPE % {"setup": "", "wait": "pass", "right": "pass", "select": "pass", **parts}
-    return [os.environ["PROGRAM"], *options, sys.executable, "-c", source]
+def two_tiles(**parts):
+    return python(PROTOTYPE % {"setup": "", "wait": "pass", "right": "pass", "select": "pass", **parts})
 
 
 def check(code, texts, options=(), **parts):
-    run = subprocess.run(command(options, **parts), capture_output=True, text=True, timeout=100)
+    run = explore(options, two_tiles(**parts))
     output = run.stdout + run.stderr
-    assert run.returncode == code and all(text in output for text in texts), (parts, run)
+    assert run.returncode == code and all(text in output for text in texts), describe(run)
     assert "\033" not in output and "\a" not in output, (parts, output)
 
 
@@ -119,8 +118,8 @@ def the_real_terminal_is_out_of_reach():
     ours, theirs = pty.openpty()
     modes = termios.tcgetattr(theirs)
     grab = "mine = os.open('/dev/tty', os.O_RDWR); tty.setraw(mine); os.write(mine, b'\\a')"
-    run = subprocess.run(["setsid", "--ctty", "--wait", *command(setup=grab)],
-                         stdin=theirs, stdout=theirs, stderr=theirs, timeout=100)
+    run = subprocess.run(["setsid", "--ctty", "--wait", *command([], two_tiles(setup=grab))],
+                         stdin=theirs, stdout=theirs, stderr=theirs, timeout=TIME_LIMIT)
     shown = os.read(ours, 4096)
     assert run.returncode == 0 and shown.startswith(b"Found 2 places"), (run.returncode, shown)
     assert termios.tcgetattr(theirs) == modes
@@ -138,7 +137,7 @@ def nothing_is_left_running():
     assert not is_running(name)
 
     for number in signal.SIGTERM, signal.SIGKILL:
-        explorer = subprocess.Popen(command(["--tries", "1000"], setup=daemon(name)))
+        explorer = subprocess.Popen(command(["--tries", "1000"], two_tiles(setup=daemon(name))))
         has_started = becomes_true(lambda: is_running(name))
         explorer.send_signal(number)
         explorer.wait()
@@ -151,5 +150,4 @@ CASES = [nothing_is_left_running, endings_are_told_apart, a_slow_answer_is_waite
          escapes_stay_off_the_real_terminal, a_flood_is_not_waited_for_forever,
          a_frozen_or_demanding_prototype_does_not_hang_the_explorer, the_real_terminal_is_out_of_reach]
 
-with ThreadPoolExecutor(3) as pool:
-    list(pool.map(lambda case: case(), CASES))
+check_each(lambda case: case(), CASES)

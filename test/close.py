@@ -1,9 +1,6 @@
 #!/usr/bin/env python3
 """Explores real menus with dead ends or Close and Home tiles, and compares the whole report."""
-import os
-import subprocess
-import sys
-from concurrent.futures import ThreadPoolExecutor
+from harness import check_reports, python
 
 MENU = r"""
 import os, sys, tty
@@ -33,9 +30,8 @@ while True:
         if name == "Heat" and mode == "reset": stack[-1][1] = 0
 """
 
-# Each case is the options, the prototype's arguments, the exit code and the report.
 CASES = [
-    (["--never-select", "Buy", "--map"], ["dead"], 1, """\
+    (["--never-select", "Buy", "--map"], python(MENU, "dead"), 1, """\
 Found 3 places with 82 presses of a budget of 5,000. Replaying the routes took 2 presses.
 Every allowed button was tried at least 2 times in every place.
 Select was skipped for "Buy" in 1 place.
@@ -59,7 +55,7 @@ Where each button leads (. stays put, ? was never tried, - was skipped)
   .   .     .     #2     -       .     #1 [Buy] on "Heat"
   .   .     #1    .      .       .     #2 [Cancel] on "Heat"
 """),
-    ([], ["reset"], 1, """\
+    ([], python(MENU, "reset"), 1, """\
 Found 6 places with 100 presses of a budget of 5,000. Replaying the routes took 5 presses.
 Every button was tried at least 2 times in every place.
 
@@ -75,7 +71,7 @@ Fewest presses found for each title (6)
   4  Heat   right, select, right x2
   5  Home   right, select, right x2, select
 """),
-    ([], ["ask"], 0, """\
+    ([], python(MENU, "ask"), 0, """\
 Found 8 places with 122 presses of a budget of 5,000. Replaying the routes took 5 presses.
 Every button was tried at least 2 times in every place.
 No problems were found.
@@ -90,13 +86,4 @@ Fewest presses found for each title (6)
 """),
 ]
 
-
-def check(options, arguments, code, report):
-    command = [os.environ["PROGRAM"], *options, sys.executable, "-c", MENU, *arguments]
-    run = subprocess.run(command, capture_output=True, text=True, timeout=100)
-    assert (run.returncode, run.stdout) == (code, report), (
-        f"{options} {arguments} exited with {run.returncode}\n{run.stdout}{run.stderr}")
-
-
-with ThreadPoolExecutor(3) as pool:
-    list(pool.map(lambda case: check(*case), CASES))
+check_reports(CASES)

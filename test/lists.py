@@ -1,9 +1,6 @@
 #!/usr/bin/env python3
 """Explores real lists that may be misread, and compares the whole report."""
-import os
-import subprocess
-import sys
-from concurrent.futures import ThreadPoolExecutor
+from harness import check_reports, python
 
 LIST = r"""
 import os, sys, tty
@@ -23,15 +20,14 @@ while True:
     at = max(0, min(2, at + (key == b"\033[B") - (key == b"\033[A")))
 """
 
-# Each case is the options, the prototype's arguments, the exit code and the report.
 CASES = [
-    ([], ["bold"], 3, """\
+    ([], python(LIST, "bold"), 3, """\
 Found 1 place with 12 presses of a budget of 5,000. Replaying the routes took 0 presses.
 Every button was tried at least 2 times in every place.
 Nothing was ever highlighted. See --highlight.
 Only highlighted tiles were seen, so unreached ones can't be listed. See --tiles.
 """),
-    ([], ["bold", "tiles"], 1, """\
+    ([], python(LIST, "bold", "tiles"), 1, """\
 Found 1 place with 12 presses of a budget of 5,000. Replaying the routes took 0 presses.
 Every button was tried at least 2 times in every place.
 Nothing was ever highlighted. See --highlight.
@@ -44,7 +40,7 @@ Tiles never reached (3)
   [Fargo], shown at #0 on "Home"
     route: (the start)
 """),
-    ([], ["bold", "bar"], 3, """\
+    ([], python(LIST, "bold", "bar"), 3, """\
 Found 1 place with 12 presses of a budget of 5,000. Replaying the routes took 0 presses.
 Every button was tried at least 2 times in every place.
 Only highlighted tiles were seen, so unreached ones can't be listed. See --tiles.
@@ -53,7 +49,7 @@ Only one place was found. See --highlight.
 Fewest presses found for each title (1)
   0  My TV  (the start)
 """),
-    ([], ["badges"], 0, """\
+    ([], python(LIST, "badges"), 0, """\
 Found 3 places with 38 presses of a budget of 5,000. Replaying the routes took 1 press.
 Every button was tried at least 2 times in every place.
 Highlighted text goes on outside [HD], so titles may be wrong. See --tiles.
@@ -63,7 +59,7 @@ Fewest presses found for each title (2)
   0  HD  (the start)
   1  4K  down
 """),
-    (["--tiles", "boxes"], ["badges"], 0, """\
+    (["--tiles", "boxes"], python(LIST, "badges"), 0, """\
 Found 3 places with 38 presses of a budget of 5,000. Replaying the routes took 2 presses.
 Every button was tried at least 2 times in every place.
 Only highlighted tiles were seen, so unreached ones can't be listed. See --tiles.
@@ -74,7 +70,7 @@ Fewest presses found for each title (3)
   1  Up [4K]     down
   2  Fargo [HD]  down x2
 """),
-    ([], ["tiles", "sidebar"], 0, """\
+    ([], python(LIST, "tiles", "sidebar"), 0, """\
 Found 3 places with 38 presses of a budget of 5,000. Replaying the routes took 2 presses.
 Every button was tried at least 2 times in every place.
 No problems were found.
@@ -86,13 +82,4 @@ Fewest presses found for each title (3)
 """),
 ]
 
-
-def check(options, arguments, code, report):
-    command = [os.environ["PROGRAM"], *options, sys.executable, "-c", LIST, *arguments]
-    run = subprocess.run(command, capture_output=True, text=True, timeout=100)
-    assert (run.returncode, run.stdout) == (code, report), (
-        f"{options} {arguments} exited with {run.returncode}\n{run.stdout}{run.stderr}")
-
-
-with ThreadPoolExecutor(3) as pool:
-    list(pool.map(lambda case: check(*case), CASES))
+check_reports(CASES)

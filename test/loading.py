@@ -1,10 +1,8 @@
 #!/usr/bin/env python3
 """However a prototype takes its time over a key, and whatever else it runs, the report is the same."""
 import itertools
-import os
-import subprocess
-import sys
-from concurrent.futures import ThreadPoolExecutor
+
+from harness import check_reports, python
 
 PROTOTYPE = r"""
 import os, select, subprocess, threading, time, tty
@@ -62,14 +60,4 @@ Fewest presses found for each title (2)
   1  B  right
 """
 
-
-def failure(case):
-    command = [os.environ["PROGRAM"], "--budget", "60", sys.executable, "-c", PROTOTYPE % case]
-    run = subprocess.run(command, capture_output=True, text=True, timeout=100)
-    if (run.returncode, run.stdout) != (0, REPORT):
-        return f"{case}\n{run.stdout}{run.stderr}"
-
-
-with ThreadPoolExecutor(4) as pool:
-    failures = list(filter(None, pool.map(failure, CASES)))
-assert not failures, "\n".join(failures) + f"\n{len(failures)} of {len(CASES)} reports are wrong"
+check_reports([(["--budget", "60"], python(PROTOTYPE % case), 0, REPORT) for case in CASES], at_once=4)

@@ -1,9 +1,6 @@
 #!/usr/bin/env python3
 """Explores real menus whose pages are opened from several places, and compares the whole report."""
-import os
-import subprocess
-import sys
-from concurrent.futures import ThreadPoolExecutor
+from harness import check_reports, python
 
 MENU = r"""
 import os, sys, tty
@@ -30,9 +27,8 @@ while True:
         if "exit" in on: del stack[1:]
 """
 
-# Each case is the options, the prototype's arguments, the exit code and the report.
 CASES = [
-    (["--map"], [], 0, """\
+    (["--map"], python(MENU), 0, """\
 Found 5 places with 65 presses of a budget of 5,000. Replaying the routes took 3 presses.
 Every button was tried at least 2 times in every place.
 No problems were found.
@@ -51,7 +47,7 @@ Where each button leads (. stays put, ? was never tried)
   .   .     .     .      .       return  #3 [Pause] on "Play"
   .   .     .     .      #3      #1      #4 [Play] on "Up"
 """),
-    (["--map"], ["skip"], 1, """\
+    (["--map"], python(MENU, "skip"), 1, """\
 Found 3 places with 37 presses of a budget of 5,000. Replaying the routes took 2 presses.
 Every button was tried at least 2 times in every place.
 Only highlighted tiles were seen, so unreached ones can't be listed. See --tiles.
@@ -73,7 +69,7 @@ Where each button leads (. stays put, ? was never tried)
   .   .     .     .      #2      #0     #1 [Play] on "Heat"
   .   .     .     .      .       #1/#0  #2 [Pause] on "Play"
 """),
-    ([], ["forget"], 1, """\
+    ([], python(MENU, "forget"), 1, """\
 Found 5 places with 65 presses of a budget of 5,000. Replaying the routes took 3 presses.
 Every button was tried at least 2 times in every place.
 
@@ -87,7 +83,7 @@ Fewest presses found for each title (4)
   1  Up     right
   2  Pause  select x2
 """),
-    (["--budget", "40"], ["forget"], 1, """\
+    (["--budget", "40"], python(MENU, "forget"), 1, """\
 Found 5 places with 40 presses of a budget of 40. Replaying the routes took 3 presses.
 INCOMPLETE: there may be more places, more problems and shorter routes. Buttons never tried: 0. Tried too few times: 20. Never settled: 0.
 
@@ -101,7 +97,7 @@ Fewest presses found for each title (4)
   1  Up     right
   2  Pause  select x2
 """),
-    (["--budget", "85"], ["pin"], 1, """\
+    (["--budget", "85"], python(MENU, "pin"), 1, """\
 Found 5 places with 85 presses of a budget of 85. Replaying the routes took 3 presses.
 Every button was tried at least 2 times in every place.
 
@@ -118,7 +114,7 @@ Fewest presses found for each title (4)
   1  Up    right
   2  OK    select x2
 """),
-    (["--budget", "100"], ["pin", "more"], 1, """\
+    (["--budget", "100"], python(MENU, "pin", "more"), 1, """\
 Found 6 places with 100 presses of a budget of 100. Replaying the routes took 4 presses.
 Every button was tried at least 2 times in every place.
 
@@ -136,7 +132,7 @@ Fewest presses found for each title (5)
   2  OK    select x2
   3  More  select x2, right
 """),
-    (["--map"], ["pin", "exit"], 0, """\
+    (["--map"], python(MENU, "pin", "exit"), 0, """\
 Found 5 places with 65 presses of a budget of 5,000. Replaying the routes took 3 presses.
 Every button was tried at least 2 times in every place.
 No problems were found.
@@ -157,13 +153,4 @@ Where each button leads (. stays put, ? was never tried)
 """),
 ]
 
-
-def check(options, arguments, code, report):
-    command = [os.environ["PROGRAM"], *options, sys.executable, "-c", MENU, *arguments]
-    run = subprocess.run(command, capture_output=True, text=True, timeout=100)
-    assert (run.returncode, run.stdout) == (code, report), (
-        f"{options} {arguments} exited with {run.returncode}\n{run.stdout}{run.stderr}")
-
-
-with ThreadPoolExecutor(3) as pool:
-    list(pool.map(lambda case: check(*case), CASES))
+check_reports(CASES)

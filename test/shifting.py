@@ -1,9 +1,6 @@
 #!/usr/bin/env python3
 """Explores real prototypes whose tiles move or change, and compares the whole report."""
-import os
-import subprocess
-import sys
-from concurrent.futures import ThreadPoolExecutor
+from harness import check_reports, python
 
 # A row scrolls while it has the highlight, and goes back to its beginning when that leaves.
 ROWS = r"""
@@ -86,9 +83,8 @@ Fewest presses found for each title (3)
   2  Up                     right x2
 """
 
-# Each case is a prototype, its arguments, the exit code and the report.
 CASES = [
-    (ROWS, [], 0, """\
+    ([], python(ROWS), 0, """\
 Found 12 places with 213 presses of a budget of 5,000. Replaying the routes took 7 presses.
 Every button was tried at least 2 times in every place.
 No problems were found.
@@ -103,7 +99,7 @@ Fewest presses found for each title (8)
   3  G  down, right x2
   4  H  down, right x3
 """),
-    (ROWS, ["jump"], 1, """\
+    ([], python(ROWS, "jump"), 1, """\
 Found 12 places with 217 presses of a budget of 5,000. Replaying the routes took 8 presses.
 Every button was tried at least 2 times in every place.
 
@@ -123,9 +119,9 @@ Fewest presses found for each title (8)
   3  G  down, right x2
   4  H  down, right x3
 """),
-    (STRIP, [], 0, SOUND_STRIP),
-    (STRIP, ["scroll"], 0, SOUND_STRIP),
-    (STRIP, ["mark"], 0, """\
+    ([], python(STRIP), 0, SOUND_STRIP),
+    ([], python(STRIP, "scroll"), 0, SOUND_STRIP),
+    ([], python(STRIP, "mark"), 0, """\
 Found 3 places with 38 presses of a budget of 5,000. Replaying the routes took 2 presses.
 Every button was tried at least 2 times in every place.
 No problems were found.
@@ -135,7 +131,7 @@ Fewest presses found for each title (3)
   1  > The Lord of the Rings  right
   2  > Up                     right x2
 """),
-    (STRIP, ["mark", "skip"], 1, """\
+    ([], python(STRIP, "mark", "skip"), 1, """\
 Found 2 places with 25 presses of a budget of 5,000. Replaying the routes took 1 press.
 Every button was tried at least 2 times in every place.
 
@@ -153,7 +149,7 @@ Fewest presses found for each title (2)
   0  > Heat  (the start)
   1  > Up    right
 """),
-    (PAGE, [], 1, """\
+    ([], python(PAGE), 1, """\
 Found 2 places with 24 presses of a budget of 5,000. Replaying the routes took 1 press.
 Every button was tried at least 2 times in every place.
 
@@ -165,7 +161,7 @@ Fewest presses found for each title (2)
   0  Featured    (the start)
   1  Play Alien  select
 """),
-    (DETOURS, [], 1, """\
+    ([], python(DETOURS), 1, """\
 Found 3 places with 38 presses of a budget of 5,000. Replaying the routes took 2 presses.
 Every button was tried at least 2 times in every place.
 
@@ -190,12 +186,4 @@ Fewest presses found for each title (3)
 """),
 ]
 
-
-def check(source, arguments, code, report):
-    command = [os.environ["PROGRAM"], sys.executable, "-c", source, *arguments]
-    run = subprocess.run(command, capture_output=True, text=True, timeout=100)
-    assert (run.returncode, run.stdout) == (code, report), f"{arguments}\n{run.stdout}{run.stderr}"
-
-
-with ThreadPoolExecutor(3) as pool:
-    list(pool.map(lambda case: check(*case), CASES))
+check_reports(CASES)

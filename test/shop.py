@@ -1,9 +1,6 @@
 #!/usr/bin/env python3
 """Explores a real shop that crashes if Buy is selected, and compares the whole report."""
-import os
-import subprocess
-import sys
-from concurrent.futures import ThreadPoolExecutor
+from harness import check_no_report, check_reports, python
 
 SHOP = r"""
 import os, sys, tty
@@ -26,9 +23,8 @@ while True:
     if key == b"\033" and page != "Home": stack.pop()
 """
 
-# Each case is the options, the prototype's arguments, the exit code and the report.
 CASES = [
-    (["--never-select", "Buy", "--map"], [], 0, """\
+    (["--never-select", "Buy", "--map"], python(SHOP), 0, """\
 Found 6 places with 79 presses of a budget of 5,000. Replaying the routes took 5 presses.
 Every allowed button was tried at least 2 times in every place.
 Select was skipped for "Buy" in 2 places.
@@ -51,7 +47,7 @@ Where each button leads (. stays put, ? was never tried, - was skipped)
   .   .     #4    .      -       #1    #5 [Buy] on "Up"
 """),
     (["--never-select", "Search", "--never-select", "Rent", "--never-select", "Buy",
-      "--never-select", "Search", "--map"], ["search"], 0, """\
+      "--never-select", "Search", "--map"], python(SHOP, "search"), 0, """\
 Found 4 places with 49 presses of a budget of 5,000. Replaying the routes took 3 presses.
 Every allowed button was tried at least 2 times in every place.
 Select was skipped for "Search" in 1 place.
@@ -72,7 +68,7 @@ Where each button leads (. stays put, ? was never tried, - was skipped)
   .   .     .     #3     .       #1    #2 [Play] on "Heat"
   .   .     #2    .      -       #1    #3 [Buy HD] on "Heat"
 """),
-    (["--never-select", "HD", "--never-select", "Buy"], [], 0, """\
+    (["--never-select", "HD", "--never-select", "Buy"], python(SHOP), 0, """\
 Found 6 places with 79 presses of a budget of 5,000. Replaying the routes took 5 presses.
 Every allowed button was tried at least 2 times in every place.
 Select was skipped for "HD" in 1 place.
@@ -86,7 +82,7 @@ Fewest presses found for each title (5)
   2  Buy HD  select, right
   3  Buy     right, select, right
 """),
-    (["--never-select", "Buy films", "--map"], ["tab"], 0, """\
+    (["--never-select", "Buy films", "--map"], python(SHOP, "tab"), 0, """\
 Found 3 places with 36 presses of a budget of 5,000. Replaying the routes took 2 presses.
 Every allowed button was tried at least 2 times in every place.
 Select was skipped for "Buy films" in 2 places.
@@ -104,7 +100,7 @@ Where each button leads (. stays put, ? was never tried, - was skipped)
   .   .     .     #2     -       #0    #1 [Buy films] [Play] on "Heat"
   .   .     #1    .      -       #0    #2 [Buy films] [Buy HD] on "Heat"
 """),
-    (["--never-select", "buy", "--map"], [], 1, """\
+    (["--never-select", "buy", "--map"], python(SHOP), 1, """\
 Found 6 places with 93 presses of a budget of 5,000. Replaying the routes took 5 presses.
 Every button was tried at least 2 times in every place.
 Select was skipped for "buy" in 0 places.
@@ -131,7 +127,7 @@ Where each button leads (. stays put, ? was never tried)
   .   .     .     #5     .       #1    #4 [Play] on "Up"
   .   .     #4    .      crash   #1    #5 [Buy] on "Up"
 """),
-    (["--never-select", "Buy", "--budget", "30"], [], 3, """\
+    (["--never-select", "Buy", "--budget", "30"], python(SHOP), 3, """\
 Found 6 places with 30 presses of a budget of 30. Replaying the routes took 5 presses.
 INCOMPLETE: there may be more places, more problems and shorter routes. Buttons never tried: 5. Tried too few times: 24. Never settled: 0.
 Select was skipped for "Buy" in 2 places.
@@ -146,20 +142,5 @@ Fewest presses found for each title (5)
 """),
 ]
 
-
-def explore(options, arguments):
-    command = [os.environ["PROGRAM"], *options, sys.executable, "-c", SHOP, *arguments]
-    return subprocess.run(command, capture_output=True, text=True, timeout=100)
-
-
-def check(options, arguments, code, report):
-    run = explore(options, arguments)
-    assert (run.returncode, run.stdout) == (code, report), (
-        f"{options} {arguments} exited with {run.returncode}\n{run.stdout}{run.stderr}")
-
-
-with ThreadPoolExecutor(3) as pool:
-    list(pool.map(lambda case: check(*case), CASES))
-
-blank = explore(["--never-select", " "], [])
-assert (blank.returncode, blank.stdout) == (2, "") and "blank" in blank.stderr, blank
+check_reports(CASES)
+check_no_report(["--never-select", " "], python(SHOP), "blank")

@@ -1,9 +1,6 @@
 #!/usr/bin/env python3
 """Explores real lists whose titles hide a Buy that crashes them, and compares the whole report."""
-import os
-import subprocess
-import sys
-from concurrent.futures import ThreadPoolExecutor
+from harness import check_no_report, check_reports, describe, explore, python
 
 STORE = r"""
 import os, sys, tty
@@ -20,9 +17,8 @@ while True:
     at = max(0, min(1, at + (key == b"\033[B") - (key == b"\033[A")))
 """
 
-# Each case is the options, the prototype's arguments, the exit code and the report.
 CASES = [
-    (["--never-select", "Buy"], ["tab"], 0, """\
+    (["--never-select", "Buy"], python(STORE, "tab"), 0, """\
 Found 2 places with 23 presses of a budget of 5,000. Replaying the routes took 0 presses.
 Every allowed button was tried at least 2 times in every place.
 Select was skipped for "Buy" in 1 place.
@@ -33,7 +29,7 @@ No problems were found.
 Fewest presses found for each title (1)
   0  Shop  (the start)
 """),
-    (["--never-select", "Buy  HD"], ["bar"], 0, """\
+    (["--never-select", "Buy  HD"], python(STORE, "bar"), 0, """\
 Found 2 places with 23 presses of a budget of 5,000. Replaying the routes took 1 press.
 Every allowed button was tried at least 2 times in every place.
 Select was skipped for "Buy  HD" in 1 place.
@@ -43,7 +39,7 @@ Fewest presses found for each title (2)
   0  Play    (the start)
   1  Buy HD  down
 """),
-    (["--never-select", "Buy"], ["badge"], 0, """\
+    (["--never-select", "Buy"], python(STORE, "badge"), 0, """\
 Found 2 places with 23 presses of a budget of 5,000. Replaying the routes took 1 press.
 Every allowed button was tried at least 2 times in every place.
 Select was skipped for "Buy" in 1 place.
@@ -54,7 +50,7 @@ Fewest presses found for each title (2)
   0  Play  (the start)
   1  HD    down
 """),
-    (["--highlight", "marker:>", "--tiles", "boxes", "--never-select", "Buy"], ["marker"], 0, """\
+    (["--highlight", "marker:>", "--tiles", "boxes", "--never-select", "Buy"], python(STORE, "marker"), 0, """\
 Found 2 places with 23 presses of a budget of 5,000. Replaying the routes took 1 press.
 Every allowed button was tried at least 2 times in every place.
 Select was skipped for "Buy" in 1 place.
@@ -67,24 +63,10 @@ Fewest presses found for each title (2)
 """),
 ]
 
-
-def explore(options, arguments):
-    command = [os.environ["PROGRAM"], *options, sys.executable, "-c", STORE, *arguments]
-    return subprocess.run(command, capture_output=True, text=True, timeout=100)
-
-
-def check(options, arguments, code, report):
-    run = explore(options, arguments)
-    assert (run.returncode, run.stdout) == (code, report), (
-        f"{options} {arguments} exited with {run.returncode}\n{run.stdout}{run.stderr}")
-
-
-with ThreadPoolExecutor(3) as pool:
-    list(pool.map(lambda case: check(*case), CASES))
+check_reports(CASES)
 
 for option in "--columns", "--rows":
-    large = explore([option, "1001"], ["bar"])
-    assert (large.returncode, large.stdout) == (2, "") and option in large.stderr, large
+    check_no_report([option, "1001"], python(STORE, "bar"), option)
 
-largest = explore(["--columns", "1000", "--rows", "1000", "--never-select", "Buy"], ["bar"])
-assert largest.returncode == 0 and "  1  Buy HD  down\n" in largest.stdout, largest
+largest = explore(["--columns", "1000", "--rows", "1000", "--never-select", "Buy"], python(STORE, "bar"))
+assert largest.returncode == 0 and "  1  Buy HD  down\n" in largest.stdout, describe(largest)

@@ -1,9 +1,6 @@
 #!/usr/bin/env python3
 """Explores real prototypes that show a loading screen on a timer, and compares the whole report."""
-import os
-import subprocess
-import sys
-from concurrent.futures import ThreadPoolExecutor
+from harness import check_reports, python
 
 # While it's loading it takes keys and drops them, so it looks just as it does when it has answered.
 TIMER = r"""
@@ -81,23 +78,12 @@ Fewest presses found for each title (1)
 
 NO_START = "get-there: the first screen never settled. See --ignore-row and --patience, and also --busy\n"
 
-# Each case is the options, a prototype, its arguments, and the exit code, report and error.
 CASES = [
-    (["--busy", "Loading"], TIMER, [], (0, SOUND, "")),
-    (["--busy", "Starting up", "--busy", "Loading"], TIMER, ["splash"], (0, SOUND, "")),
-    (["--busy", "Loading", "--patience", "2s"], TIMER, ["stuck"], (3, STUCK, "")),
-    (["--busy", "Home", "--patience", "2s"], TIMER, [], (2, "", NO_START)),
+    (["--busy", "Loading"], python(TIMER), 0, SOUND),
+    (["--busy", "Starting up", "--busy", "Loading"], python(TIMER, "splash"), 0, SOUND),
+    (["--busy", "Loading", "--patience", "2s"], python(TIMER, "stuck"), 3, STUCK),
+    (["--busy", "Home", "--patience", "2s"], python(TIMER), 2, "", NO_START),
 ]
-CASES += [(["--busy", "Loading"], STRICT % delay, [], (0, SOUND, "")) for delay in DELAYS]
+CASES += [(["--busy", "Loading"], python(STRICT % delay), 0, SOUND) for delay in DELAYS]
 
-
-def failure(options, source, arguments, expected):
-    command = [os.environ["PROGRAM"], *options, sys.executable, "-c", source, *arguments]
-    run = subprocess.run(command, capture_output=True, text=True, timeout=100)
-    if (run.returncode, run.stdout, run.stderr) != expected:
-        return f"{options} {arguments} exited with {run.returncode}\n{run.stdout}{run.stderr}"
-
-
-with ThreadPoolExecutor(3) as pool:
-    failures = list(filter(None, pool.map(lambda case: failure(*case), CASES)))
-assert not failures, "\n".join(failures) + f"\n{len(failures)} of {len(CASES)} reports are wrong"
+check_reports(CASES)
