@@ -64,9 +64,11 @@ def is_running(name):
 
 def becomes_true(test):
     deadline = time.monotonic() + 20
-    while not test() and time.monotonic() < deadline:
+    while not test():
+        if time.monotonic() >= deadline:
+            return False
         time.sleep(0.05)
-    return test()
+    return True
 
 
 def daemon(name):
