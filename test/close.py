@@ -1,37 +1,12 @@
 #!/usr/bin/env python3
 """Explores real menus with dead ends or Close and Home tiles, and compares the whole report."""
-from harness import check_reports, python
+from harness import check_reports, menu
 
-MENU = r"""
-import os, sys, tty
-mode = sys.argv[1]
-pages = {"Home": ["Live", "Films"], "Films": ["Close", "New", "Heat"], "Heat": ["Home"]}
-if mode == "dead": pages = {"Home": ["Heat"], "Heat": ["Buy", "Cancel"]}
-stack, asks = [["Home", 0]], False
-tty.setraw(0)
-while True:
-    name, at = top = stack[-1]
-    tiles = pages[name]
-    row = " ".join(f"\033[{7 * (i == at)}m[ {t} ]\033[m" for i, t in enumerate(tiles))
-    os.write(1, f"\033[H\033[2J{name}\r\n{row}\r\n{'Leave the app?' * asks}".encode())
-    key = os.read(0, 16)
-    if asks:
-        asks = key != b"\033"
-        continue
-    top[1] = max(0, min(len(tiles) - 1, at + (key == b"\033[C") - (key == b"\033[D")))
-    if key == b"\r":
-        if tiles[at] == "Buy": os._exit(9)
-        if tiles[at] == "Home": stack = [["Home", 0]]
-        elif tiles[at] == "Close": stack.pop()
-        elif tiles[at] in pages: stack.append([tiles[at], 0])
-    if key == b"\033" and mode != "dead":
-        if name == "Home": asks = mode == "ask"
-        else: stack.pop()
-        if name == "Heat" and mode == "reset": stack[-1][1] = 0
-"""
+WITH_CLOSE = {"Home": ["Live", "Films"], "Films": ["Close", "New", "Heat"], "Heat": ["Home"]}
+PAY_OR_STAY = menu({"Home": ["Heat"], "Heat": ["Buy", "Cancel"]}, backs={"Heat": "is dead"})
 
 CASES = [
-    (["--never-select", "Buy", "--map"], python(MENU, "dead"), 1, """\
+    (["--never-select", "Buy", "--map"], PAY_OR_STAY, 1, """\
 Found 3 places with 82 presses of a budget of 5,000. Replaying the routes took 2 presses.
 Every allowed button was tried at least 2 times in every place.
 Select was skipped for "Buy" in 1 place.
@@ -55,7 +30,7 @@ Where each button leads (. stays put, ? was never tried, - was skipped)
   .   .     .     #2     -       .     #1 [Buy] on "Heat"
   .   .     #1    .      .       .     #2 [Cancel] on "Heat"
 """),
-    ([], python(MENU, "reset"), 1, """\
+    ([], menu(WITH_CLOSE, backs={"Heat": "forgets"}), 1, """\
 Found 6 places with 100 presses of a budget of 5,000. Replaying the routes took 5 presses.
 Every button was tried at least 2 times in every place.
 
@@ -71,7 +46,7 @@ Fewest presses found for each title (6)
   4  Heat   right, select, right x2
   5  Home   right, select, right x2, select
 """),
-    ([], python(MENU, "ask"), 0, """\
+    ([], menu(WITH_CLOSE, backs={"Home": "asks"}), 0, """\
 Found 8 places with 122 presses of a budget of 5,000. Replaying the routes took 5 presses.
 Every button was tried at least 2 times in every place.
 No problems were found.

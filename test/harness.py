@@ -1,17 +1,25 @@
 """Runs the built program on real prototypes, for the scripts beside this file."""
+import json
 import os
 import shlex
 import subprocess
 import sys
 import traceback
 from concurrent.futures import ThreadPoolExecutor
+from pathlib import Path
 
+PROTOTYPES = Path(__file__).resolve().parent / "prototypes"
 TIME_LIMIT = 100  # seconds, for one exploration
 
 
 def python(source, *arguments):
     """Returns the command of a prototype that's written in Python."""
     return [sys.executable, "-c", source, *arguments]
+
+
+def menu(pages, **behavior):
+    """Returns the command of a menu of pages, which prototypes/pages.py describes."""
+    return [sys.executable, str(PROTOTYPES / "pages.py"), json.dumps({"pages": pages, **behavior})]
 
 
 def command(options, prototype):

@@ -1,34 +1,13 @@
 #!/usr/bin/env python3
 """Explores real menus whose pages are opened from several places, and compares the whole report."""
-from harness import check_reports, python
+from harness import check_reports, menu
 
-MENU = r"""
-import os, sys, tty
-on = sys.argv[1:]
-PAGES = {"Home": ["Heat", "Up"], "Heat": ["Play"], "Up": ["Play"], "Play": ["Pause"]}
-if "skip" in on: PAGES["Home"] = ["Heat"]
-if "pin" in on: PAGES = {"Home": ["PIN", "Up", "Help"], "PIN": ["Help"], "Help": ["OK"]}
-if "more" in on: PAGES["Help"] = ["OK", "More"]
-stack, backs = [["Home", 0]], 0
-tty.setraw(0)
-while True:
-    page, at = top = stack[-1]
-    titles = PAGES[page]
-    tiles = [f"\033[{7 * (i == at)}m[ {t} ]\033[m" for i, t in enumerate(titles)]
-    os.write(1, f"\033[H\033[2J{page}\r\n{' '.join(tiles)}".encode())
-    key = os.read(0, 16)
-    top[1] = max(0, min(len(titles) - 1, at + (key == b"\033[C") - (key == b"\033[D")))
-    if key == b"\r" and titles[at] in PAGES: stack.append([titles[at], 0])
-    if key == b"\033" and page not in ("Home", "PIN"):
-        stack.pop()
-        backs += page == "Play"
-        if "forget" in on: stack[-1][1] = 0
-        if "skip" in on and page == "Play" and backs % 2 == 0: stack.pop()
-        if "exit" in on: del stack[1:]
-"""
+SHARED_PLAYER = {"Home": ["Heat", "Up"], "Heat": ["Play"], "Up": ["Play"], "Play": ["Pause"]}
+SHARED_HELP = {"Home": ["PIN", "Up", "Help"], "PIN": ["Help"], "Help": ["OK"]}
+FORGETFUL = menu(SHARED_PLAYER, backs={"Heat": "forgets", "Up": "forgets", "Play": "forgets"})
 
 CASES = [
-    (["--map"], python(MENU), 0, """\
+    (["--map"], menu(SHARED_PLAYER), 0, """\
 Found 5 places with 65 presses of a budget of 5,000. Replaying the routes took 3 presses.
 Every button was tried at least 2 times in every place.
 No problems were found.
@@ -47,7 +26,7 @@ Where each button leads (. stays put, ? was never tried)
   .   .     .     .      .       return  #3 [Pause] on "Play"
   .   .     .     .      #3      #1      #4 [Play] on "Up"
 """),
-    (["--map"], python(MENU, "skip"), 1, """\
+    (["--map"], menu({**SHARED_PLAYER, "Home": ["Heat"]}, backs={"Play": "overshoots"}), 1, """\
 Found 3 places with 37 presses of a budget of 5,000. Replaying the routes took 2 presses.
 Every button was tried at least 2 times in every place.
 Only highlighted tiles were seen, so unreached ones can't be listed. See --tiles.
@@ -69,7 +48,7 @@ Where each button leads (. stays put, ? was never tried)
   .   .     .     .      #2      #0     #1 [Play] on "Heat"
   .   .     .     .      .       #1/#0  #2 [Pause] on "Play"
 """),
-    ([], python(MENU, "forget"), 1, """\
+    ([], FORGETFUL, 1, """\
 Found 5 places with 65 presses of a budget of 5,000. Replaying the routes took 3 presses.
 Every button was tried at least 2 times in every place.
 
@@ -83,7 +62,7 @@ Fewest presses found for each title (4)
   1  Up     right
   2  Pause  select x2
 """),
-    (["--budget", "40"], python(MENU, "forget"), 1, """\
+    (["--budget", "40"], FORGETFUL, 1, """\
 Found 5 places with 40 presses of a budget of 40. Replaying the routes took 3 presses.
 INCOMPLETE: there may be more places, more problems and shorter routes. Buttons never tried: 0. Tried too few times: 20. Never settled: 0.
 
@@ -97,7 +76,7 @@ Fewest presses found for each title (4)
   1  Up     right
   2  Pause  select x2
 """),
-    (["--budget", "85"], python(MENU, "pin"), 1, """\
+    (["--budget", "85"], menu(SHARED_HELP, backs={"PIN": "is dead"}), 1, """\
 Found 5 places with 85 presses of a budget of 85. Replaying the routes took 3 presses.
 Every button was tried at least 2 times in every place.
 
@@ -114,7 +93,7 @@ Fewest presses found for each title (4)
   1  Up    right
   2  OK    select x2
 """),
-    (["--budget", "100"], python(MENU, "pin", "more"), 1, """\
+    (["--budget", "100"], menu({**SHARED_HELP, "Help": ["OK", "More"]}, backs={"PIN": "is dead"}), 1, """\
 Found 6 places with 100 presses of a budget of 100. Replaying the routes took 4 presses.
 Every button was tried at least 2 times in every place.
 
@@ -132,7 +111,7 @@ Fewest presses found for each title (5)
   2  OK    select x2
   3  More  select x2, right
 """),
-    (["--map"], python(MENU, "pin", "exit"), 0, """\
+    (["--map"], menu(SHARED_HELP, backs={"PIN": "is dead", "Help": "goes home"}), 0, """\
 Found 5 places with 65 presses of a budget of 5,000. Replaying the routes took 3 presses.
 Every button was tried at least 2 times in every place.
 No problems were found.

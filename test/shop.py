@@ -1,30 +1,15 @@
 #!/usr/bin/env python3
 """Explores a real shop that crashes if Buy is selected, and compares the whole report."""
-from harness import check_no_report, check_reports, python
+from harness import check_no_report, check_reports, menu
 
-SHOP = r"""
-import os, sys, tty
-on = sys.argv[1:]
-PAGES = {"Home": ["Heat", "Up"], "Heat": ["Play", "Buy HD"], "Up": ["Play", "Buy"], "Search": ["A", "B"]}
-if "search" in on: PAGES["Home"] = ["Search", "Heat"]
-if "tab" in on: PAGES["Home"] = ["Heat"]
-stack = [["Home", 0]]
-tty.setraw(0)
-while True:
-    page, at = top = stack[-1]
-    titles = PAGES[page]
-    tiles = [f"\033[{7 * (i == at)}m[ {t} ]\033[m" for i, t in enumerate(titles)]
-    note = "\033[7m[ Buy films ]\033[m" if "tab" in on and page != "Home" else "Buy or watch"
-    os.write(1, f"\033[H\033[2J{page}\r\n{note}\r\n\r\n{' '.join(tiles)}".encode())
-    key = os.read(0, 16)
-    top[1] = max(0, min(len(titles) - 1, at + (key == b"\033[C") - (key == b"\033[D")))
-    if key == b"\r" and titles[at].startswith("Buy"): os._exit(9)
-    if key == b"\r" and titles[at] in PAGES: stack.append([titles[at], 0])
-    if key == b"\033" and page != "Home": stack.pop()
-"""
+FILMS = {"Heat": ["Play", "Buy HD"], "Up": ["Play", "Buy"], "Search": ["A", "B"]}
+NOTES = dict.fromkeys(["Home", *FILMS], "Buy or watch")
+SHOP = menu({"Home": ["Heat", "Up"], **FILMS}, notes=NOTES)
+WITH_SEARCH = menu({"Home": ["Search", "Heat"], **FILMS}, notes=NOTES)
+WITH_TAB = menu({"Home": ["Heat"], **FILMS}, notes={**NOTES, "Heat": "\033[7m[ Buy films ]\033[m"})
 
 CASES = [
-    (["--never-select", "Buy", "--map"], python(SHOP), 0, """\
+    (["--never-select", "Buy", "--map"], SHOP, 0, """\
 Found 6 places with 79 presses of a budget of 5,000. Replaying the routes took 5 presses.
 Every allowed button was tried at least 2 times in every place.
 Select was skipped for "Buy" in 2 places.
@@ -47,7 +32,7 @@ Where each button leads (. stays put, ? was never tried, - was skipped)
   .   .     #4    .      -       #1    #5 [Buy] on "Up"
 """),
     (["--never-select", "Search", "--never-select", "Rent", "--never-select", "Buy",
-      "--never-select", "Search", "--map"], python(SHOP, "search"), 0, """\
+      "--never-select", "Search", "--map"], WITH_SEARCH, 0, """\
 Found 4 places with 49 presses of a budget of 5,000. Replaying the routes took 3 presses.
 Every allowed button was tried at least 2 times in every place.
 Select was skipped for "Search" in 1 place.
@@ -68,7 +53,7 @@ Where each button leads (. stays put, ? was never tried, - was skipped)
   .   .     .     #3     .       #1    #2 [Play] on "Heat"
   .   .     #2    .      -       #1    #3 [Buy HD] on "Heat"
 """),
-    (["--never-select", "HD", "--never-select", "Buy"], python(SHOP), 0, """\
+    (["--never-select", "HD", "--never-select", "Buy"], SHOP, 0, """\
 Found 6 places with 79 presses of a budget of 5,000. Replaying the routes took 5 presses.
 Every allowed button was tried at least 2 times in every place.
 Select was skipped for "HD" in 1 place.
@@ -82,7 +67,7 @@ Fewest presses found for each title (5)
   2  Buy HD  select, right
   3  Buy     right, select, right
 """),
-    (["--never-select", "Buy films", "--map"], python(SHOP, "tab"), 0, """\
+    (["--never-select", "Buy films", "--map"], WITH_TAB, 0, """\
 Found 3 places with 36 presses of a budget of 5,000. Replaying the routes took 2 presses.
 Every allowed button was tried at least 2 times in every place.
 Select was skipped for "Buy films" in 2 places.
@@ -100,7 +85,7 @@ Where each button leads (. stays put, ? was never tried, - was skipped)
   .   .     .     #2     -       #0    #1 [Buy films] [Play] on "Heat"
   .   .     #1    .      -       #0    #2 [Buy films] [Buy HD] on "Heat"
 """),
-    (["--never-select", "buy", "--map"], python(SHOP), 1, """\
+    (["--never-select", "buy", "--map"], SHOP, 1, """\
 Found 6 places with 93 presses of a budget of 5,000. Replaying the routes took 5 presses.
 Every button was tried at least 2 times in every place.
 Select was skipped for "buy" in 0 places.
@@ -127,7 +112,7 @@ Where each button leads (. stays put, ? was never tried)
   .   .     .     #5     .       #1    #4 [Play] on "Up"
   .   .     #4    .      crash   #1    #5 [Buy] on "Up"
 """),
-    (["--never-select", "Buy", "--budget", "30"], python(SHOP), 3, """\
+    (["--never-select", "Buy", "--budget", "30"], SHOP, 3, """\
 Found 6 places with 30 presses of a budget of 30. Replaying the routes took 5 presses.
 INCOMPLETE: there may be more places, more problems and shorter routes. Buttons never tried: 5. Tried too few times: 24. Never settled: 0.
 Select was skipped for "Buy" in 2 places.
@@ -143,4 +128,4 @@ Fewest presses found for each title (5)
 ]
 
 check_reports(CASES)
-check_no_report(["--never-select", " "], python(SHOP), "blank")
+check_no_report(["--never-select", " "], SHOP, "blank")
