@@ -17,9 +17,14 @@ def python(source, *arguments):
     return [sys.executable, "-c", source, *arguments]
 
 
+def from_file(name, *arguments):
+    """Returns the command of one that several scripts use, which is in prototypes/."""
+    return [sys.executable, str(PROTOTYPES / name), *arguments]
+
+
 def menu(pages, **behavior):
     """Returns the command of a menu of pages, which prototypes/pages.py describes."""
-    return [sys.executable, str(PROTOTYPES / "pages.py"), json.dumps({"pages": pages, **behavior})]
+    return from_file("pages.py", json.dumps({"pages": pages, **behavior}))
 
 
 def command(options, prototype):

@@ -1,5 +1,5 @@
 #!/usr/bin/env python3
-"""Explores real prototypes that show a loading screen on a timer, and compares the whole report."""
+"""--busy waits out a loading screen that's shown on a timer."""
 from harness import check_reports, python
 
 # While it's loading it takes keys and drops them, so it looks just as it does when it has answered.

@@ -1,5 +1,5 @@
 #!/usr/bin/env python3
-"""Explores real prototypes whose tiles move or change, and compares the whole report."""
+"""Unreached tiles and jumps are right where tiles move or change their titles."""
 from harness import check_reports, python
 
 # A row scrolls while it has the highlight, and goes back to its beginning when that leaves.

@@ -1,6 +1,6 @@
 #!/usr/bin/env python3
-"""Explores a real shop that crashes if Buy is selected, and compares the whole report."""
-from harness import check_no_report, check_reports, menu
+"""--never-select keeps select from a Buy that would crash the prototype."""
+from harness import check_no_report, check_reports, from_file, menu
 
 FILMS = {"Heat": ["Play", "Buy HD"], "Up": ["Play", "Buy"], "Search": ["A", "B"]}
 NOTES = dict.fromkeys(["Home", *FILMS], "Buy or watch")
@@ -124,6 +124,50 @@ Fewest presses found for each title (5)
   1  Up      right
   2  Buy HD  select, right
   3  Buy     right, select, right
+"""),
+    (["--never-select", "Buy"], from_file("buy_list.py", "tab"), 0, """\
+Found 2 places with 23 presses of a budget of 5,000. Replaying the routes took 0 presses.
+Every allowed button was tried at least 2 times in every place.
+Select was skipped for "Buy" in 1 place.
+Only highlighted tiles were seen, so unreached ones can't be listed. See --tiles.
+An arrow moved a highlight that's in no tile, so titles may be wrong. See --tiles.
+No problems were found.
+
+Fewest presses found for each title (1)
+  0  Shop  (the start)
+"""),
+    (["--never-select", "Buy  HD"], from_file("buy_list.py", "bar"), 0, """\
+Found 2 places with 23 presses of a budget of 5,000. Replaying the routes took 1 press.
+Every allowed button was tried at least 2 times in every place.
+Select was skipped for "Buy  HD" in 1 place.
+No problems were found.
+
+Fewest presses found for each title (2)
+  0  Play    (the start)
+  1  Buy HD  down
+"""),
+    (["--never-select", "Buy"], from_file("buy_list.py", "badge"), 0, """\
+Found 2 places with 23 presses of a budget of 5,000. Replaying the routes took 1 press.
+Every allowed button was tried at least 2 times in every place.
+Select was skipped for "Buy" in 1 place.
+Highlighted text goes on outside [HD], so titles may be wrong. See --tiles.
+No problems were found.
+
+Fewest presses found for each title (2)
+  0  Play  (the start)
+  1  HD    down
+"""),
+    (["--highlight", "marker:>", "--tiles", "boxes", "--never-select", "Buy"],
+     from_file("buy_list.py", "marker"), 0, """\
+Found 2 places with 23 presses of a budget of 5,000. Replaying the routes took 1 press.
+Every allowed button was tried at least 2 times in every place.
+Select was skipped for "Buy" in 1 place.
+Only highlighted tiles were seen, so unreached ones can't be listed. See --tiles.
+No problems were found.
+
+Fewest presses found for each title (2)
+  0  [HD] Play  (the start)
+  1  [HD] Buy   down
 """),
 ]
 

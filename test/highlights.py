@@ -1,5 +1,5 @@
 #!/usr/bin/env python3
-"""Explores real lists that may be misread, and compares the whole report."""
+"""The highlight and its title are read right, or the summary says that they may not be."""
 from harness import check_reports, python
 
 LIST = r"""

@@ -1,34 +1,39 @@
 #!/usr/bin/env python3
-"""Explores real menus with dead ends or Close and Home tiles, and compares the whole report."""
+"""A back that forgets the viewer's tile is listed, with or without Close and Home tiles."""
 from harness import check_reports, menu
 
+SHARED_PLAYER = {"Home": ["Heat", "Up"], "Heat": ["Play"], "Up": ["Play"], "Play": ["Pause"]}
+FORGETFUL = menu(SHARED_PLAYER, backs={"Heat": "forgets", "Up": "forgets", "Play": "forgets"})
 WITH_CLOSE = {"Home": ["Live", "Films"], "Films": ["Close", "New", "Heat"], "Heat": ["Home"]}
-PAY_OR_STAY = menu({"Home": ["Heat"], "Heat": ["Buy", "Cancel"]}, backs={"Heat": "is dead"})
 
 CASES = [
-    (["--never-select", "Buy", "--map"], PAY_OR_STAY, 1, """\
-Found 3 places with 82 presses of a budget of 5,000. Replaying the routes took 2 presses.
-Every allowed button was tried at least 2 times in every place.
-Select was skipped for "Buy" in 1 place.
+    ([], FORGETFUL, 1, """\
+Found 5 places with 65 presses of a budget of 5,000. Replaying the routes took 3 presses.
+Every button was tried at least 2 times in every place.
 
-No way home without a skipped select (1)
-  #1 [Buy] on "Heat"
-    route: select
-    entered by select at #0 [Heat] on "Home"
-    also trapped: #2 [Cancel] on "Heat"
-    | Heat
-    | [ Buy ] [ Cancel ]
+Back loses the viewer's place (1)
+  select at #1 [Up] on "Home": back at #4 [Play] on "Up" goes to #0 [Heat] on "Home"
+    route: right
 
-Fewest presses found for each title (3)
-  0  Heat    (the start)
-  1  Buy     select
-  2  Cancel  select, right
+Fewest presses found for each title (4)
+  0  Heat   (the start)
+  1  Play   select
+  1  Up     right
+  2  Pause  select x2
+"""),
+    (["--budget", "40"], FORGETFUL, 1, """\
+Found 5 places with 40 presses of a budget of 40. Replaying the routes took 3 presses.
+INCOMPLETE: there may be more places, more problems and shorter routes. Buttons never tried: 0. Tried too few times: 20. Never settled: 0.
 
-Where each button leads (. stays put, ? was never tried, - was skipped)
-  up  down  left  right  select  back  from
-  .   .     .     .      #1      .     #0 [Heat] on "Home"
-  .   .     .     #2     -       .     #1 [Buy] on "Heat"
-  .   .     #1    .      .       .     #2 [Cancel] on "Heat"
+Back loses the viewer's place (1)
+  select at #1 [Up] on "Home": back at #4 [Play] on "Up" goes to #0 [Heat] on "Home"
+    route: right
+
+Fewest presses found for each title (4)
+  0  Heat   (the start)
+  1  Play   select
+  1  Up     right
+  2  Pause  select x2
 """),
     ([], menu(WITH_CLOSE, backs={"Heat": "forgets"}), 1, """\
 Found 6 places with 100 presses of a budget of 5,000. Replaying the routes took 5 presses.
