@@ -20,6 +20,20 @@ while True:
     at = max(0, min(2, at + (key == b"\033[B") - (key == b"\033[A")))
 """
 
+# The highlight is an orange background, and never gets to the third box.
+BOXES = r"""
+import os, tty
+tty.setraw(0); at = 0
+NAMES = [("Heat", "1995"), ("Up", "2009"), ("Fargo", "1996")]
+while True:
+    rows = ["Films", "+-------+-------+-------+"]
+    for line in 0, 1:
+        rows.append("|" + "|".join(f"\033[{'48;5;208' if i == at else 0}m {n[line]:5} \033[m" for i, n in enumerate(NAMES)) + "|")
+    os.write(1, ("\033[H\033[2J" + "\r\n".join(rows + rows[1:2])).encode())
+    key = os.read(0, 16)
+    at = max(0, min(1, at + (key == b"\033[C") - (key == b"\033[D")))
+"""
+
 CASES = [
     ([], python(LIST, "bold"), 3, """\
 Found 1 place with 12 presses of a budget of 5,000. Replaying the routes took 0 presses.
@@ -79,6 +93,18 @@ Fewest presses found for each title (3)
   0  Heat   (the start)
   1  Up     down
   2  Fargo  down x2
+"""),
+    (["--tiles", "boxes", "--highlight", "background:208"], python(BOXES), 1, """\
+Found 2 places with 25 presses of a budget of 5,000. Replaying the routes took 1 press.
+Every button was tried at least 2 times in every place.
+
+Tiles never reached (1)
+  [Fargo 1996], shown at #0 [Heat 1995] on "Films"
+    route: (the start)
+
+Fewest presses found for each title (2)
+  0  Heat 1995  (the start)
+  1  Up 2009    right
 """),
 ]
 

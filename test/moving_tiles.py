@@ -72,6 +72,20 @@ while True:
     at = MOVES.get((at, os.read(0, 16)), at)
 """
 
+# The row wraps around, which is no jump. But up goes sideways, and down loses the highlight.
+WRAP = r"""
+import os, tty
+tty.setraw(0); at = 0
+while True:
+    row = " ".join(f"\033[{7 * (i == at)}m[ {t} ]\033[m" for i, t in enumerate(["More", "Up", "More"]))
+    os.write(1, f"\033[H\033[2JHome\r\n{row}".encode())
+    key = os.read(0, 16)
+    if at is None: at = 1 if key == b"\033[A" else None
+    elif key == b"\033[B" and at == 1: at = None
+    elif key == b"\033[A" and at == 2: at = 1
+    else: at = (at + (key == b"\033[C") - (key == b"\033[D")) % 3
+"""
+
 SOUND_STRIP = """\
 Found 3 places with 38 presses of a budget of 5,000. Replaying the routes took 2 presses.
 Every button was tried at least 2 times in every place.
@@ -183,6 +197,27 @@ Fewest presses found for each title (3)
   0  A  (the start)
   1  D  down
   2  F  down, right
+"""),
+    (["--map"], python(WRAP), 1, """\
+Found 4 places with 55 presses of a budget of 5,000. Replaying the routes took 2 presses.
+Every button was tried at least 2 times in every place.
+
+Surprising jumps (2)
+  up at #1 [More] (row 2, column 17) on "Home": goes to [Up], which isn't that way
+    route: left
+  down at #2 [Up] on "Home": the highlight disappears
+    route: right
+
+Fewest presses found for each title (2)
+  0  More  (the start)
+  1  Up    right
+
+Where each button leads (. stays put, ? was never tried)
+  up  down  left  right  select  back  from
+  .   .     #1    #2     .       .     #0 [More] (row 2, column 1) on "Home"
+  #2  .     #2    #0     .       .     #1 [More] (row 2, column 17) on "Home"
+  .   #3    #0    #1     .       .     #2 [Up] on "Home"
+  #2  .     .     .      .       .     #3 on "Home"
 """),
 ]
 

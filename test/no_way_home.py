@@ -4,6 +4,8 @@ from harness import check_reports, menu
 
 SHARED_HELP = {"Home": ["PIN", "Up", "Help"], "PIN": ["Help"], "Help": ["OK"]}
 PAY_OR_STAY = menu({"Home": ["Heat"], "Heat": ["Buy", "Cancel"]}, backs={"Heat": "is dead"})
+BOTH_KINDS = menu({"Home": ["Offer"], "Offer": ["Buy", "Terms"], "Terms": ["OK"]},
+                  backs={"Offer": "is dead", "Terms": "is dead"})
 
 CASES = [
     (["--budget", "85"], menu(SHARED_HELP, backs={"PIN": "is dead"}), 1, """\
@@ -83,6 +85,32 @@ Where each button leads (. stays put, ? was never tried, - was skipped)
   .   .     .     .      #1      .     #0 [Heat] on "Home"
   .   .     .     #2     -       .     #1 [Buy] on "Heat"
   .   .     #1    .      .       .     #2 [Cancel] on "Heat"
+"""),
+    (["--never-select", "Buy"], BOTH_KINDS, 1, """\
+Found 4 places with 126 presses of a budget of 5,000. Replaying the routes took 3 presses.
+Every allowed button was tried at least 2 times in every place.
+Select was skipped for "Buy" in 1 place.
+
+No way home (1)
+  #3 [OK] on "Terms"
+    route: select, right, select
+    entered by select at #2 [Terms] on "Offer"
+    | Terms
+    | [ OK ]
+
+No way home without a skipped select (1)
+  #1 [Buy] on "Offer"
+    route: select
+    entered by select at #0 [Offer] on "Home"
+    also trapped: #2 [Terms] on "Offer"
+    | Offer
+    | [ Buy ] [ Terms ]
+
+Fewest presses found for each title (4)
+  0  Offer  (the start)
+  1  Buy    select
+  2  Terms  select, right
+  3  OK     select, right, select
 """),
 ]
 
