@@ -4,7 +4,7 @@ import ./probes { Probe }
 import ./remote { Button, Prototype }
 import ./routes { Leg }
 import ./session { Session }
-import ./traps { Skips }
+import ./traps
 
 // How often each button is tried in each place. One try couldn't show that it's unreliable.
 pub type Tries = Int where 2 <= it <= 1000
@@ -88,8 +88,8 @@ fn Explorer.travel(edit self, edit session: Session, errand: Errand) -> Bool {
   is_on_track
 }
 
-// First every button is tried once, and then again. Next the probes settle which places are traps,
-// or would be if skipped selects did nothing, and then those get a closer look.
+// First every button is tried once, and then again. Next the probes settle which places have no
+// way home, and then those get a closer look.
 fn Explorer.next_errand(edit self, session: Session) -> Errand? {
   claim @budget_left == old @budget_left
 
@@ -103,16 +103,14 @@ fn Explorer.next_errand(edit self, session: Session) -> Errand? {
   if not unrepeated.is_empty() { return @choose(session, unrepeated) }
 
   is_home = traps.homes(places, @home_text)
-  has_skipped = places.any(place => place.move(:select).is_skipped)
-  readings = Skips.all.filter(skips => has_skipped or skips is :may_lead_home)
-  for skips in readings {
-    waiting = traps.unsettled(session.map, is_home, skips, counts_idle: false)
-      .filter(probe => (@probe_attempts.get(probe) else 0) < max_attempts)
-    if not waiting.is_empty() { return @choose_probe(session, waiting) }
-  }
+  waiting = traps.next_probes(session.map, is_home, probe => {
+    (@probe_attempts.get(probe) else 0) < max_attempts
+  })
 
-  found = readings.map(skips => traps.find(session.map, is_home, skips))
-  doubted = @lacking(places, @tries * trap_scrutiny).filter(id => found.any(is_trap => is_trap[id]))
+  if not waiting.is_empty() { return @choose_probe(session, waiting) }
+
+  kinds = traps.find(session.map, is_home).kinds
+  doubted = @lacking(places, @tries * trap_scrutiny).filter(id => kinds[id] is not none)
   if doubted.is_empty() { none } else { @choose(session, doubted) }
 }
 

@@ -51,28 +51,28 @@ pub fn of(map: Atlas, home_text: Str?, tries: Int) -> Findings {
   claim result.saw_highlight() == any place in map.places { not place.view.focus.is_empty() }
   claim result.is_complete()
     == (is_explored(map, tries)
-      and traps.unsettled(map, traps.homes(map.places, home_text), :may_lead_home).is_empty()
-      and traps.unsettled(map, traps.homes(map.places, home_text), :do_nothing).is_empty())
+      and traps.find(map, traps.homes(map.places, home_text)).unsettled.is_empty())
+  claim lists_traps(result.traps, traps.find(map, traps.homes(map.places, home_text)).are(:trap))
   claim lists_traps(
-    result.traps,
-    traps.find(map, traps.homes(map.places, home_text), :may_lead_home),
+    result.skip_traps,
+    traps.find(map, traps.homes(map.places, home_text)).are(:skip_trap),
   )
-  claim lists_traps(result.skip_traps, traps.behind_skips(map, traps.homes(map.places, home_text)))
 
-  is_home = traps.homes(map.places, home_text)
+  dead_ends = traps.find(map, traps.homes(map.places, home_text))
+  unsettled_backs = Set.of(dead_ends.unsettled.map(probe => probe.place))
   Findings {
     place_count: map.places.size,
     titles: titles(map),
     unreached: unreached.find(map),
-    traps: grouped_traps(map, traps.find(map, is_home, :may_lead_home)),
-    skip_traps: grouped_traps(map, traps.behind_skips(map, is_home)),
+    traps: grouped_traps(map, dead_ends.are(:trap)),
+    skip_traps: grouped_traps(map, dead_ends.are(:skip_trap)),
     jumps: jumps.find(map),
     lost: lost.find(map),
     unreliable: unreliable(map),
     crashes: crashes(map),
     restless: restless(map),
     skips: skips(map),
-    untried: count_tried(map, 0, 1) + unsettled_backs(map, is_home),
+    untried: count_tried(map, 0, 1) + unsettled_backs.size,
     unrepeated: count_tried(map, 1, tries),
   }
 }
@@ -109,12 +109,6 @@ spec fn lists_skips(listed: [Skip], map: Atlas) -> Bool {
       map.never_select.has(skip.text)
         and skip.place_count == map.places.count(place => place.view.has_lit(skip.text))
     }
-}
-
-fn unsettled_backs(map: Atlas, is_home: [Bool]) -> Size {
-  probes =
-    traps.unsettled(map, is_home, :may_lead_home) + traps.unsettled(map, is_home, :do_nothing)
-  Set.of(probes.map(probe => probe.place)).size
 }
 
 // Counts the allowed buttons that were tried at least `least` times, and fewer than `limit`.

@@ -12,19 +12,20 @@ data Need { probe: Probe, is_direct: Bool }
 // nothing about a page that was opened directly, so it doesn't count for `direct`.
 data Openers { all: Set<PlaceId>, direct: Set<PlaceId> }
 
-// Returns the probes that haven't been made. A dead end has no way home whatever the returns do.
+// Returns the probes that haven't been made. trap_search.stet says what suspects and cut off
+// places are.
 pub fn missing(
   map: Atlas,
   is_suspect: [Bool],
-  is_dead_end: [Bool],
+  is_cut_off: [Bool],
   counts_idle: Bool,
 ) -> List<Probe> {
   // A probe is only left out if that back was really pressed with that select on the trail.
-  claim every need in needs(map, is_suspect, is_dead_end) {
+  claim every need in needs(map, is_suspect, is_cut_off) {
     result.has(need.probe) or was_pressed(map, need.probe.place, need.probe.opener)
   }
 
-  needed = needs(map, is_suspect, is_dead_end)
+  needed = needs(map, is_suspect, is_cut_off)
   var made = Map<PlaceId, Openers>(), probes = List<Probe>()
   for done, need in needed {
     invariant every id, openers in made { were_pressed(map, id, openers) }
@@ -69,7 +70,7 @@ fn openers_at(map: Atlas, id: PlaceId, counts_idle: Bool) -> Openers {
   openers
 }
 
-fn needs(map: Atlas, is_suspect: [Bool], is_dead_end: [Bool]) -> List<Need> {
+fn needs(map: Atlas, is_suspect: [Bool], is_cut_off: [Bool]) -> List<Need> {
   if not is_suspect.has(true) { return [] }
   legs = routes.all_legs(map)
   arrows = routes.graph_of(map, legs.filter(leg => leg.button.is_arrow()))
@@ -78,7 +79,7 @@ fn needs(map: Atlas, is_suspect: [Bool], is_dead_end: [Bool]) -> List<Need> {
 
   var needed = List<Need>()
   for select in legs {
-    if select.button is not :select or is_dead_end[select.from] { continue }
+    if select.button is not :select or is_cut_off[select.from] { continue }
 
     // allow(slow-guard): there's only one start to check.
     page = Set.of(arrows.reachable([select.to]))
@@ -89,7 +90,7 @@ fn needs(map: Atlas, is_suspect: [Bool], is_dead_end: [Bool]) -> List<Need> {
       // A back may lead the select's place home. And on the page that the select opens, it may
       // return there, although it has only been seen to return to traps.
       is_direct = page.has(place)
-      may_free_opener = is_suspect[select.from] and not is_dead_end[place]
+      may_free_opener = is_suspect[select.from] and not is_cut_off[place]
       if returns[place] and (may_free_opener or (is_direct and is_suspect[place])) {
         needed.push(Need { probe: Probe { opener: select.from, place }, is_direct })
       }

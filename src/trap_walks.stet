@@ -1,4 +1,4 @@
-// Proves that no walk over the map leads out of a place that's listed as having no way home.
+// Proves that no walk over the map leads out of a dead end.
 part of traps
 
 // Where a viewer is, how they came there, and what they press next.
@@ -18,11 +18,11 @@ spec fn is_walk(map: Atlas, walk: [Step]) -> Bool {
   every at in 1..walk.size { leads_to(map, walk[at - 1], walk[at]) }
 }
 
-// However a viewer wanders from a trap, they never come home, or to a button that wasn't tried
-// but allowed. From a real trap, they don't come to a skipped one either.
-pub proof fn no_way_out(map: Atlas, is_home: [Bool], skips: Skips, walk: [Step], at: Size) {
+// However a viewer wanders from a dead end, they never come home, or to a button that wasn't tried
+// but allowed. From a trap, they don't come to a skipped one either.
+pub proof fn no_way_out(map: Atlas, is_home: [Bool], kind: Kind, walk: [Step], at: Size) {
   require is_home.size == map.places.size, is_walk(map, walk), at < walk.size
-  require find(map, is_home, skips).get(walk[0].place) == true
+  require walk[0].place < is_home.size, find(map, is_home).kinds[walk[0].place] == kind
 
   claim is_home.get(walk[at].place) == false
   claim every button: Button {
@@ -30,64 +30,58 @@ pub proof fn no_way_out(map: Atlas, is_home: [Bool], skips: Skips, walk: [Step],
       or map.places[walk[at].place].move(button).is_skipped
   }
 
-  claim if skips is :may_lead_home { not map.places[walk[at].place].move(:select).is_skipped }
+  claim if kind is :trap { not map.places[walk[at].place].move(:select).is_skipped }
 
-  stays_held(
-    map,
-    is_home,
-    skips,
-    find(map, is_home, skips),
-    needs_return(map, is_home, skips),
-    walk,
-    at,
-  )
+  is_way_out = ways_out(map, is_home, kind)
+  stays_held(map, is_way_out, search(map, is_way_out).is_trapped, stuck(map, is_way_out), walk, at)
 }
 
-// Whether a viewer is in a trap, or has been stuck ever since a select in one that's on the trail.
-spec fn is_held(step: Step, is_trap: [Bool], is_stuck: [Bool]) -> Bool {
-  is_trap.get(step.place) == true
-    or any entry in 0..step.trail.size { is_held_by(step, entry, is_trap, is_stuck) }
+// Whether a viewer is in a trapped place, or has been stuck ever since a select in one that's on
+// the trail.
+spec fn is_held(step: Step, is_trapped: [Bool], is_stuck: [Bool]) -> Bool {
+  is_trapped.get(step.place) == true
+    or any entry in 0..step.trail.size { is_held_by(step, entry, is_trapped, is_stuck) }
 }
 
-spec fn is_held_by(step: Step, entry: Int, is_trap: [Bool], is_stuck: [Bool]) -> Bool {
+spec fn is_held_by(step: Step, entry: Int, is_trapped: [Bool], is_stuck: [Bool]) -> Bool {
   0 <= entry < step.trail.size
-    and is_trap.get(step.trail[entry]) == true
+    and is_trapped.get(step.trail[entry]) == true
     and is_stuck.get(step.place) == true
     and every later in entry..step.trail.size { is_stuck.get(step.trail[later]) == true }
 }
 
 proof fn stays_held(
   map: Atlas,
-  is_home: [Bool],
-  skips: Skips,
-  is_trap: [Bool],
+  is_way_out: [Bool],
+  is_trapped: [Bool],
   is_stuck: [Bool],
   walk: [Step],
   at: Size,
 ) {
-  require is_blind_alley(map, is_home, skips, is_stuck), holds_returns(map, is_trap)
-  require is_within(is_trap, is_stuck), is_walk(map, walk), at < walk.size
-  require is_trap.get(walk[0].place) == true
+  require are_stuck(map, is_way_out, is_stuck), holds_returns(map, is_trapped)
+  require is_within(is_trapped, is_stuck), is_walk(map, walk), at < walk.size
+  require is_trapped.get(walk[0].place) == true
 
-  claim is_held(walk[at], is_trap, is_stuck)
+  claim is_held(walk[at], is_trapped, is_stuck)
 
   if at > 0 {
-    stays_held(map, is_home, skips, is_trap, is_stuck, walk, at - 1)
-    holds_next(map, is_home, skips, is_trap, is_stuck, walk[at - 1], walk[at])
+    stays_held(map, is_way_out, is_trapped, is_stuck, walk, at - 1)
+    holds_next(map, is_way_out, is_trapped, is_stuck, walk[at - 1], walk[at])
   }
 }
 
 proof fn holds_next(
   map: Atlas,
-  is_home: [Bool],
-  skips: Skips,
-  is_trap: [Bool],
+  is_way_out: [Bool],
+  is_trapped: [Bool],
   is_stuck: [Bool],
   step: Step,
   next: Step,
 ) {
-  require is_blind_alley(map, is_home, skips, is_stuck), holds_returns(map, is_trap)
-  require is_within(is_trap, is_stuck), leads_to(map, step, next), is_held(step, is_trap, is_stuck)
+  require are_stuck(map, is_way_out, is_stuck), holds_returns(map, is_trapped)
+  require is_within(is_trapped, is_stuck),
+    leads_to(map, step, next),
+    is_held(step, is_trapped, is_stuck)
 
-  claim is_held(next, is_trap, is_stuck)
+  claim is_held(next, is_trapped, is_stuck)
 }

@@ -1,7 +1,7 @@
 import ./sketch { Press, Room, room_view, sketch }
 
 // Presses that try every button in these rooms, apart from `right` where it leads on to `last`.
-fn stuck(rooms: [Room], last: Room) -> List<Press> {
+fn dead_buttons(rooms: [Room], last: Room) -> List<Press> {
   var presses = List<Press>()
   for room in rooms {
     for button in Button.all {
@@ -14,28 +14,28 @@ fn stuck(rooms: [Room], last: Room) -> List<Press> {
 }
 
 fn traps_among_three(presses: [Press]) -> List<Bool> {
-  find(sketch(2, presses), [true, false, false], :may_lead_home)
+  find(sketch(2, presses), [true, false, false]).are(:trap)
 }
 
 test "a dead end is a trap, and so is a place that only leads to it" {
-  expect traps_among_three(stuck([1, 2], 2)) == [false, true, true]
+  expect traps_among_three(dead_buttons([1, 2], 2)) == [false, true, true]
 }
 
 test "one untried button, even in a later place, is enough to withhold the name" {
-  var presses = stuck([1, 2], 2)
+  var presses = dead_buttons([1, 2], 2)
   presses.remove(each(0..11))
   expect not traps_among_three(presses)[1]
 }
 
 test "a way home that worked only once is a way home" {
   escape = Press { from: 2, button: :back, to: :room(0) }
-  expect traps_among_three(stuck([1, 2], 2) + [escape]) == [false, false, false]
+  expect traps_among_three(dead_buttons([1, 2], 2) + [escape]) == [false, false, false]
 }
 
 test "quitting is no way home, but a restless screen may be" {
   quit = Press { from: 2, button: :back, to: :quits }
-  expect traps_among_three(stuck([1, 2], 2) + [quit]) == [false, true, true]
-  expect traps_among_three(stuck([1, 2], 2) + [Press { ..quit, to: :restless }])
+  expect traps_among_three(dead_buttons([1, 2], 2) + [quit]) == [false, true, true]
+  expect traps_among_three(dead_buttons([1, 2], 2) + [Press { ..quit, to: :restless }])
     == [false, false, false]
 }
 
@@ -82,11 +82,11 @@ fn shared_help(backs: [Back]) -> Atlas {
 // Returns the traps, and the select and the back of each probe that's missing.
 fn judged(backs: [Back]) -> (List<Int>, List<(Int, Int)>) {
   map = shared_help(backs)
-  is_home = homes(map.places, none)
-  is_trap = find(map, is_home, :may_lead_home)
+  found = find(map, homes(map.places, none))
+  is_trap = found.are(:trap)
   (
     List.filled_by(is_trap.size, id => id).filter(id => is_trap[id]),
-    unsettled(map, is_home, :may_lead_home).map(probe => (Int(probe.opener), Int(probe.place))),
+    found.unsettled.map(probe => (Int(probe.opener), Int(probe.place))),
   )
 }
 
