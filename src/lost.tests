@@ -26,7 +26,7 @@ fn map_of(arrows: [Arrow], backs: [Back], has_namesake: Bool = false) -> Atlas {
 
 // Returns what's listed where no select leads to an earlier page.
 fn listed(map: Atlas) -> List<(Int, Int, Int)> {
-  find_with(map, none).map(lost => (Int(lost.place), Int(lost.back.from), Int(lost.back.to)))
+  find_by(map, :by_trail).map(lost => (Int(lost.place), Int(lost.back.from), Int(lost.back.to)))
 }
 
 const row = [Arrow { from: 0, to: 1 }, Arrow { from: 1, to: 4 }]
@@ -83,5 +83,5 @@ test "that rule is the whole of it where no select leads to an earlier page" (
 
   plan = Plan { budget: each(Size(budget), 1000) }
   result = with Prototype = FakePages.new(pages) { survey.run(plan) }
-  expect result.findings.lost == find_with(result.map, none)
+  expect result.findings.lost == find_by(result.map, :by_trail)
 }

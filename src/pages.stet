@@ -1,4 +1,8 @@
 // Groups places into pages, and works out which of a trail's selects still have theirs open.
+//
+// To be stacked, each place has to be on just one page. So an arrow joins its two places both ways,
+// unless it seems to open or close a page. To ask where a viewer can get to from one place, use the
+// arrows' reach (`routes.arrow_graph`), which follows every arrow, and only the way that it led.
 import graph
 import ./atlas { Atlas, PlaceId }
 import ./remote { Button }

@@ -9,7 +9,7 @@ pub data Probe { opener: PlaceId, place: PlaceId }
 data Need { probe: Probe, is_direct: Bool }
 
 // The selects that were on the trail when one back was pressed. A return to a later select says
-// nothing about a page that was opened directly, so it doesn't count for `direct`.
+// nothing about a back that just arrows lead to, so it doesn't count for `direct`.
 data Openers { all: Set<PlaceId>, direct: Set<PlaceId> }
 
 // Returns the probes that haven't been made. trap_search.stet says what suspects and cut off
@@ -73,7 +73,7 @@ fn openers_at(map: Atlas, id: PlaceId, counts_idle: Bool) -> Openers {
 fn needs(map: Atlas, is_suspect: [Bool], is_cut_off: [Bool]) -> List<Need> {
   if not is_suspect.has(true) { return [] }
   legs = routes.all_legs(map)
-  arrows = routes.graph_of(map, legs.filter(leg => leg.button.is_arrow()))
+  arrows = routes.arrow_graph(map, legs)
   onward = routes.graph_of(map, routes.onward_legs(map))
   returns = map.places.map(place => place.move(:back).history.any(press => press.is_return()))
 
@@ -81,15 +81,16 @@ fn needs(map: Atlas, is_suspect: [Bool], is_cut_off: [Bool]) -> List<Need> {
   for select in legs {
     if select.button is not :select or is_cut_off[select.from] { continue }
 
+    // This isn't the select's page in `Pages`, since a probe has to get there by arrows that work.
     // allow(slow-guard): there's only one start to check.
-    page = Set.of(arrows.reachable([select.to]))
+    in_reach = Set.of(arrows.reachable([select.to]))
 
     // allow(slow-guard): the same goes here.
-    opened = if is_suspect[select.from] { onward.reachable([select.to]) } else { page.keys() }
+    opened = if is_suspect[select.from] { onward.reachable([select.to]) } else { in_reach.keys() }
     for place in opened {
-      // A back may lead the select's place home. And on the page that the select opens, it may
+      // A back may lead the select's place home. And in the arrows' reach after the select, it may
       // return there, although it has only been seen to return to traps.
-      is_direct = page.has(place)
+      is_direct = in_reach.has(place)
       may_free_opener = is_suspect[select.from] and not is_cut_off[place]
       if returns[place] and (may_free_opener or (is_direct and is_suspect[place])) {
         needed.push(Need { probe: Probe { opener: select.from, place }, is_direct })

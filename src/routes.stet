@@ -93,6 +93,12 @@ pub fn graph_of(map: Atlas, legs: [Leg]) -> graph.Graph {
     else panic("every leg joins two places on the map")
 }
 
+// Returns the graph of the legs that are arrows. What it leads to from a place is within the
+// *arrows' reach* of that place. pages.stet says how that differs from a page.
+pub fn arrow_graph(map: Atlas, legs: [Leg]) -> graph.Graph {
+  graph_of(map, legs.filter(leg => leg.button.is_arrow()))
+}
+
 // Returns where a route that begins at `origin` ends.
 pub fn end_of(route: [Leg], origin: PlaceId) -> PlaceId { route.last()?.to else origin }
 
