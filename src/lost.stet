@@ -36,6 +36,12 @@ pub fn find(map: Atlas) -> List<Lost> {
   // Only a place where the viewer came from is lost, and never by a return that undoes its select.
   claim every lost in result { is_missed(map, lost) }
 
+  // Where no select leads to an earlier page, no return at all loses a place. The first test also
+  // covers a select that leads to a page which was shown earlier, but has been closed since.
+  claim if rule_for(map) is :by_trail or not has_select_to_earlier_page(map, Pages.new(map)) {
+    every lost in result { is_missed_without_return(map, lost) }
+  }
+
   find_by(map, rule_for(map))
 }
 
@@ -119,6 +125,8 @@ fn at_stake_by_open_pages(map: Atlas, model: PageModel, back: Leg, press: Try) -
 }
 
 fn rule_for(map: Atlas) -> Rule {
+  claim result is :by_trail or has_select_to_earlier_page(map, Pages.new(map))
+
   pages = Pages.new(map)
   var has_closer = false, questions = Set<PageId>()
   for id, place in map.places {
@@ -153,6 +161,17 @@ fn reached_from(arrows: graph.Graph, place: PlaceId) -> List<Bool> {
 }
 
 fn lit_titles(view: View) -> Set<Text> { Set.of(view.focus.map(tile => tile.title)) }
+
+// Whether back was ever pressed after a select that has led to its own page or an earlier one.
+spec fn has_select_to_earlier_page(map: Atlas, pages: Pages) -> Bool {
+  any place in map.places {
+    any press in place.move(:back).history {
+      any trail: List<PlaceId> {
+        map.trails.is_number_of(press.trail, trail) and pages.comes_back(map, trail)
+      }
+    }
+  }
+}
 
 // Whether a press of the back had the place on its trail, and led to another highlight.
 spec fn misses(map: Atlas, lost: Lost, press: Try) -> Bool {

@@ -60,12 +60,22 @@ pub fn Pages.stack(self, map: Atlas, trail: [PlaceId], here: PlaceId) -> Stack {
     if opener is some(place) { trail.has(place) }
   }
 
+  claim if result.has_closer { @comes_back(map, trail) }
+
   var stack = Stack { depths: Map.of_pairs([(@of(atlas.start), Size(0))]) }
-  for place in trail {
+  for done, place in trail {
+    invariant every page, _ in stack.depths { @was_shown(map, trail[..done], page) }
+    invariant every opener in stack.openers {
+      if opener is some(other) { trail.has(other) }
+    }
+
+    invariant if stack.has_closer { @comes_back(map, trail) }
+
     @visit(map, edit stack, place)
 
     // The trail doesn't say which of its results the select had.
     results = @after(map, place, :select)
+    prove every page in results { @select_shows(map, place, page) }
     if stack.go_back_to(results) { stack.has_closer = true } else { stack.open(results, place) }
   }
 
@@ -73,7 +83,32 @@ pub fn Pages.stack(self, map: Atlas, trail: [PlaceId], here: PlaceId) -> Stack {
   stack
 }
 
+// Whether one of a trail's selects has led to its own page, or to one that was shown before it.
+pub spec fn Pages.comes_back(self, map: Atlas, trail: [PlaceId]) -> Bool {
+  any at in 0..trail.size {
+    any page: PageId {
+      @select_shows(map, trail[at], page)
+        and (@ids.get(trail[at]) == page or @was_shown(map, trail[..at], page))
+    }
+  }
+}
+
+// Whether a page is the start's, or one that a select of the trail is on or has led to.
+spec fn Pages.was_shown(self, map: Atlas, trail: [PlaceId], page: PageId) -> Bool {
+  @ids.get(atlas.start) == page
+    or any place in trail { @ids.get(place) == page or @select_shows(map, place, page) }
+}
+
+spec fn Pages.select_shows(self, map: Atlas, from: PlaceId, page: PageId) -> Bool {
+  from < map.places.size and any outcome in map.places[from].move(:select).outcomes {
+    outcome is :place(to) and to != from and @ids.get(to) == page
+  }
+}
+
 fn Pages.visit(self, map: Atlas, edit stack: Stack, place: PlaceId) {
+  claim every page, _ in stack.depths { (old stack).has(page) or @ids.get(place) == page }
+  claim every opener in stack.openers { (old stack).openers.has(opener) or opener is none }
+
   if stack.go_back_to([@of(place)]) { return }
 
   // If back can't put it away, it's over no other page. Home may have changed with use.
@@ -83,12 +118,22 @@ fn Pages.visit(self, map: Atlas, edit stack: Stack, place: PlaceId) {
 }
 
 fn Stack.open(edit self, pages: [PageId], opener: PlaceId?) {
+  claim every page, _ in @depths { (old @depths).has(page) or pages.has(page) }
+  claim @openers == old @openers + [opener]
+
   @openers.push(opener)
   for page in pages { @depths[page] = @openers.size }
 }
 
 // Closes all that's over the latest of these pages, and returns false if none of them is open.
 fn Stack.go_back_to(edit self, pages: [PageId]) -> Bool {
+  claim if result {
+    any page in pages { (old @depths).has(page) }
+  }
+
+  claim every page, _ in @depths { (old @depths).has(page) }
+  claim every opener in @openers { (old @openers).has(opener) }
+
   depth = pages.filter_map(page => copy @depths.get(page)).max() else return false
   if depth < @openers.size {
     @openers.truncate(depth)
