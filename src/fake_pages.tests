@@ -1,5 +1,6 @@
 // A prototype for tests, in which select opens pages and back closes them.
 import ./remote { Button, Prototype }
+import ./sketch { one_tile_view }
 import ./view { Area, Tile, View }
 
 // What back does on a page.
@@ -108,7 +109,7 @@ pub fn spot_view(spot: Spot) -> View {
   area = Area { top: 1, left: 10 * spot.tile, bottom: 2, right: 10 * spot.tile + 9 }
   tile = Tile { title: "Tile {spot.page}.{spot.tile}", area }
   lines: List<Text> = ["Page {spot.page}", if spot.has_notice { "Leave?" } else { "" }]
-  View { lines, highlights: [area], tiles: [tile], focus: [tile] }
+  one_tile_view(lines, tile)
 }
 
 // A generated menu is five pages of up to three tiles.

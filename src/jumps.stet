@@ -84,7 +84,9 @@ fn judge(before: View, button: Button, after: View) -> Surprise? {
 
 // Whether all that's still lit was lit before, and can't be where the highlight went.
 fn is_highlight_lost(before: View, button: Button, after: View, source: Tile) -> Bool {
-  if not after.highlights.all(span => before.highlights.has(span)) { return false }
+  // A bar's text may change with the press, so this goes by where the highlights are.
+  was_lit = after.highlights.all(run => before.highlights.any(earlier => earlier.area == run.area))
+  if not was_lit { return false }
   after.focus.all(tile => if before.focus.has(tile) {
     area_afterward(source, before, button, after) is some(origin)
       and not may_lead_to(after, button, origin, tile)

@@ -98,6 +98,7 @@ test "a tab that stays highlighted doesn't hide a lost highlight" {
 
 test "a title bar doesn't hide a lost highlight" {
   expect verdict(">My TV\n\n>[a] [b]", :up, ">My TV\n\n [a] [b]") == "vanishes"
+  expect verdict(">12:00\n\n>[a] [b]", :up, ">12:01\n\n [a] [b]") == "vanishes"
 }
 
 // Nine tiles, numbered row by row. Wherever the rows are, each tile has the same number.

@@ -359,7 +359,7 @@ test "select is skipped and counted just where highlighted text or its title has
   }
 }
 
-const loose_warning =
+const stray_warning =
   "An arrow moved a highlight that's in no tile, so titles may be wrong. See --tiles."
 
 test "the warning about a highlight in no tile comes after the other notes" {
@@ -370,7 +370,7 @@ test "the warning about a highlight in no tile comes after the other notes" {
 
   expect report.lines()[2..5] == [
     "Only highlighted tiles were seen, so unreached ones can't be listed. See --tiles.",
-    loose_warning,
+    stray_warning,
     "No problems were found.",
   ]
 }
@@ -412,9 +412,9 @@ test "the summary warns just if an arrow changes the lit text beside the same li
   views = [spaced_view(page, gap), spaced_view(later, gap)]
   report = with Prototype = Slides { views, next } { text(survey.run(Plan {})) }
 
-  (tiles, loose) = lit_pieces(page)
-  (later_tiles, later_loose) = lit_pieces(later)
-  has_moved = next is :down and tiles.has(true) and tiles == later_tiles and loose != later_loose
+  (tiles, stray) = lit_pieces(page)
+  (later_tiles, later_stray) = lit_pieces(later)
+  has_moved = next is :down and tiles.has(true) and tiles == later_tiles and stray != later_stray
   has_badge = report.contains("Highlighted text goes on outside")
-  expect report.contains(loose_warning) == (has_moved and not has_badge)
+  expect report.contains(stray_warning) == (has_moved and not has_badge)
 }

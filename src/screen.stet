@@ -5,7 +5,7 @@ import extra/tui
 import ./cells { Cell, Outline, Row, TileShape }
 import ./highlight { Highlight }
 import ./marker
-import ./view { Area, Tile, View, single_spaced }
+import ./view { Area, LitText, Tile, View, single_spaced }
 
 // How the prototype draws its menu. Rows are counted from 1, as the user counts them.
 pub data Look {
@@ -15,44 +15,35 @@ pub data Look {
 }
 
 pub fn read(frame: tui.Frame, look: Look) -> View {
+  var rows = rows_of(frame, look)
+  outlines = cells.outlines(rows, look.tiles)
+  if look.highlight is :marker(character) {
+    light_markers(edit rows, character, look.tiles, outlines)
+  }
+
+  lines = lines_of(rows)
+  spans = lit_spans(rows)
+  highlights = spans.map(span => lit_text_at(rows, span))
+  (tiles, focus) = drawn_tiles(rows, outlines, spans)
+
+  // In a plain list, nothing but the highlight shows where a tile is.
+  if focus.is_empty() {
+    entries = blocks(spans).filter_map(block => tile_at(rows, bounds(block), block))
+    return View { lines, highlights, tiles: tiles + entries, focus: entries }
+  }
+
+  badge = if look.tiles is :brackets { first_badge(rows, focus, spans) } else { none }
+  strays = spans.flat_map(span => stray_words(rows, focus, span))
+  View { lines, highlights, tiles, focus, badge, strays }
+}
+
+fn rows_of(frame: tui.Frame, look: Look) -> List<Row> {
   var rows = List<Row>()
   for index, runs in frame.runs() {
     rows.push(if look.ignored_rows.has(index + 1) { [] } else { cells_of(runs, look.highlight) })
   }
 
-  outlines = cells.outlines(rows, look.tiles)
-  if look.highlight is :marker(character) {
-    for top in 0..rows.size {
-      in_row = outlines.filter(drawn => drawn.inside.has_row(top))
-      marker.light(edit rows[top], character, look.tiles, in_row)
-    }
-  }
-
-  var lines: List<Text> = rows.map(row => copy text_of(row).trim_end())
-  while lines.last() is some("") { _ = lines.pop() }
-
-  highlights = lit_spans(rows)
-  lit_texts = highlights.map(span => single_spaced(text_of(rows[span.top][span.left..span.right])))
-
-  var tiles = List<Tile>(), focus = List<Tile>()
-  for outline in outlines {
-    tile = tile_at(rows, outline.area, [outline.inside]) else continue
-    if is_highlighted(outline, outlines, highlights) { focus.push(tile) }
-    tiles.push(tile)
-  }
-
-  badge = if look.tiles is :brackets { first_badge(rows, focus, highlights) } else { none }
-
-  // In a plain list, nothing but the highlight shows where a tile is.
-  var strays = List<Tile>()
-  if focus.is_empty() {
-    focus = blocks(highlights).filter_map(block => tile_at(rows, bounds(block), block))
-    tiles.extend(focus)
-  } else {
-    strays = highlights.flat_map(span => stray_words(rows, focus, span))
-  }
-
-  View { lines, highlights, lit_texts, tiles, focus, badge, strays }
+  rows
 }
 
 fn cells_of(runs: [tui.Run], highlight: Highlight) -> Row {
@@ -66,6 +57,20 @@ fn cells_of(runs: [tui.Run], highlight: Highlight) -> Row {
   }
 
   row
+}
+
+fn light_markers(edit rows: [Row], character: Str, shape: TileShape, outlines: [Outline]) {
+  for top in 0..rows.size {
+    in_row = outlines.filter(drawn => drawn.inside.has_row(top))
+    marker.light(edit rows[top], character, shape, in_row)
+  }
+}
+
+// Leaves out the spaces that end a line, and the blank lines that end the screen.
+fn lines_of(rows: [Row]) -> List<Text> {
+  var lines: List<Text> = rows.map(row => copy text_of(row).trim_end())
+  while lines.last() is some("") { _ = lines.pop() }
+  lines
 }
 
 fn text_of(span: [Cell]) -> Text { span.map(cell => cell.text).join("") }
@@ -83,6 +88,22 @@ fn lit_spans(rows: [Row]) -> List<Area> {
   }
 
   spans
+}
+
+fn lit_text_at(rows: [Row], span: Area) -> LitText {
+  LitText { text: single_spaced(text_of(rows[span.top][span.left..span.right])), area: span }
+}
+
+// Returns the outlines that have a title, as tiles, and those of them that are highlighted.
+fn drawn_tiles(rows: [Row], outlines: [Outline], spans: [Area]) -> (List<Tile>, List<Tile>) {
+  var tiles = List<Tile>(), focus = List<Tile>()
+  for outline in outlines {
+    tile = tile_at(rows, outline.area, [outline.inside]) else continue
+    if is_highlighted(outline, outlines, spans) { focus.push(tile) }
+    tiles.push(tile)
+  }
+
+  (tiles, focus)
 }
 
 // A side that two boxes share may be lit for either. So a tile needs a lit cell of its own, or a
@@ -115,7 +136,7 @@ fn first_badge(rows: [Row], focus: [Tile], spans: [Area]) -> Tile? {
 }
 
 // Returns the words of a highlighted run that are outside the tiles, each with its own area.
-fn stray_words(rows: [Row], focus: [Tile], span: Area) -> List<Tile> {
+fn stray_words(rows: [Row], focus: [Tile], span: Area) -> List<LitText> {
   near = focus.filter(tile => tile.area.overlaps(span))
   words = span.cells().split_where(cell => {
     rows[cell.top][cell.left].text == " " or near.any(tile => tile.area.contains(cell))
@@ -123,7 +144,8 @@ fn stray_words(rows: [Row], focus: [Tile], span: Area) -> List<Tile> {
 
   words
     .filter(word => not word.is_empty())
-    .filter_map(word => tile_at(rows, bounds(word), [bounds(word)]))
+    .map(word => bounds(word))
+    .filter_map(area => LitText { text: try words_in(rows, [area]), area })
 }
 
 // Groups the spans that touch from one row to the next.
@@ -154,6 +176,10 @@ fn bounds(block: [Area]) -> Area {
 
 // Returns the tile whose title is the words in these parts of it, or none if there aren't any.
 fn tile_at(rows: [Row], area: Area, parts: [Area]) -> Tile? {
+  Tile { title: try words_in(rows, parts), area }
+}
+
+fn words_in(rows: [Row], parts: [Area]) -> Text? {
   var words = List<Text>()
   for part in parts {
     for row in rows[part.top..part.bottom] {
@@ -162,5 +188,5 @@ fn tile_at(rows: [Row], area: Area, parts: [Area]) -> Tile? {
     }
   }
 
-  if words.is_empty() { none } else { Tile { title: words.join(" "), area } }
+  if words.is_empty() { none } else { words.join(" ") }
 }

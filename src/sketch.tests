@@ -3,15 +3,21 @@ import extra/tui
 import ./atlas { Atlas }
 import ./remote { Button, Sight }
 import ./screen
-import ./view { Area, Tile, View }
+import ./view { Area, LitText, Tile, View }
 
 pub type Room = Int where 0 <= it < 5
 pub type Target = room(Room) | quits | restless
 pub data Press { from: Room, button: Button, to: Target }
 
+// Returns a view whose only tile is highlighted, brackets and all.
+pub fn one_tile_view(lines: [Text], tile: Tile) -> View {
+  run = LitText { text: "[ {tile.title} ]", area: tile.area }
+  View { lines, highlights: [run], tiles: [tile], focus: [tile] }
+}
+
 pub fn room_view(room: Int) -> View {
   tile = Tile { title: "Room {room}", area: Area { top: 0, left: 0, bottom: 1, right: 10 } }
-  View { lines: ["[ {tile.title} ]"], highlights: [tile.area], tiles: [tile], focus: [tile] }
+  one_tile_view(["[ {tile.title} ]"], tile)
 }
 
 fn Target.sight(self) -> Sight {

@@ -32,15 +32,17 @@ pub fn Area.cells(self) -> List<Area> {
 
 pub data Tile { title: Text, area: Area }
 
+// Highlighted cells that are next to each other in one row, and their text with single spaces.
+pub data LitText { text: Text, area: Area }
+
 // Two screens are the same place if their views are equal. Colors and the cursor are left out.
 pub data View {
   lines: List<Text>,
-  highlights: List<Area>,      // Each is a run of highlighted cells in one row.
-  lit_texts: List<Text> = [],  // What each of those runs says, with single spaces.
+  highlights: List<LitText>,  // Each is a whole run of highlighted cells.
   tiles: List<Tile>,
-  focus: List<Tile>,        // The tiles that are highlighted. It's usually just one.
-  badge: Tile? = none,      // The first tile that may only be part of a title, as in Heat [HD].
-  strays: List<Tile> = [],  // The highlighted words that are in no tile.
+  focus: List<Tile>,           // The tiles that are highlighted. It's usually just one.
+  badge: Tile? = none,         // The first tile that may only be part of a title, as in Heat [HD].
+  strays: List<LitText> = [],  // The highlighted words that are in no tile.
 }
 
 pub fn View.is_blank(self) -> Bool { @lines.is_empty() }
@@ -51,10 +53,11 @@ pub fn View.shows(self, text: Str) -> Bool { @lines.any(line => line.contains(te
 pub fn View.has_lit(self, text: Str) -> Bool {
   claim result
     == ((any tile in @focus { tile.title.contains(single_spaced(text)) })
-      or any run in @lit_texts { run.contains(single_spaced(text)) })
+      or any run in @highlights { run.text.contains(single_spaced(text)) })
 
   wanted = single_spaced(text)
-  @focus.any(tile => tile.title.contains(wanted)) or @lit_texts.any(run => run.contains(wanted))
+  @focus.any(tile => tile.title.contains(wanted))
+    or @highlights.any(run => run.text.contains(wanted))
 }
 
 // Makes one space of several. It keeps one at either end, which tells "Buy " from "Buyer".
