@@ -1,6 +1,7 @@
 // What the map says about the menu. Nothing here has a route yet.
 import graph
 import ./atlas { Atlas, Move, Outcome, PlaceId }
+import ./cautions { Caution }
 import ./jumps { Jump }
 import ./lost { Lost }
 import ./remote { Button, Ending }
@@ -34,6 +35,7 @@ pub data Findings {
   crashes: List<Crash>,
   restless: List<ButtonAt>,
   skips: List<Skip>,
+  cautions: List<Caution>,
   untried: Size,  // How many allowed buttons were never tried, or not after a select that matters.
   unrepeated: Size,  // How many were tried, but less often than the user asked.
 }
@@ -72,6 +74,7 @@ pub fn of(map: Atlas, home_text: Str?, tries: Int) -> Findings {
     crashes: crashes(map),
     restless: restless(map),
     skips: skips(map),
+    cautions: cautions.find(map, home_text),
     untried: count_tried(map, 0, 1) + unsettled_backs.size,
     unrepeated: count_tried(map, 1, tries),
   }

@@ -1,9 +1,9 @@
 // Writes a survey as text for people.
 import unicode
-import ./atlas { Atlas, Move, Outcome, PlaceId }
+import ./atlas { Move, Outcome, PlaceId }
+import ./cautions { Caution }
 import ./findings { ButtonAt, Trap }
 import ./remote { Button, Ending }
-import ./routes
 import ./survey { Survey }
 import ./view { Tile, View }
 
@@ -56,23 +56,7 @@ fn summary(survey: Survey) -> Text {
     lines.add("Nothing was ever highlighted. See --highlight.\n")
   }
 
-  if survey.map.places.all(place => place.view.tiles == place.view.focus) {
-    lines.add("Only highlighted tiles were seen, so unreached ones can't be listed. See --tiles.\n")
-  }
-
-  if survey.plan.home_text is some(home) {
-    if not survey.map.places.any(place => place.view.shows(home)) {
-      lines.add("No screen showed the text of --home, so only the start is home.\n")
-    }
-  }
-
-  if survey.map.places.filter_map(place => copy place.view.badge).first() is some(badge) {
-    lines.add("Highlighted text goes on outside [{badge.title}], so titles may be wrong. ")
-    lines.add("See --tiles.\n")
-  } else if moves_stray_highlight(survey.map) {
-    lines.add("An arrow moved a highlight that's in no tile, so titles may be wrong. ")
-    lines.add("See --tiles.\n")
-  }
+  for caution in found.cautions { lines.add("{caution_text(caution)}\n") }
 
   if found.is_one_place() {
     lines.add("Only one place was found. See --highlight.\n")
@@ -83,13 +67,16 @@ fn summary(survey: Survey) -> Text {
   lines
 }
 
-// Whether an arrow left the same tiles highlighted, and changed which other words are.
-fn moves_stray_highlight(map: Atlas) -> Bool {
-  routes.all_legs(map).any(leg => {
-    before = map.places[leg.from].view
-    after = map.places[leg.to].view
-    leg.button.is_arrow() and before.focus == after.focus and before.strays != after.strays
-  })
+fn caution_text(caution: Caution) -> Text {
+  match caution {
+    :only_lit_tiles =>
+      "Only highlighted tiles were seen, so unreached ones can't be listed. See --tiles."
+    :home_not_seen => "No screen showed the text of --home, so only the start is home."
+    :badge(title) =>
+      "Highlighted text goes on outside [{title}], so titles may be wrong. See --tiles."
+    :stray_highlight_moved =>
+      "An arrow moved a highlight that's in no tile, so titles may be wrong. See --tiles."
+  }
 }
 
 // An entry is a headline and its details, one to a line.
