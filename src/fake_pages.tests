@@ -4,7 +4,7 @@ import ./sketch { one_tile_view }
 import ./view { Area, Tile, View }
 
 // What back does on a page.
-pub type Back =
+pub type BackEffect =
   | closes
   | is_dead
   | forgets      // It closes the page, and puts the highlight on the first tile of the one before.
@@ -25,7 +25,7 @@ pub type Question = notice | page(Int)
 // A page is a row of tiles, which may each open a page.
 pub data Page {
   tiles: List<Int?>,
-  back: Back = :closes,
+  back: BackEffect = :closes,
   exits: Map<Int, Exit> = Map(),
   question: Question? = none,
 }
@@ -113,9 +113,10 @@ pub fn spot_view(spot: Spot) -> View {
 }
 
 // A generated menu is five pages of up to three tiles.
-type PageNumber = Int where 0 <= it < 5
+pub type PageNumber = Int where 0 <= it < 5
+pub type TileNumber = Int where 0 <= it < 3
 type Width = Int where 1 <= it <= 3
-pub data Draft { opens: [PageNumber?; 3], width: Width, back: Back }
+pub data Draft { opens: [PageNumber?; 3], width: Width, back: BackEffect }
 pub type Drafts = [Draft; 5]
 
 pub fn drafted(drafts: Drafts) -> List<Page> {

@@ -1,13 +1,12 @@
 import ./fake_pages { Drafts, FakePages, drafted, only_onward }
 import ./remote { Button, Prototype }
-import ./sketch { Room, room_view }
+import ./sketch { BackPress, Room, room_view }
 import ./survey { Plan }
 
 data Arrow { from: Room, to: Room }
-data Back { trail: List<Room>, from: Room, to: Room }
 
 // Five rooms, whose numbers are their ids. Room 4 may highlight the same title as room 0.
-fn map_of(arrows: [Arrow], backs: [Back], has_namesake: Bool = false) -> Atlas {
+fn map_of(arrows: [Arrow], backs: [BackPress], has_namesake: Bool = false) -> Atlas {
   var views = List.filled_by(5, room => room_view(room))
   if has_namesake { views[4].focus[0].title = "Room 0" }
 
@@ -17,10 +16,7 @@ fn map_of(arrows: [Arrow], backs: [Back], has_namesake: Bool = false) -> Atlas {
     _ = map.record(arrow.from, Button.down, :shows(views[arrow.to]))
   }
 
-  for back in backs {
-    _ = map.record(back.from, :back, :shows(views[back.to]), back.trail.map(id => PlaceId(id)))
-  }
-
+  for back in backs { back.record(edit map, views[back.to]) }
   map
 }
 
@@ -32,13 +28,14 @@ fn listed(map: Atlas) -> List<(Int, Int, Int)> {
 const row = [Arrow { from: 0, to: 1 }, Arrow { from: 1, to: 4 }]
 
 test "the latest place on the page that back went to is lost" {
-  expect listed(map_of(row, [Back { trail: [4, 1, 2], from: 3, to: 0 }])) == [(1, 3, 0)]
+  expect listed(map_of(row, [BackPress { trail: [4, 1, 2], from: 3, to: 0 }])) == [(1, 3, 0)]
 }
 
 test "nothing is lost by a return, within a page, or for a tile with the same title" {
-  expect listed(map_of(row, [Back { trail: [0, 1], from: 3, to: 0 }])) == []
-  expect listed(map_of(row, [Back { trail: [4], from: 1, to: 0 }])) == []
-  expect listed(map_of(row, [Back { trail: [1, 4], from: 3, to: 0 }], has_namesake: true)) == []
+  expect listed(map_of(row, [BackPress { trail: [0, 1], from: 3, to: 0 }])) == []
+  expect listed(map_of(row, [BackPress { trail: [4], from: 1, to: 0 }])) == []
+  expect listed(map_of(row, [BackPress { trail: [1, 4], from: 3, to: 0 }], has_namesake: true))
+    == []
 }
 
 fn by_arrows(arrows: [Arrow], from: Int) -> Set<Int> {
@@ -54,7 +51,7 @@ fn by_arrows(arrows: [Arrow], from: Int) -> Set<Int> {
 
 test "the list is what the rule says of each back" (
   arrows: [Arrow; 4],
-  backs: List<Back>,
+  backs: List<BackPress>,
   has_namesake: Bool,
 ) {
   var losses = List<(Int, Int, Int)>()

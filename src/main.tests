@@ -108,25 +108,25 @@ test "the texts of --never-select keep the select key from the prototype" with s
   })
 }
 
-// A page of a menu in which select goes on to the next, and nothing leads back.
-table Page    | drawing: Str    | is_lit: Bool {
+// What a page shows, in a menu where select goes on to the next, and nothing leads back.
+table Drawing | output: Str     | is_lit: Bool {
   plain       | "Heat"          | false
   bold        | "\u{1b}[1mHeat" | false
   empty_bar   | "\u{1b}[7m    " | false
   highlighted | "\u{1b}[7mHeat" | true
 }
 
-type Pages = List<Page> where 1 <= it.size <= 3
+type Drawings = List<Drawing> where 1 <= it.size <= 3
 
 test "a menu is only called sound if it has several pages, and one had a highlight" (
-  pages: Pages,
+  pages: Drawings,
   is_cut_short: Bool,
   has_traps: Bool,
 ) with scenarios {
   var steps = List<ScriptStep>()
   for number, page in pages {
     steps.extend([
-      :stdout("\u{1b}[m\u{1b}[H\u{1b}[2JPage{number}\r\n{page.drawing}"),
+      :stdout("\u{1b}[m\u{1b}[H\u{1b}[2JPage{number}\r\n{page.output}"),
       :read_until("\r"),
     ])
   }

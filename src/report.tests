@@ -1,9 +1,8 @@
-import extra/tui
 import ./cells { TileShape }
 import ./fake_menu { FakeMenu, State, Wire, distances, grid, state, step, wired }
 import ./remote { Prototype }
 import ./screen { Look }
-import ./sketch { Room, drawn }
+import ./sketch { Room, drawn, lit_if, shown }
 import ./survey { Plan }
 
 with Prototype = FakeMenu {}
@@ -228,7 +227,8 @@ table Filler     | text: Str | is_word: Bool {
 }
 
 type Piece = filler(Filler, is_lit: Bool) | tile(title: u8, lit_parts: [Bool; 3])
-type Page = [[Piece; 5]; 2]
+type Slide = [[Piece; 5]; 2]
+type Column = Int where 0 <= it < 5
 
 data Part { text: Text, is_lit: Bool, is_word: Bool = false, title: Text? = none }
 
@@ -242,8 +242,19 @@ fn parts_of(row: [Piece]) -> List<Part> {
   })
 }
 
-fn drawing_of(row: [Piece]) -> Text {
-  parts_of(row).map(part => "\u{1b}[{if part.is_lit { 7 } else { 0 }}m{part.text}").join("")
+// A gap after each piece keeps its highlight from running on into the next, as a badge's does.
+fn drawing_of(slide: Slide, gap: Str = "") -> Text {
+  var drawing = ""
+  for row in slide {
+    for piece in row {
+      for part in parts_of([piece]) { drawing.add(lit_if(part.is_lit, part.text)) }
+      drawing.add(gap)
+    }
+
+    drawing.add("\n")
+  }
+
+  drawing
 }
 
 // Returns the titles of the tiles that have a part in the same lit run as a word.
@@ -261,14 +272,7 @@ fn doubtful_titles(row: [Piece]) -> List<Text> {
   titles
 }
 
-fn page_view(number: Int, page: Page, tiles: TileShape) -> View {
-  var pane = tui.Pane.new(40, 3, 0)
-  _ = pane.push("Page {number}")
-  for row in page { _ = pane.push("\r\n{drawing_of(row)}") }
-  screen.read(pane.frame(0), Look { tiles })
-}
-
-// One button goes on to the next page, so a page's number is its place's.
+// One button goes on to the next slide, so a slide's number is its place's.
 type Slides { views: List<View>, next: Button = :select, at: Int = 0 }
 
 Slides is Prototype {
@@ -295,14 +299,17 @@ test "the warning about a badge comes after the other notes" {
 }
 
 test "the summary names the first tile whose highlight runs on into other words, and no other" (
-  pages: [Page; 3],
+  slides: [Slide; 3],
 ) {
   tiles = each(TileShape.all)
-  views = List.filled_by(pages.size, number => page_view(number, pages[number], tiles))
+  views = List.filled_by(slides.size, number => {
+    shown("Page {number}\n{drawing_of(slides[number])}", Look { tiles })
+  })
+
   report = with Prototype = Slides { views } { text(survey.run(Plan { home_text: "Page" })) }
 
   var expected = ""
-  doubtful = pages.flat_map(page => page.flat_map(row => doubtful_titles(row)))
+  doubtful = slides.flat_map(slide => slide.flat_map(row => doubtful_titles(row)))
   if tiles is :brackets and doubtful.first() is some(title) {
     expected = "Highlighted text goes on outside [{title}], so titles may be wrong. See --tiles."
   }
@@ -332,14 +339,14 @@ test "select is skipped and counted just where highlighted text or its title has
   size: Stroke,
   widens_gaps: Bool,
 ) {
-  var pane = tui.Pane.new(40, 3, 0), lit = ""
+  var drawing = "", lit = ""
   for row in rows {
     for (sign, is_lit) in row {
-      _ = pane.push("\u{1b}[{if is_lit { 7 } else { 0 }}m{sign.text}")
+      drawing.add(lit_if(is_lit, sign.text))
       lit.add(if is_lit { sign.text } else { "\n" })
     }
 
-    _ = pane.push("\u{1b}[m.\r\n")
+    drawing.add(".\n")
     lit.add("\n")
   }
 
@@ -348,7 +355,7 @@ test "select is skipped and counted just where highlighted text or its title has
   named = copied.replace(" ", if widens_gaps { "   " } else { " " })
   if named.is_blank() { return }
 
-  view = screen.read(pane.frame(0), Look { tiles: each(TileShape.all) })
+  view = shown(drawing, Look { tiles: each(TileShape.all) })
   for tile in view.focus { lit.add("{tile.title}\n") }
   is_named = without_gaps(lit).contains(without_gaps(named))
   with Prototype = Slides { views: [view] } {
@@ -375,33 +382,22 @@ test "the warning about a highlight in no tile comes after the other notes" {
   ]
 }
 
-// Returns which of a page's pieces are lit tiles, and which are lit text outside them.
-fn lit_pieces(page: Page) -> (List<Bool>, List<Bool>) {
-  pieces = page.flat_map(row => row.list())
+// Returns which of a slide's pieces are lit tiles, and which are lit text outside them.
+fn lit_pieces(slide: Slide) -> (List<Bool>, List<Bool>) {
+  pieces = slide.flat_map(row => row.list())
   (
     pieces.map(piece => piece is :tile(_, lit_parts) and lit_parts.has(true)),
     pieces.map(piece => piece is :filler(filler, true) and filler is not :space),
   )
 }
 
-// A gap keeps each highlight from running on into the next piece, as a badge's does.
-fn spaced_view(page: Page, gap: Str) -> View {
-  var pane = tui.Pane.new(40, 3, 0)
-  for row in page {
-    _ = pane.push(row.map(piece => "{drawing_of([piece])}\u{1b}[m{gap}").join("") + "\r\n")
-  }
-
-  _ = pane.push("A screen can't be blank.")
-  screen.read(pane.frame(0), Look {})
-}
-
 test "the summary warns just if an arrow changes the lit text beside the same lit tiles" (
-  page: Page,
+  slide: Slide,
   row: Bool,
-  column: Room,
+  column: Column,
   lit_parts: [Bool; 3],
 ) {
-  var later = page
+  var later = slide
   edit changed = later[if row { 1 } else { 0 }][column]
   changed = match changed {
     :filler(filler, _) => :filler(filler, lit_parts[0])
@@ -409,10 +405,11 @@ test "the summary warns just if an arrow changes the lit text beside the same li
   }
 
   (gap, next) = (each(" ", ""), each(Button.down, :select))
-  views = [spaced_view(page, gap), spaced_view(later, gap)]
+  views =
+    [slide, later].map(each_one => shown("{drawing_of(each_one, gap)}A screen can't be blank."))
   report = with Prototype = Slides { views, next } { text(survey.run(Plan {})) }
 
-  (tiles, stray) = lit_pieces(page)
+  (tiles, stray) = lit_pieces(slide)
   (later_tiles, later_stray) = lit_pieces(later)
   has_moved = next is :down and tiles.has(true) and tiles == later_tiles and stray != later_stray
   has_badge = report.contains("Highlighted text goes on outside")

@@ -1,9 +1,4 @@
-// Reads what a terminal shows after this output. Braces stand for reverse video on and off.
-fn shown(output: Str, look: Look = Look {}) -> View {
-  var pane = tui.Pane.new(40, 8, 0)
-  _ = pane.push(output.replace("\n", "\r\n").replace(`{`, "\u{1b}[7m").replace(`}`, "\u{1b}[m"))
-  read(pane.frame(0), look)
-}
+import ./sketch { shown }
 
 fn titles(tiles: [Tile]) -> List<Text> { tiles.map(tile => tile.title) }
 

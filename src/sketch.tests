@@ -1,13 +1,20 @@
-// Small maps for tests, with no prototype behind them.
+// Small maps and views for tests, with no prototype behind them.
 import extra/tui
-import ./atlas { Atlas }
+import ./atlas { Atlas, PlaceId }
 import ./remote { Button, Sight }
-import ./screen
+import ./screen { Look }
 import ./view { Area, LitText, Tile, View }
 
 pub type Room = Int where 0 <= it < 5
 pub type Target = room(Room) | quits | restless
 pub data Press { from: Room, button: Button, to: Target }
+
+// A press of back, and the trail that it was made with.
+pub data BackPress { trail: List<Room>, from: Room, to: Room }
+
+pub fn BackPress.record(self, edit map: Atlas, view: View) {
+  _ = map.record(@from, :back, :shows(view), @trail.map(room => PlaceId(room)))
+}
 
 // Returns a view whose only tile is highlighted, brackets and all.
 pub fn one_tile_view(lines: [Text], tile: Tile) -> View {
@@ -41,9 +48,17 @@ pub fn sketch(last: Room, presses: [Press]) -> Atlas {
   map
 }
 
-// Returns the view of a drawing, in which a > points at the highlighted tile.
-pub fn drawn(drawing: Str) -> View {
+// Reads what a terminal shows after this output. Braces stand for reverse video on and off.
+pub fn shown(output: Str, look: Look = Look {}) -> View {
   var pane = tui.Pane.new(60, 10, 0)
-  _ = pane.push(drawing.replace("\n", "\r\n"))
-  screen.read(pane.frame(0), screen.Look { highlight: :marker(">") })
+  _ = pane.push(output.replace("\n", "\r\n").replace(`{`, "\u{1b}[7m").replace(`}`, "\u{1b}[m"))
+  screen.read(pane.frame(0), look)
+}
+
+// The same, where a > points at the highlighted tile.
+pub fn drawn(drawing: Str) -> View { shown(drawing, Look { highlight: :marker(">") }) }
+
+// Returns text as `shown` takes it.
+pub fn lit_if(is_lit: Bool, text: Str) -> Text {
+  if is_lit { "\{{text}}" } else { text }
 }

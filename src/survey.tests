@@ -1,7 +1,8 @@
 import graph
 import ./fake_menu { FakeMenu, State, Wire, distances, grid, state, step, wired }
 import ./fake_pages {
-  Back, Drafts, Exit, FakePages, Page, Question, Spot, drafted, only_onward, pressed, spot_in,
+  BackEffect, Drafts, Exit, FakePages, Page, PageNumber, Question, Spot, TileNumber, drafted,
+  only_onward, pressed, spot_in,
 }
 import ./findings { ButtonAt, Crash }
 import ./remote { Button, Prototype }
@@ -145,13 +146,15 @@ fn seen_distances(map: Atlas) -> Map<Int, Int> {
   distances(seen, atlas.start)
 }
 
+type SmallId = Int where 0 <= it < 5
+
 test "whatever the budget, no shorter route to any of several places was seen" (
   wires: List<Wire>,
   budget: u8,
-  rooms: List<Room>,
+  ids: List<SmallId>,
 ) {
   survey = surveyed(wired(wires, index => index), Plan { budget: budget / 4 })
-  goal: List<PlaceId> = rooms.filter(id => id < survey.map.places.size).map(id => PlaceId(id))
+  goal: List<PlaceId> = ids.filter(id => id < survey.map.places.size).map(id => PlaceId(id))
   fewest = seen_distances(survey.map)
   expect survey.route_to(goal)?.size() == goal.map(id => fewest[id]).min().map(size => Size(size))
 }
@@ -196,7 +199,7 @@ fn Survey.trapped_pages(self) -> List<List<Int>> {
 }
 
 // Home opens two PINs and a Help of four tiles, and each PIN opens Help too.
-fn two_pins(back_in_help: Back) -> List<Page> {
+fn two_pins(back_in_help: BackEffect) -> List<Page> {
   pin = Page { tiles: [3], back: :is_dead }
   [
     Page { tiles: [3, 1, 2] },
@@ -339,11 +342,11 @@ test "a lost press, whenever it comes, doesn't bring a route's select onto a nam
 
 test "a named tile is never selected on the way to a back that settles a trap" (
   drafts: Drafts,
-  page: Room,
-  tile: Room,
+  page: PageNumber,
+  tile: TileNumber,
   lost_press: u8,
 ) {
-  named = Spot { page, tile: tile % 3 }
+  named = Spot { page, tile }
   with Prototype = FakePages.new(drafted(drafts), lost_press) {
     _ = run(Plan { never_select: ["Tile {named.page}.{named.tile}"] })
     expect not Prototype.selected.has(named)
@@ -372,8 +375,8 @@ test "whatever the budget, a report is only complete once the places behind a sk
 
 test "the places listed for a skip or as traps are the traps of a menu where that tile is dead" (
   drafts: Drafts,
-  page: Room,
-  tile: Room,
+  page: PageNumber,
+  tile: TileNumber,
 ) {
   // A back that forgets can leave a trap unsettled.
   var pages = only_onward(drafted(drafts)).map(drawn => Page {
@@ -530,7 +533,7 @@ test "a back that shows the screen from before loses no place, whatever else clo
 }
 
 // A page that one tile opens. It begins with a tile for each of its exits, or with a dead one.
-data Branch { parent: Room, exits: [Exit?; 2], forgets: Bool }
+data Branch { parent: PageNumber, exits: [Exit?; 2], forgets: Bool }
 
 test "just the tiles whose page forgets them are lost, whatever else closes pages" (
   branches: [Branch; 4],

@@ -1,4 +1,4 @@
-import ./sketch { Press, Room, room_view, sketch }
+import ./sketch { BackPress, Press, Room, room_view, sketch }
 
 // Presses that try every button in these rooms, apart from `right` where it leads on to `last`.
 fn dead_buttons(rooms: [Room], last: Room) -> List<Press> {
@@ -53,9 +53,7 @@ const pin = 1
 const help = 2
 const more = 3
 
-data Back { trail: List<PlaceId>, from: PlaceId, to: PlaceId }
-
-fn shared_help(backs: [Back]) -> Atlas {
+fn shared_help(backs: [BackPress]) -> Atlas {
   var map = Atlas.new(room_view(home))
   wires = Map.of_pairs([
     ((home, Button.right), pin),
@@ -72,15 +70,12 @@ fn shared_help(backs: [Back]) -> Atlas {
     }
   }
 
-  for back in backs {
-    _ = map.record(back.from, :back, :shows(room_view(back.to)), back.trail)
-  }
-
+  for back in backs { back.record(edit map, room_view(back.to)) }
   map
 }
 
 // Returns the traps, and the select and the back of each probe that's missing.
-fn judged(backs: [Back]) -> (List<Int>, List<(Int, Int)>) {
+fn judged(backs: [BackPress]) -> (List<Int>, List<(Int, Int)>) {
   map = shared_help(backs)
   found = find(map, homes(map.places, none))
   is_trap = found.are(:trap)
@@ -90,8 +85,8 @@ fn judged(backs: [Back]) -> (List<Int>, List<(Int, Int)>) {
   )
 }
 
-fn returns_to(opener: PlaceId) -> List<Back> {
-  [help, more].map(from => Back { trail: [opener], from, to: opener })
+fn returns_to(opener: Room) -> List<BackPress> {
+  [help, more].map(from => BackPress { trail: [opener], from, to: opener })
 }
 
 test "a place whose only exit returns to it is a trap, but the page that it opens isn't" {
@@ -104,12 +99,12 @@ test "it's no trap until each of those backs has been pressed after its select" 
 }
 
 test "one back that leads home after the select settles it" {
-  escape = Back { trail: each([home, pin], [pin]), from: more, to: home }
+  escape = BackPress { trail: each([home, pin], [pin]), from: more, to: home }
   expect judged(returns_to(home) + [escape]) == ([], [])
 }
 
 test "a return to a later select doesn't show where back leads from a page that's opened directly" {
-  later = Back { trail: [pin, more], from: help, to: more }
+  later = BackPress { trail: [pin, more], from: help, to: more }
   expect judged(returns_to(home) + returns_to(pin)[1..] + [later]) == ([], [(pin, help)])
 }
 
