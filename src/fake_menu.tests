@@ -71,6 +71,11 @@ pub fn wired(wires: [Wire], room_of: fn(Int) -> Int) -> List<State> {
   states
 }
 
+// Returns the menu as it would be if select did nothing in these rooms.
+pub fn without_selects(wires: [Wire], rooms: [Room]) -> List<State> {
+  wired(wires.filter(wire => not (wire.button is :select and rooms.has(wire.from))), index => index)
+}
+
 // Returns the fewest presses that lead from one state to each of those that it can reach.
 pub fn distances(states: [State], from: Int) -> Map<Int, Int> {
   var found = Map.of_pairs([(from, 0)])

@@ -1,8 +1,8 @@
 import ./cells { TileShape }
-import ./fake_menu { FakeMenu, State, Wire, distances, grid, state, step, wired }
+import ./fake_menu { FakeMenu, State, Wire, distances, grid, state, step, wired, without_selects }
 import ./remote { Prototype }
 import ./screen { Look }
-import ./sketch { Room, drawn, lit_if, shown }
+import ./sketch { Room, drawn, lit_if, shown, titles_of }
 import ./survey { Plan }
 
 with Prototype = FakeMenu {}
@@ -201,13 +201,9 @@ test "whatever is skipped, each room that allowed buttons can't lead home is lis
   wires: List<Wire>,
   named: List<Room>,
 ) {
-  never_select: List<Text> = named.map(room => "Room {room}")
-  report = report_on(wired(wires, index => index), Plan { never_select })
+  report = report_on(wired(wires, index => index), Plan { never_select: titles_of(named) })
 
-  allowed = wired(
-    wires.filter(wire => not (wire.button is :select and named.has(wire.from))),
-    index => index,
-  )
+  allowed = without_selects(wires, named)
   stuck = distances(allowed, 0).keys().filter(room => not distances(allowed, room).has(0)).sorted()
   could_pay = stuck.filter(room => named.any(skip => distances(allowed, room).has(skip)))
   expect rooms_under(report, "No way home without a skipped select") == could_pay

@@ -27,6 +27,8 @@ pub fn room_view(room: Int) -> View {
   one_tile_view(["[ {tile.title} ]"], tile)
 }
 
+pub fn titles_of(rooms: [Room]) -> List<Text> { rooms.map(room => "Room {room}") }
+
 fn Target.sight(self) -> Sight {
   match self {
     :room(room) => :shows(room_view(room))

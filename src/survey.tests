@@ -1,12 +1,13 @@
 import graph
-import ./fake_menu { FakeMenu, State, Wire, distances, grid, state, step, wired }
+import ./fake_menu { FakeMenu, State, Wire, distances, grid, state, step, wired, without_selects }
 import ./fake_pages {
   BackEffect, Drafts, Exit, FakePages, Page, PageNumber, Question, Spot, TileNumber, drafted,
   only_onward, pressed, spot_in,
 }
 import ./findings { ButtonAt, Crash }
 import ./remote { Button, Prototype }
-import ./sketch { Room, room_view }
+import ./sketch { Room, room_view, titles_of }
+import ./traps { Kind }
 
 with Prototype = FakeMenu {}
 
@@ -193,9 +194,14 @@ test "a back that returns from a copy of a page, and also stays put there, is un
   expect surveyed_pages(opens_itself).findings.unreliable.map(at => at.button) == [:back]
 }
 
-// Returns the pages of each trap's places.
-fn Survey.trapped_pages(self) -> List<List<Int>> {
-  @findings.traps.map(trap => trap.places.map(id => spot_in(@map.places[id].view).page))
+// Returns the pages of each listed group's places.
+fn pages_listed(survey: Survey, kind: Kind) -> List<List<Int>> {
+  groups = match kind {
+    :trap => survey.findings.traps
+    :skip_trap => survey.findings.skip_traps
+  }
+
+  groups.map(group => group.places.map(id => spot_in(survey.map.places[id].view).page))
 }
 
 // Home opens two PINs and a Help of four tiles, and each PIN opens Help too.
@@ -211,7 +217,7 @@ fn two_pins(back_in_help: BackEffect) -> List<Page> {
 
 test "traps that share a page are listed apart, each with just its own entrance" {
   survey = surveyed_pages(two_pins(:closes))
-  expect survey.findings.is_complete() and survey.trapped_pages() == [[1], [2]]
+  expect survey.findings.is_complete() and pages_listed(survey, :trap) == [[1], [2]]
   for trap in survey.findings.traps {
     expect trap.entrances.map(leg => leg.button) == [:select]
     expect survey.map.places[trap.places[0]].moves.all(move => move.tries >= 6)
@@ -222,7 +228,7 @@ test "whatever the budget, a report is only complete once the traps are settled"
   budget = each(0..220)
   survey = surveyed_pages(two_pins(:closes), Plan { budget })
   expect survey.exploring_presses <= budget
-  expect not survey.findings.is_complete() or survey.trapped_pages() == [[1], [2]]
+  expect not survey.findings.is_complete() or pages_listed(survey, :trap) == [[1], [2]]
   expect surveyed_pages(two_pins(:skips_traps), Plan { budget }).findings.traps.is_empty()
 }
 
@@ -266,18 +272,26 @@ fn stacks_after(pages: [Page], open: List<Spot>) -> Set<List<Spot>> {
   })
 }
 
+// Returns the spots where a viewer may have a way home, and those where one may have none. A spot
+// is in both if it depends on how the viewer came there.
+fn free_and_stranded(pages: [Page]) -> (Set<Spot>, Set<Spot>) {
+  first = Spot { page: 0, tile: 0 }
+  var free = Set<Spot>(), stranded = Set<Spot>()
+  for open in stacks_after(pages, [first]) {
+    spot = open[open.size - 1]
+    if stacks_after(pages, open).has([first]) { free.add(spot) } else { stranded.add(spot) }
+  }
+
+  (free, stranded)
+}
+
 test "a trap is a place that has no way home, however the viewer came there" (
   drafts: Drafts,
   budget: u8,
 ) {
   pages = only_onward(drafted(drafts))
   survey = surveyed_pages(pages, Plan { budget: each(Size(budget), 5000) })
-  first = Spot { page: 0, tile: 0 }
-  var free = Set<Spot>(), stuck = Set<Spot>()
-  for open in stacks_after(pages, [first]) {
-    spot = open[open.size - 1]
-    if stacks_after(pages, open).has([first]) { free.add(spot) } else { stuck.add(spot) }
-  }
+  (free, stranded) = free_and_stranded(pages)
 
   // A back that forgets is no return, so like any other button, it's taken to do the same for all.
   has_only_returns = pages.all(page => page.back is not :forgets)
@@ -286,14 +300,12 @@ test "a trap is a place that has no way home, however the viewer came there" (
   for id, place in survey.map.places {
     spot = spot_in(place.view)
     is_listed = survey.findings.traps.any(trap => trap.places.has(id))
-    expect stuck.has(spot) or not is_listed
+    expect stranded.has(spot) or not is_listed
 
     // Until the report is complete, there may be a better way in that exploring hasn't taken.
     if is_complete and has_only_returns { expect is_listed == not free.has(spot) }
   }
 }
-
-fn titles_of(rooms: [Room]) -> List<Text> { rooms.map(room => "Room {room}") }
 
 test "with selects skipped, all that's allowed is explored, and no trap leads to a skip" (
   wires: List<Wire>,
@@ -302,10 +314,7 @@ test "with selects skipped, all that's allowed is explored, and no trap leads to
   survey = surveyed(wired(wires, index => index), Plan { never_select: titles_of(named) })
   expect survey.findings.is_complete()
 
-  allowed = wired(
-    wires.filter(wire => not (wire.button is :select and named.has(wire.from))),
-    index => index,
-  )
+  allowed = without_selects(wires, named)
   expect survey.findings.titles.size == distances(allowed, 0).size
   for room, distance in distances(allowed, 0) {
     expect Prototype.selected_rooms.has(room) == not named.has(room)
@@ -353,23 +362,20 @@ test "a named tile is never selected on the way to a back that settles a trap" (
   }
 }
 
-fn Survey.skip_trapped_pages(self) -> List<List<Int>> {
-  @findings.skip_traps.map(trap => trap.places.map(id => spot_in(@map.places[id].view).page))
-}
-
 test "a trap stays one beside a skip, and is listed apart if a page that it opens has one" {
   beside = surveyed_pages(two_pins(:closes), Plan { never_select: ["Tile 0.2"] })
-  expect beside.findings.is_complete() and beside.trapped_pages() == [[1]]
+  expect beside.findings.is_complete() and pages_listed(beside, :trap) == [[1]]
 
   behind = surveyed_pages(two_pins(:closes), Plan { never_select: ["Tile 3.2"] })
-  expect behind.findings.is_complete() and behind.trapped_pages().is_empty()
-  expect behind.skip_trapped_pages() == [[1], [2]] and beside.skip_trapped_pages().is_empty()
+  expect behind.findings.is_complete() and pages_listed(behind, :trap).is_empty()
+  expect pages_listed(behind, :skip_trap) == [[1], [2]]
+    and pages_listed(beside, :skip_trap).is_empty()
 }
 
 test "whatever the budget, a report is only complete once the places behind a skip are settled" {
   plan = Plan { budget: each(0..220), never_select: ["Tile 3.2"] }
   survey = surveyed_pages(two_pins(:closes), plan)
-  expect not survey.findings.is_complete() or survey.skip_trapped_pages() == [[1], [2]]
+  expect not survey.findings.is_complete() or pages_listed(survey, :skip_trap) == [[1], [2]]
   expect surveyed_pages(two_pins(:skips_traps), plan).findings.skip_traps.is_empty()
 }
 
@@ -389,13 +395,7 @@ test "the places listed for a skip or as traps are the traps of a menu where tha
   expect survey.findings.is_complete()
 
   pages[page].tiles[named.tile] = none
-  first = [Spot { page: 0, tile: 0 }].list()
-  free = Set.of(
-    stacks_after(pages, first)
-      .keys()
-      .filter(open => stacks_after(pages, open).has(first))
-      .map(open => open[open.size - 1])
-  )
+  (free, _) = free_and_stranded(pages)
 
   listed = survey.findings.traps + survey.findings.skip_traps
   for id, place in survey.map.places {
