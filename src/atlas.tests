@@ -1,4 +1,6 @@
+import ./fake_pages { Page }
 import ./sketch { Press, drawn, room_view, sketch }
+import ./surveying { surveyed_pages }
 
 test "a screen that was seen before is the same place" {
   var map = Atlas.new(room_view(0))
@@ -35,6 +37,18 @@ test "any other two results of back make it unreliable" {
   expect back_after([([0, 1], 1), ([2], 2), ([0, 1], 0)]).is_unreliable()  // It skips a page.
   expect back_after([([0], 0), ([1], 2)]).is_unreliable()  // Room 2 isn't on the trail.
   expect back_after([([0], 0), ([1, 3], 3)]).is_unreliable()  // To stay put is no return.
+}
+
+test "a back that returns from a copy of a page, and also stays put there, is unreliable" {
+  opens_home = [Page { tiles: [none, none, 1] }, Page { tiles: [2] }, Page { tiles: [0] }]
+  expect surveyed_pages(opens_home).findings.unreliable.map(at => at.button) == [:back]
+
+  opens_itself = [
+    Page { tiles: [1] },
+    Page { tiles: [2, none, 2] },
+    Page { tiles: [none, none, 2] },
+  ]
+  expect surveyed_pages(opens_itself).findings.unreliable.map(at => at.button) == [:back]
 }
 
 // Returns the buttons that are skipped on a screen, whether it's the first or a later one.

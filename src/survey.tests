@@ -7,24 +7,10 @@ import ./fake_pages {
 import ./findings { ButtonAt, Crash }
 import ./remote { Button, Prototype }
 import ./sketch { Room, room_view, titles_of }
+import ./surveying { buttons_to, id_of, is_in_trap, surveyed, surveyed_pages }
 import ./traps { Kind }
 
 with Prototype = FakeMenu {}
-
-fn surveyed(states: [State], plan: Plan = Plan {}) -> Survey {
-  Prototype.states = states
-  run(plan)
-}
-
-fn Survey.id_of(self, room: Int) -> PlaceId {
-  @map.places.find_where(place => place.view == room_view(room)) else panic("no room {room}")
-}
-
-fn Survey.buttons_to(self, room: Int) -> List<Button>? { @route_to([@id_of(room)])?.buttons() }
-
-fn Survey.is_trap(self, room: Int) -> Bool {
-  @findings.traps.any(trap => trap.places.any(id => @map.places[id].view == room_view(room)))
-}
 
 test "a consistent menu gets its true traps and its shortest routes" (wires: List<Wire>) {
   states = wired(wires, index => index)
@@ -32,8 +18,8 @@ test "a consistent menu gets its true traps and its shortest routes" (wires: Lis
   expect survey.findings.is_complete() and survey.findings.unreliable.is_empty()
   expect survey.findings.titles.size == distances(states, 0).size
   for room, distance in distances(states, 0) {
-    expect survey.is_trap(room) == not distances(states, room).has(0)
-    expect survey.buttons_to(room)?.size == distance
+    expect is_in_trap(survey, room) == not distances(states, room).has(0)
+    expect buttons_to(survey, room)?.size == distance
   }
 }
 
@@ -44,7 +30,7 @@ test "a small budget never makes a trap, or passes for a full survey" (
   states = wired(wires, index => index)
   survey = surveyed(states, Plan { budget: budget / 4 })
   for room in 0..states.size {
-    expect not (survey.is_trap(room) and distances(states, room).has(0))
+    expect not (is_in_trap(survey, room) and distances(states, room).has(0))
   }
 
   expect survey.exploring_presses <= budget / 4
@@ -55,7 +41,8 @@ test "where states look alike, each route was still replayed, and leads where it
   wires: List<Wire>,
 ) {
   states = wired(wires, index => index % 3)
-  survey = surveyed(states)
+  Prototype.states = states
+  survey = run(Plan {})
   for goal in survey.findings.goals() {
     route = survey.route_to(goal) else continue
     expect Prototype.runs[2..].any(run => run.first_items(route.size()) == route.buttons())
@@ -77,22 +64,23 @@ test "a shortcut that depends on where the viewer has been isn't published" {
     state(0, [(:down, 3)]),
   ])
 
-  expect survey.buttons_to(3) == [:down, :right, :right]
+  expect buttons_to(survey, 3) == [:down, :right, :right]
   expect survey.findings.unreliable == [ButtonAt { place: atlas.start, button: :down }]
   expect survey.findings.is_complete() and survey.findings.traps.is_empty()
 }
 
 test "one lost press, whenever it comes, loses no title and makes no trap" {
   Prototype.lost_presses.add(each(0..60))
-  survey = surveyed(grid(2, 2))
+  Prototype.states = grid(2, 2)
+  survey = run(Plan {})
   expect survey.findings.traps.is_empty() and survey.findings.unreliable.size <= 1
-  for room in 0..4 { expect survey.buttons_to(room) is not none }
+  for room in 0..4 { expect buttons_to(survey, room) is not none }
 }
 
 test "a place that can't be replayed gets no route" {
   // Room 1 is only shown at the second press of up.
   survey = surveyed([state(0, [(:up, 1)]), state(0, [(:up, 2)]), state(1, [(:up, none)])])
-  expect survey.buttons_to(1) is none and not survey.findings.is_complete()
+  expect buttons_to(survey, 1) is none and not survey.findings.is_complete()
 }
 
 test "places that lead to each other are one trap, and a crash is found" {
@@ -107,12 +95,12 @@ test "places that lead to each other are one trap, and a crash is found" {
     trap => (trap.places.size, trap.entrances.map(leg => leg.button))
   ) == [(1, [:down]), (2, [:select])]
   expect survey.findings.crashes
-    == [Crash { at: ButtonAt { place: survey.id_of(3), button: :select }, ending: :killed(11) }]
+    == [Crash { at: ButtonAt { place: id_of(survey, 3), button: :select }, ending: :killed(11) }]
 }
 
 test "a splash screen makes the whole menu a trap, unless the user says what home is" {
   states = [state(0, [(:select, 1)]), state(1, [(:down, 2)]), state(2, [(:up, 1)])]
-  expect surveyed(states).is_trap(2)
+  expect is_in_trap(surveyed(states), 2)
   expect surveyed(states, Plan { home_text: "Room 1" }).findings.traps.is_empty()
 }
 
@@ -124,10 +112,10 @@ test "a round that follows a surprising replay gets no new budget" {
   // The menu changes just as the replays begin, and shows a room that exploring never saw.
   states = [state(0, [(:down, 1)]), state(1, [(:up, 0)]), state(2, [])]
   budget = surveyed(states).exploring_presses
-  Prototype.press_count = 0
+  Prototype.states = states
   Prototype.rewiring = (budget, [state(0, [(:down, 2)]), states[1], states[2]])
 
-  survey = surveyed(states, Plan { budget: budget + 3 })
+  survey = run(Plan { budget: budget + 3 })
   expect survey.map.places.size == 3 and not survey.findings.is_complete()
   expect survey.exploring_presses == budget + 3
   expect Prototype.press_count == budget + 3 + survey.replaying_presses
@@ -158,40 +146,6 @@ test "whatever the budget, no shorter route to any of several places was seen" (
   goal: List<PlaceId> = ids.filter(id => id < survey.map.places.size).map(id => PlaceId(id))
   fewest = seen_distances(survey.map)
   expect survey.route_to(goal)?.size() == goal.map(id => fewest[id]).min().map(size => Size(size))
-}
-
-fn surveyed_pages(pages: [Page], plan: Plan = Plan {}, lost_press: Int? = none) -> Survey {
-  with Prototype = FakePages.new(pages, lost_press) { run(plan) }
-}
-
-test "a back that always shows the screen from before is never at fault" (
-  drafts: Drafts,
-  budget: u8,
-) {
-  pages = drafted(drafts).map(page => Page { ..page, back: :closes })
-  survey = surveyed_pages(pages, Plan { budget: each(Size(budget), 5000) })
-
-  expect survey.findings.lost.is_empty()
-
-  // The exceptions are those of rule 11 in NOTES.md, where a sound back may stay put.
-  for at in survey.findings.unreliable {
-    number = spot_in(survey.map.places[at.place].view).page
-    opens_itself = pages[number].tiles.has(number)
-    expect opens_itself or (number == 0 and pages.any(page => page.tiles.has(0)))
-    expect at.button is :back
-  }
-}
-
-test "a back that returns from a copy of a page, and also stays put there, is unreliable" {
-  opens_home = [Page { tiles: [none, none, 1] }, Page { tiles: [2] }, Page { tiles: [0] }]
-  expect surveyed_pages(opens_home).findings.unreliable.map(at => at.button) == [:back]
-
-  opens_itself = [
-    Page { tiles: [1] },
-    Page { tiles: [2, none, 2] },
-    Page { tiles: [none, none, 2] },
-  ]
-  expect surveyed_pages(opens_itself).findings.unreliable.map(at => at.button) == [:back]
 }
 
 // Returns the pages of each listed group's places.
@@ -311,17 +265,18 @@ test "with selects skipped, all that's allowed is explored, and no trap leads to
   wires: List<Wire>,
   named: List<Room>,
 ) {
-  survey = surveyed(wired(wires, index => index), Plan { never_select: titles_of(named) })
+  Prototype.states = wired(wires, index => index)
+  survey = run(Plan { never_select: titles_of(named) })
   expect survey.findings.is_complete()
 
   allowed = without_selects(wires, named)
   expect survey.findings.titles.size == distances(allowed, 0).size
   for room, distance in distances(allowed, 0) {
     expect Prototype.selected_rooms.has(room) == not named.has(room)
-    expect survey.buttons_to(room)?.size == distance
+    expect buttons_to(survey, room)?.size == distance
 
     onward = distances(allowed, room)
-    expect survey.is_trap(room) == not (onward.has(0) or named.any(skip => onward.has(skip)))
+    expect is_in_trap(survey, room) == not (onward.has(0) or named.any(skip => onward.has(skip)))
   }
 }
 
@@ -335,18 +290,21 @@ test "a named tile is never selected, even if routes go astray or the menu chang
   rooms = each(3, 5)
   Prototype.lost_presses = Set.of(lost.map(press => Int(press)))
   Prototype.rewiring = (changes_at, wired(later_wires, index => index % rooms))
-  _ = surveyed(wired(wires, index => index % rooms), Plan { never_select: titles_of([named]) })
+  Prototype.states = wired(wires, index => index % rooms)
+  _ = run(Plan { never_select: titles_of([named]) })
   expect not Prototype.selected_rooms.has(named)
 }
 
 test "a lost press, whenever it comes, doesn't bring a route's select onto a named tile" {
   Prototype.lost_presses.add(each(0..70))
-  survey = surveyed(
-    [state(0, [(:right, 1)]), state(1, [(:left, 0), (:select, 2)]), state(2, [(:back, 1)])],
-    Plan { never_select: ["Room 0"] },
-  )
+  Prototype.states = [
+    state(0, [(:right, 1)]),
+    state(1, [(:left, 0), (:select, 2)]),
+    state(2, [(:back, 1)]),
+  ]
 
-  expect survey.buttons_to(2) == [:right, :select] and not Prototype.selected_rooms.has(0)
+  survey = run(Plan { never_select: ["Room 0"] })
+  expect buttons_to(survey, 2) == [:right, :select] and not Prototype.selected_rooms.has(0)
 }
 
 test "a named tile is never selected on the way to a back that settles a trap" (
@@ -403,162 +361,4 @@ test "the places listed for a skip or as traps are the traps of a menu where tha
     expect listed.count(trap => trap.places.has(id)) == if is_free { 0 } else { 1 }
     expect is_free or place.moves.all(move => move.tries >= 6 or move.is_skipped)
   }
-}
-
-// Returns each lost place, and where back went.
-fn Survey.lost_spots(self) -> List<(Spot, Spot)> {
-  @findings.lost.map(lost => {
-    (spot_in(@map.places[lost.place].view), spot_in(@map.places[lost.back.to].view))
-  })
-}
-
-// Home has Live and Films, Films has Close, New and Heat, and Heat has Home.
-fn films() -> List<Page> {
-  [
-    Page { tiles: [none, 1] },
-    Page { tiles: [none, none, 2], exits: Map.of_pairs([(0, Exit.close)]) },
-    Page { tiles: [none], exits: Map.of_pairs([(0, Exit.restart)]) },
-  ]
-}
-
-test "a back that always goes to a Close tile loses the viewer's place" {
-  var pages = films()
-  pages[2].back = :forgets
-  expect surveyed_pages(pages).lost_spots()
-    == [(Spot { page: 1, tile: 2 }, Spot { page: 1, tile: 0 })]
-}
-
-test "a back that puts a question away doesn't lose a page that a tile has closed" {
-  var pages = films()
-  pages[0].question = :notice
-  expect not surveyed_pages(pages).findings.has_problems()
-}
-
-test "a shared page's back that forgets is listed, although the page has a Close tile" {
-  player = Page { tiles: [none, none], back: :forgets, exits: Map.of_pairs([(1, Exit.close)]) }
-  lost = surveyed_pages([Page { tiles: [1, 1, 1] }, player]).lost_spots()
-
-  // Exploring happens never to press back after the middle tile.
-  expect lost.map(((spot, _)) => spot.tile) == [2]
-}
-
-test "a home page that has changed with use is no question, so a place on it can be lost" {
-  // Rooms 3 and 4 are what rooms 0 and 1 become.
-  survey = surveyed([
-    state(0, [(:right, 1)]),
-    state(1, [(:left, 0), (:select, 2)]),
-    state(2, [(:back, 3)]),
-    state(3, [(:right, 4)]),
-    state(4, [(:left, 3), (:select, 2)]),
-  ])
-
-  expect survey.findings.lost.map(lost => lost.place) == [survey.id_of(4)]
-}
-
-// A page whose back opens the last of three as a question.
-fn asking(tiles: [Int?], exits: [(Int, Exit)] = []) -> Page {
-  Page { tiles, exits: Map.of_pairs(copy exits), question: :page(2) }
-}
-
-fn answers(exits: [Exit?]) -> Page {
-  var page = Page { tiles: exits.map(_ => none) }
-  for tile, exit in exits { page.exits[tile] = exit else continue }
-  page
-}
-
-test "a question with tiles loses no place, even if it's shared or a page is open twice" {
-  closable_home = asking([none, 1, none], [(2, :close)])
-  menus: List<List<Page>> = [
-    [asking([none, none, 1]), asking([none, none]), answers([:close_two, :close_two])],
-    [asking([1, none]), asking([none], [(0, :restart)]), answers([none, :close, :close])],
-    [asking([1, 1]), asking([none, 0, 0]), answers([:restart, :close_two, none])],
-    [asking([1]), asking([1]), Page { ..answers([:close, :close_two]), question: :notice }],
-    [closable_home, Page { tiles: [0] }, answers([none])],
-    [closable_home, Page { tiles: [0] }, answers([:close])],
-  ]
-
-  expect surveyed_pages(menus[each(0..6)], Plan { budget: 1000 }).findings.lost.is_empty()
-}
-
-test "a sound back loses no place in a half-explored menu whose pages are hard to tell apart" {
-  home = Page { tiles: [3, none, 1], exits: Map.of_pairs([(1, Exit.close)]), question: :notice }
-  opens_itself = Page { tiles: [none, 1, 0], exits: Map.of_pairs([(0, Exit.close)]) }
-  arrows_do_the_same = [home, opens_itself, answers([:home, none]), Page { tiles: [2] }]
-
-  tile_opens_question = [
-    Page { tiles: [2, 3, none], exits: Map.of_pairs([(2, Exit.restart)]) },
-    asking([none], [(0, :close)]),
-    answers([:home, none, :close_two]),
-    Page { tiles: [none, 1], exits: Map.of_pairs([(0, Exit.close)]) },
-  ]
-
-  plan = Plan { budget: each(60..150) }
-  expect surveyed_pages(arrows_do_the_same, plan).findings.lost.is_empty()
-  expect surveyed_pages(tile_opens_question, plan).findings.lost.is_empty()
-}
-
-// A page's tiles that close something, and what its back opens.
-data Extras { exits: [Exit?; 3], question: Asking }
-type Asking = nothing | notice | last_page
-
-test "a back that shows the screen from before loses no place, whatever else closes pages" (
-  drafts: Drafts,
-  extras: [Extras; 5],
-  budget: u8,
-) {
-  var pages = drafted(drafts)
-  for number in 0..pages.size {
-    edit page = pages[number]
-    page.back = :closes
-    page.question = match extras[number].question {
-      :notice => Question.notice
-      :last_page if number < 4 => Question.page(4)
-      else => none
-    }
-
-    for tile in 0..page.tiles.size {
-      page.exits[tile] = extras[number].exits[tile] else continue
-      page.tiles[tile] = none
-    }
-  }
-
-  // These are README.md's limits. A viewer would leave the question by one tile, and back would
-  // show it with the highlight on another, which no explorer could tell from a lost place.
-  if pages[1..].any(page => page.question is some(:page(_))) {
-    pages[4].tiles.fill(none)
-    if pages.any(page => page.tiles.has(4)) { pages[4].question = none }
-  }
-
-  expect surveyed_pages(pages, Plan { budget: each(Size(budget), 1000) }).findings.lost.is_empty()
-}
-
-// A page that one tile opens. It begins with a tile for each of its exits, or with a dead one.
-data Branch { parent: PageNumber, exits: [Exit?; 2], forgets: Bool }
-
-test "just the tiles whose page forgets them are lost, whatever else closes pages" (
-  branches: [Branch; 4],
-  asks: Bool,
-) {
-  var pages: List<Page> = [Page { tiles: [], question: if asks { :notice } else { none } }]
-  var forgotten = Set<Spot>()
-  for branch in branches {
-    opener = Spot {
-      page: branch.parent % pages.size,
-      tile: pages[branch.parent % pages.size].tiles.size,
-    }
-
-    pages[opener.page].tiles.push(pages.size)
-    if branch.forgets and opener.tile > 0 { forgotten.add(opener) }
-
-    var page = Page { tiles: [], back: if branch.forgets { :forgets } else { :closes } }
-    for exit in branch.exits.filter_map(exit => exit) {
-      page.exits[page.tiles.size] = exit
-      page.tiles.push(none)
-    }
-
-    if page.tiles.is_empty() { page.tiles.push(none) }
-    pages.push(page)
-  }
-
-  expect Set.of(surveyed_pages(pages).lost_spots().map(((lost, _)) => lost)) == forgotten
 }
