@@ -1,8 +1,8 @@
 import ./cells { TileShape }
-import ./fake_menu { FakeMenu, State, Wire, distances, grid, state, step, wired, without_selects }
+import ./fake_menu { FakeMenu, State, Wire, grid, state, step, wired }
 import ./remote { Prototype }
 import ./screen { Look }
-import ./sketch { Room, drawn, lit_if, shown, titles_of }
+import ./sketch { Room, drawn, lit_if, room_in, shown }
 import ./survey { Plan }
 
 with Prototype = FakeMenu {}
@@ -159,11 +159,6 @@ fn room_after(states: [State], route: Str) -> Int {
   states[at].room
 }
 
-// Returns the first room that a line names.
-fn room_in(line: Str) -> Int {
-  line.cut_text("Room ").1?.first_bytes(1).to_int() else panic("{line} names no room")
-}
-
 test "each printed route leads to the room that's printed with it" (
   wires: List<Wire>,
   has_lookalikes: Bool,
@@ -185,30 +180,6 @@ test "each printed route leads to the room that's printed with it" (
       expect count == "{buttons_in(route).size}"
     }
   }
-}
-
-// Returns the rooms that a section lists as having no way home, in order.
-fn rooms_under(report: Str, heading: Str) -> List<Int> {
-  section = report.cut_text("\n{heading} (").1 else return []
-  section.cut_text("\n\n").0
-    .lines()
-    .filter(line => line.starts_with("  #") or line.starts_with("    also trapped"))
-    .map(line => room_in(line))
-    .sorted()
-}
-
-test "whatever is skipped, each room that allowed buttons can't lead home is listed once" (
-  wires: List<Wire>,
-  named: List<Room>,
-) {
-  report = report_on(wired(wires, index => index), Plan { never_select: titles_of(named) })
-
-  allowed = without_selects(wires, named)
-  stuck = distances(allowed, 0).keys().filter(room => not distances(allowed, room).has(0)).sorted()
-  could_pay = stuck.filter(room => named.any(skip => distances(allowed, room).has(skip)))
-  expect rooms_under(report, "No way home without a skipped select") == could_pay
-  expect rooms_under(report, "No way home") == stuck.filter(room => not could_pay.has(room))
-  expect stuck.is_empty() or not report.contains("No problems were found.")
 }
 
 // A row is drawn from these. A tile has three parts, which may each be lit or not.

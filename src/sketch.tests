@@ -29,6 +29,11 @@ pub fn room_view(room: Int) -> View {
 
 pub fn titles_of(rooms: [Room]) -> List<Text> { rooms.map(room => "Room {room}") }
 
+// Returns the first room that a line names.
+pub fn room_in(line: Str) -> Int {
+  line.cut_text("Room ").1?.first_bytes(1).to_int() else panic("{line} names no room")
+}
+
 fn Target.sight(self) -> Sight {
   match self {
     :room(room) => :shows(room_view(room))
