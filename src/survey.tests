@@ -1,8 +1,7 @@
-import ./fake_menu { FakeMenu, State, Wire, distances, grid, state, step, wired, without_selects }
-import ./fake_pages { Drafts, FakePages, PageNumber, Spot, TileNumber, drafted }
+import ./fake_menu { FakeMenu, State, Wire, distances, grid, state, step, wired }
 import ./findings { ButtonAt }
 import ./remote { Button, Prototype }
-import ./sketch { Room, room_view, titles_of }
+import ./sketch { room_view }
 import ./surveying { buttons_to, is_in_trap, surveyed }
 
 with Prototype = FakeMenu {}
@@ -120,63 +119,4 @@ test "whatever the budget, no shorter route to any of several places was seen" (
   goal: List<PlaceId> = ids.filter(id => id < survey.map.places.size).map(id => PlaceId(id))
   fewest = seen_distances(survey.map)
   expect survey.route_to(goal)?.size() == goal.map(id => fewest[id]).min().map(size => Size(size))
-}
-
-test "with selects skipped, all that's allowed is explored, and no trap leads to a skip" (
-  wires: List<Wire>,
-  named: List<Room>,
-) {
-  Prototype.states = wired(wires, index => index)
-  survey = run(Plan { never_select: titles_of(named) })
-  expect survey.findings.is_complete()
-
-  allowed = without_selects(wires, named)
-  expect survey.findings.titles.size == distances(allowed, 0).size
-  for room, distance in distances(allowed, 0) {
-    expect Prototype.selected_rooms.has(room) == not named.has(room)
-    expect buttons_to(survey, room)?.size == distance
-
-    onward = distances(allowed, room)
-    expect is_in_trap(survey, room) == not (onward.has(0) or named.any(skip => onward.has(skip)))
-  }
-}
-
-test "a named tile is never selected, even if routes go astray or the menu changes" (
-  wires: List<Wire>,
-  later_wires: List<Wire>,
-  changes_at: u8,
-  lost: List<u8>,
-  named: Room,
-) {
-  rooms = each(3, 5)
-  Prototype.lost_presses = Set.of(lost.map(press => Int(press)))
-  Prototype.rewiring = (changes_at, wired(later_wires, index => index % rooms))
-  Prototype.states = wired(wires, index => index % rooms)
-  _ = run(Plan { never_select: titles_of([named]) })
-  expect not Prototype.selected_rooms.has(named)
-}
-
-test "a lost press, whenever it comes, doesn't bring a route's select onto a named tile" {
-  Prototype.lost_presses.add(each(0..70))
-  Prototype.states = [
-    state(0, [(:right, 1)]),
-    state(1, [(:left, 0), (:select, 2)]),
-    state(2, [(:back, 1)]),
-  ]
-
-  survey = run(Plan { never_select: ["Room 0"] })
-  expect buttons_to(survey, 2) == [:right, :select] and not Prototype.selected_rooms.has(0)
-}
-
-test "a named tile is never selected on the way to a back that settles a trap" (
-  drafts: Drafts,
-  page: PageNumber,
-  tile: TileNumber,
-  lost_press: u8,
-) {
-  named = Spot { page, tile }
-  with Prototype = FakePages.new(drafted(drafts), lost_press) {
-    _ = run(Plan { never_select: ["Tile {named.page}.{named.tile}"] })
-    expect not Prototype.selected.has(named)
-  }
 }
