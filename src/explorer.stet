@@ -21,7 +21,7 @@ const restart_cost = 5
 
 // A place is given up after this many routes to it in a row have gone astray, and a probe
 // after this many tries that settled nothing.
-pub const max_attempts = 8
+const max_attempts = 8
 
 pub type Explorer {
   pub readonly budget_left: Size,

@@ -315,8 +315,12 @@ pub fn Findings.is_one_place(self) -> Bool {
 pub fn Findings.has_problems(self) -> Bool {
   // Until the map is complete, a tile that wasn't reached may just be beyond the budget.
   if @is_complete() and not @unreached.is_empty() { return true }
-  if not (@lost.is_empty() and @skip_traps.is_empty()) { return true }
-  not (@traps.is_empty() and @jumps.is_empty() and @unreliable.is_empty() and @crashes.is_empty())
+  not (@traps.is_empty()
+    and @skip_traps.is_empty()
+    and @jumps.is_empty()
+    and @lost.is_empty()
+    and @unreliable.is_empty()
+    and @crashes.is_empty())
 }
 
 // Returns what the report needs routes to. A route to any one place of a goal will do.

@@ -24,10 +24,10 @@ type HighlightName = Text
 
 // Explores a terminal prototype of a television menu with a remote's six buttons.
 data Options {
-  budget: Size = 5000,  // the most presses to spend on exploring
-  tries: Tries = 2,     // how often to try each button in each place
-  map: Bool,            // also print where each button leads from each place
-  home: ScreenText?,    // count any screen that shows this text as home
+  budget: Size = survey.default_budget,  // the most presses to spend on exploring
+  tries: Tries = survey.default_tries,   // how often to try each button in each place
+  map: Bool,                             // also print where each button leads from each place
+  home: ScreenText?,                     // count any screen that shows this text as home
   // wait while a screen shows this text. A delay with no text of its own needs --settle
   busy: List<ScreenText>,
   never_select: List<ScreenText>,  // skip select where this text is highlighted

@@ -5,9 +5,12 @@ import ./findings { Findings }
 import ./remote { Prototype }
 import ./session { Replayed, Session }
 
+pub const default_budget = 5000
+pub const default_tries = 2
+
 pub data Plan {
-  budget: Size = 5000,
-  tries: Tries = 2,
+  budget: Size = default_budget,
+  tries: Tries = default_tries,
   home_text: Text? = none,
   never_select: List<Text> = [],
 }
@@ -16,13 +19,15 @@ pub data Plan {
 // do that forever.
 const max_rounds = 4
 
+// A goal is left with no route after this many replays have gone astray in one round.
+const max_replays = 8
+
 pub type Survey {
   pub readonly plan: Plan,
   pub readonly map: Atlas,
   pub readonly findings: Findings,
   pub readonly exploring_presses: Int,
   pub readonly replaying_presses: Int,
-  pub readonly starts: Int,
   replays: Replays,
 }
 
@@ -90,7 +95,6 @@ pub fn run(plan: Plan) -> Survey {
     findings: found,
     exploring_presses: session.presses - session.replaying_presses,
     replaying_presses: session.replaying_presses,
-    starts: session.starts,
     replays,
   }
 }
@@ -142,7 +146,7 @@ fn Replays.confirm(edit self, edit session: Session, goal: [PlaceId]) {
   claim every id, route in @shortest { (old @shortest).get(id) == route or was_replayed(route) }
 
   places = Set.of(goal)
-  for _ in 0..explorer.max_attempts {
+  for _ in 0..max_replays {
     route = session.plan(id => places.has(id))
     if @best(goal) is some(known) and known.size() <= route.size { return }
     if session.replay(route) is some(replayed) { return @keep(replayed) }
