@@ -35,8 +35,8 @@ that README.md gives for those.
 
 ### Exploring and routes
 - Each button is tried twice in each place (`--tries`), shallow places first. Then come the backs that
-  settle a trap, and then those that settle a place with no way home without a skipped select. Last, the
-  buttons in both kinds of place are tried three times as often.
+  settle a trap, and then those that settle the other kind of dead end. Last, the buttons in both kinds
+  are tried three times as often.
 - A route avoids presses that failed in recent replays, even if it's then longer. After eight failed
   replays a finding is listed with no route, and after eight failed retraces a place is left untried.
 - A route is only said to use an unreliable button if that button is listed as one.
@@ -49,19 +49,19 @@ that README.md gives for those.
   settles. The message for the second names `--busy`, whether or not it was passed.
 - The prototype gets `TERM=xterm-256color` and `ESCDELAY=10`, and no `LINES` or `COLUMNS`.
 
-### Places with no way home
+### Dead ends
 - The start is the first screen with its first highlight, so a row of the home page that the highlight
   can't leave is a trap.
 - A way home counts even if it worked only once. A trap says so if one of its own places has an
   unreliable button.
-- One press of each back that settles a trap is enough, but one that does nothing may have been lost, so
+- One press of each settling back is enough, but one that does nothing may have been lost, so
   it's pressed up to eight times. After eight failed tries to get there, a back is left untried.
 - Those backs only count as never tried once every button has been tried everywhere that the place
   leads. Each counts once, however many selects it's waiting for.
 - A back on the very page that a select opens isn't settled by a return to a later select, as when
   Help was opened again from one of its own topics.
 - A page that only traps open is trapped with them. Traps that just share a page that isn't trapped are
-  listed apart. So are the two kinds of place, and a press from one kind into the other is an entrance.
+  listed apart. So are the two kinds of dead end, and a press from one kind into the other is an entrance.
 
 ### Lost places
 - Highlighted titles are compared as a set, so a place with no highlight differs from one that has any.
