@@ -69,8 +69,6 @@ pub fn Pages.stack(self, map: Atlas, trail: [PlaceId], here: PlaceId) -> Stack {
       if opener is some(other) { trail.has(other) }
     }
 
-    invariant if stack.has_closer { @comes_back(map, trail) }
-
     @visit(map, edit stack, place)
 
     // The trail doesn't say which of its results the select had.

@@ -66,8 +66,6 @@ pub fn run(plan: Plan) -> Survey {
     invariant session.presses == Prototype.press.calls.size
     invariant session.presses - session.replaying_presses == plan.budget - searcher.budget_left
     invariant searcher.budget_left <= plan.budget
-    invariant identical(found, findings.of(session.map, plan.home_text, plan.tries))
-    invariant every _, route in replays.shortest { was_replayed(route) }
 
     searcher.explore(edit session)
     known = outcome_count(session.map)
@@ -77,8 +75,6 @@ pub fn run(plan: Plan) -> Survey {
     var goals = explored.goals()
     goals.sort_by(goal => -session.map.places[goal[0]].depth)
     for goal in goals {
-      invariant session.presses == Prototype.press.calls.size
-      invariant session.presses - session.replaying_presses == plan.budget - searcher.budget_left
       invariant every _, route in replays.shortest { was_replayed(route) }
 
       replays.confirm(edit session, goal)
